@@ -1,0 +1,23 @@
+// Administrators add the accounts of probes, operators and other administrators.
+import error
+import json { Json }
+import sql { Row }
+import server/db { Tx }
+import server/http { Created }
+import server/row_ids { Id }
+import server/verbs { Verbs }
+import ./access { Accounts, Admin, Role }
+import ./inputs { Name }
+
+pub fn add_routes(edit router: http.Router<Text>) { router.change("POST /accounts", add_account) }
+
+data NewAccount is Json { name: Name, role: Role }
+data Account is Json, Row { id: Id<Accounts>, name: Text, role: Role }
+
+fn add_account(admin: Admin, edit tx: Tx, new: NewAccount) -> Created<Account> {
+  added = tx.execute_one<Account>("""
+    insert into {access.accounts(admin)} (name, role) values ({new.name}, {new.role})
+    on conflict (name) do nothing returning id, name, role
+    """)
+  Created(added else fail error.conflict("that name is taken", code: "name_taken"))
+}
