@@ -1,3 +1,7 @@
 // Kinds of input that several routes read.
+import server/owned
 
 pub type Name = Text where 1 <= it.char_count() <= 200
+
+// Reads a list's `after` and `limit` from the query string.
+pub type Paging = owned.Wanted<100>
