@@ -1,0 +1,130 @@
+// Why the two searches in blame.stet find what its claims say about paths.
+part of blame
+
+// ## The search down from the core
+
+spec fn Network.is_closed(self, down: Set<Device>, fed: Set<Device>) -> Bool {
+  (every core in @cores { fed.has(core) }) and every link in @links {
+    if fed.has(link.upstream) and not down.has(link.upstream) { fed.has(link.downstream) }
+  }
+}
+
+spec fn Network.is_feeding_order(self, down: Set<Device>, order: [Device]) -> Bool {
+  every at, device in order {
+    @cores.has(device) or any earlier in 0..at {
+      not down.has(order[earlier]) and @feeds(order[earlier], device)
+    }
+  }
+}
+
+spec fn Network.path_to(self, down: Set<Device>, order: [Device], at: Int) -> [Device] {
+  require @is_feeding_order(down, order), 0 <= at < order.size
+  claim @survives(down, result, order[at])
+  decreases at
+
+  if @cores.has(order[at]) { return [order[at]] }
+  earlier =
+    order[..at].find_where(other => not down.has(other) and @feeds(other, order[at])) else return []
+  @path_to(down, order, earlier) + [order[at]]
+}
+
+proof fn Network.found_is_fed(self, down: Set<Device>, order: [Device], at: Int) {
+  require @is_feeding_order(down, order), 0 <= at < order.size
+  claim @has_surviving_path(down, order[at])
+
+  path = Path { devices: @path_to(down, order, at) }
+  prove @survives(down, path.devices, order[at])
+}
+
+proof fn Network.fed_is_found(
+  self,
+  down: Set<Device>,
+  fed: Set<Device>,
+  path: [Device],
+  device: Device,
+) {
+  require @is_closed(down, fed), @survives(down, path, device)
+  claim fed.has(device)
+  decreases path.size
+
+  if path.size > 1 {
+    @fed_is_found(down, fed, path[..path.size - 1], path[path.size - 2])
+  }
+}
+
+proof fn Network.search_is_exact(self, down: Set<Device>, fed: Set<Device>) {
+  require @is_closed(down, fed), @is_feeding_order(down, fed.keys())
+  claim every device: Device { fed.has(device) == @has_surviving_path(down, device) }
+
+  prove every at in 0..fed.size { @has_surviving_path(down, fed.keys()[at]) } by {
+    @found_is_fed(down, fed.keys(), at)
+  }
+
+  prove every device: Device {
+    every path: Path {
+      if @survives(down, path.devices, device) { fed.has(device) }
+    }
+  } by {
+    @fed_is_found(down, fed, path.devices, device)
+  }
+}
+
+// ## The search up from a customer
+
+spec fn Instant.is_walk_up(self, starts: [Device], order: [Device]) -> Bool {
+  every at, device in order {
+    starts.has(device) or any earlier in 0..at {
+      not @fed.has(order[earlier]) and @network.feeds(device, order[earlier])
+    }
+  }
+}
+
+proof fn Instant.walk_stays(self, starts: [Device], order: [Device], at: Int) {
+  require @is_walk_up(starts, order), 0 <= at < order.size
+  claim if every start in starts { @fed.has(start) } { starts.has(order[at]) }
+  decreases at
+
+  prove every earlier in 0..at {
+    if every start in starts { @fed.has(start) } { starts.has(order[earlier]) }
+  } by {
+    @walk_stays(starts, order, earlier)
+  }
+}
+
+spec fn Instant.stops_only_at(self, behind: Set<Device>, stops: [Device]) -> Bool {
+  (every device in behind {
+    if @fed.has(device) { stops.has(device) }
+  })
+    and every link in @network.links {
+      if behind.has(link.downstream) and not @fed.has(link.downstream) { behind.has(link.upstream) }
+    }
+}
+
+proof fn Instant.path_has_stop(
+  self,
+  behind: Set<Device>,
+  stops: [Device],
+  path: [Device],
+  device: Device,
+) {
+  require @stops_only_at(behind, stops), behind.has(device), @network.is_path(path, device)
+  claim any step in path { stops.has(step) }
+  decreases path.size
+
+  if not @fed.has(device) and path.size > 1 {
+    @path_has_stop(behind, stops, path[..path.size - 1], path[path.size - 2])
+  }
+}
+
+proof fn Instant.stops_cut(self, behind: Set<Device>, stops: [Device], device: Device) {
+  require @stops_only_at(behind, stops), behind.has(device)
+  claim @network.is_cut_by(stops, device)
+
+  prove every path: Path {
+    if @network.is_path(path.devices, device) {
+      any step in path.devices { stops.has(step) }
+    }
+  } by {
+    @path_has_stop(behind, stops, path.devices, device)
+  }
+}
