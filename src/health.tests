@@ -1,0 +1,50 @@
+import ./model
+
+const period = Span { start: 5, end: 60 }
+
+// Each report is a probe, a time in seconds, and whether the device was down.
+fn outages_of(reports: [(Int, Int, Bool)]) -> Outages {
+  var watch = Watch(period)
+  for (probe_id, second, is_down) in reports.sorted_by(report => (report.1, report.2)) {
+    watch.hear(Report { at: Moment.from_seconds(second), probe_id, is_down })
+  }
+
+  watch.finish()
+}
+
+fn down_minutes(reports: [(Int, Int, Bool)]) -> List<(Int, Int)> {
+  outages_of(reports).spans.map(span => (span.start, span.end))
+}
+
+test "a report stands until there's a newer one" {
+  expect down_minutes([]) == []
+  expect down_minutes([(1, 600, true), (1, 3000, false)]) == [(10, 50)]
+  expect down_minutes([(1, 0, true)]) == [(5, 60)]
+}
+
+test "an outage that's over before a minute begins isn't counted" {
+  expect down_minutes([(1, 601, true), (1, 659, false)]) == []
+  expect down_minutes([(1, 659, true), (1, 661, false)]) == [(11, 12)]
+}
+
+test "the majority decides, and a tie counts as down" {
+  expect down_minutes([(1, 600, true), (2, 600, false), (3, 600, false)]) == []
+  expect down_minutes([(1, 600, true), (2, 600, false)]) == [(10, 60)]
+  expect down_minutes([(1, 600, true), (1, 600, false)]) == [(10, 60)]
+}
+
+test "a probe that falls silent loses its vote to one that speaks later" {
+  expect down_minutes([(1, 600, true), (2, 720, false)]) == [(10, 20)]
+}
+
+type Probe = Int where 1 <= it <= 4
+type HalfMinute = Int where 0 <= it <= 130
+
+test "a watch agrees with the model" (drawn: List<(Probe, HalfMinute, Bool)>) {
+  reports = drawn.map(((probe, half, is_down)) => (Int(probe), 30 * half, is_down))
+  said = reports.map(((probe, at, is_down)) => model.Said { device: 1, probe, at, is_down })
+  outages = outages_of(reports)
+  for minute in 0..70 {
+    expect outages.has(minute) == (period.has(minute) and model.is_down(said, 1, minute))
+  }
+}

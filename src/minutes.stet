@@ -1,0 +1,38 @@
+// Downtime is counted in whole minutes of UTC. Each minute is as things stood at its first instant.
+import time { YearMonth }
+
+// Minutes are numbered from the start of 1970.
+pub type Minute = Int
+
+const micros_per_minute = 60_000_000
+
+// The first minute that something which happens at `moment` can affect.
+pub fn first_from(moment: Moment) -> Minute {
+  claim (result - 1) * 60_000_000 < moment.micros() <= result * 60_000_000
+
+  moment.micros().ceil_div(micros_per_minute)
+}
+
+pub fn start_of(minute: Minute) -> Moment { Moment.from_seconds(minute * 60) }
+
+// The minutes from `start` up to, but not including, `end`.
+pub data Span { start: Minute, end: Minute } where start < end
+
+pub fn Span.of(start: Minute, end: Minute) -> Span? {
+  if start < end { Span { start, end } } else { none }
+}
+
+pub fn Span.size(self) -> Int { @end - @start }
+
+pub fn Span.has(self, minute: Minute) -> Bool { @start <= minute < @end }
+
+pub fn Span.overlap(self, other: Span) -> Span? {
+  Span.of(max(@start, other.start), min(@end, other.end))
+}
+
+// The minutes of `month` that are over by `now`, if there are any.
+pub fn elapsed_in(month: YearMonth, now: Moment) -> Span? {
+  start = first_from(month.first_day().start_of_day())
+  end = first_from(month.last_day().start_of_day() + 24h)
+  Span.of(start, min(end, now.micros().floor_div(micros_per_minute)))
+}

@@ -1,0 +1,16 @@
+fn elapsed_size(month: Str, now: Str) -> Int? {
+  span =
+    elapsed_in(YearMonth.parse(month) else panic("a month"), time.parse(now) else panic("a time"))
+  span.map(found => found.size())
+}
+
+test elapsed_size {
+  "2027-02", "2027-03-01T09:00:00Z" => 40_320
+  "2024-02", "2027-03-01T09:00:00Z" => 41_760
+  "2026-12", "2027-03-01T09:00:00Z" => 44_640
+  "2027-03", "2027-03-01T09:00:59Z" => 540
+  "2027-03", "2027-03-01T00:00:59Z" => none
+  "9999-12", "2027-03-01T09:00:00Z" => none
+}
+
+expect first_from(Moment.from_seconds(60)) == 1 and first_from(Moment.from_ms(60_001)) == 2
