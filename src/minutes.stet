@@ -36,3 +36,17 @@ pub fn elapsed_in(month: YearMonth, now: Moment) -> Span? {
   end = first_from(month.last_day().start_of_day() + 24h)
   Span.of(start, min(end, now.micros().floor_div(micros_per_minute)))
 }
+
+// Cuts this span wherever one of `others` begins or ends, so that each piece is wholly inside or
+// wholly outside each of them.
+pub fn Span.cut_by(self, others: [Span]) -> List<Span> {
+  var cuts: List<Minute> = [@start, @end]
+  for other in others {
+    if @has(other.start) { cuts.push(other.start) }
+    if @has(other.end) { cuts.push(other.end) }
+  }
+
+  cuts.sort()
+  cuts.dedup()
+  List.filled_by(cuts.size - 1, i => Span { start: cuts[i], end: cuts[i + 1] })
+}

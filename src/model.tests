@@ -26,3 +26,54 @@ pub fn is_down(reports: [Said], device: Int, minute: Int) -> Bool {
   probes_up = Set.of(votes.filter(vote => not vote.is_down).map(vote => vote.probe))
   probes_down.size >= probes_up.size
 }
+
+// A link that's in use from the second `since` until the second `until`.
+pub data Wire { upstream: Int, downstream: Int, since: Int, until: Int }
+
+fn Wire.is_in_use(self, minute: Int) -> Bool { @since <= 60 * minute < @until }
+
+pub data World {
+  cores: List<Int>,
+  links: List<Wire> = [],
+  lines: List<Wire> = [],  // Each of these leads to a customer.
+  reports: List<Said> = [],
+}
+
+// Every path without a loop that leads from the core to the start of `tail`, followed by the rest.
+fn World.paths(self, tail: List<Int>, minute: Int) -> List<List<Int>> {
+  var paths = List<List<Int>>()
+  if @cores.has(tail[0]) { paths.push(tail) }
+  for link in @links {
+    if link.is_in_use(minute) and link.downstream == tail[0] and not tail.has(link.upstream) {
+      paths.append(@paths([link.upstream] + tail, minute))
+    }
+  }
+
+  paths
+}
+
+fn World.is_down(self, device: Int, minute: Int) -> Bool { is_down(@reports, device, minute) }
+
+fn World.has_surviving_path(self, device: Int, minute: Int) -> Bool {
+  @paths([device], minute)
+    .any(path => path.all(step => step == device or not @is_down(step, minute)))
+}
+
+pub fn World.causes(self, customer: Int, minute: Int) -> List<Int> {
+  lines = @lines.filter(line => line.downstream == customer and line.is_in_use(minute))
+  devices = Set.of(lines.map(line => line.upstream)).keys().sorted()
+  paths = devices.flat_map(device => @paths([device], minute))
+  if paths.is_empty() {
+    return if devices.all(device => @is_down(device, minute)) { devices } else { [] }
+  }
+
+  if paths.any(path => path.all(step => not @is_down(step, minute))) { return [] }
+
+  // On each path, the last device whose downtime is its own.
+  own = paths.map(path => {
+    path.last_where(step => @is_down(step, minute) and @has_surviving_path(step, minute))
+      else panic("the first failure on a path is its own")
+  })
+
+  Set.of(own).keys().sorted()
+}

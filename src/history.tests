@@ -1,0 +1,111 @@
+import random
+import ./model { Said, Wire, World }
+
+const period = Span { start: 2, end: 30 }
+
+fn span_of(wire: Wire) -> Span { Span { start: wire.since / 60, end: wire.until / 60 } }
+
+fn outages_of(world: World, device: Device) -> Outages {
+  var watch = health.Watch(period)
+  for said in world.reports.sorted_by(said => (said.at, said.is_down)) {
+    if said.device != device { continue }
+    at = Moment.from_seconds(said.at)
+    watch.hear(health.Report { at, probe_id: said.probe, is_down: said.is_down })
+  }
+
+  watch.finish()
+}
+
+// The customers are 0 and 1.
+fn history_of(world: World) -> History {
+  History {
+    period,
+    cores: world.cores,
+    links: world.links.map(wire => {
+      DatedLink {
+        link: Link { upstream: wire.upstream, downstream: wire.downstream },
+        span: span_of(wire),
+      }
+    }),
+    lines: List.filled_by(2, customer => {
+      wires = world.lines.filter(wire => wire.downstream == customer)
+      wires.map(wire => Line { device: wire.upstream, span: span_of(wire) })
+    }),
+    outages: Map.of(world.reports, said => (said.device, outages_of(world, said.device))),
+  }
+}
+
+fn wire(upstream: Int, downstream: Int, since: Minute = 0, until: Minute = 99) -> Wire {
+  Wire { upstream, downstream, since: 60 * since, until: 60 * until }
+}
+
+fn outage(device: Int, start: Minute, end: Minute) -> List<Said> {
+  [
+    Said { device, probe: 1, at: 60 * start, is_down: true },
+    Said { device, probe: 1, at: 60 * end, is_down: false },
+  ]
+}
+
+fn stretches_of(world: World) -> List<(Int, Int, List<Int>)> {
+  statements = history_of(world).statements()
+  statements[0].stretches.map(stretch => (stretch.span.start, stretch.span.end, stretch.causes))
+}
+
+test "blame moves upstream only while both paths are lost" {
+  world = World {
+    cores: [1],
+    links: [wire(1, 2), wire(1, 3), wire(2, 4), wire(3, 4)],
+    lines: [wire(4, 0)],
+    reports: outage(4, 0, 20) + outage(2, 5, 15) + outage(3, 10, 40),
+  }
+
+  expect stretches_of(world) == [(2, 10, [4]), (10, 15, [2, 3]), (15, 20, [4])]
+}
+
+test "a new path only helps from when it was added" {
+  world = World {
+    cores: [1],
+    links: [wire(1, 2), wire(2, 3), wire(1, 3, since: 12)],
+    lines: [wire(3, 0, since: 7)],
+    reports: outage(2, 5, 25),
+  }
+
+  expect stretches_of(world) == [(7, 12, [2])]
+}
+
+// A random world is seldom connected, so this adds to one that is, and that has two core devices.
+fn random_world(seed: u64) -> World {
+  var rng = random.new(seed)
+  var world = World { cores: [1, 2], links: [wire(1, 3), wire(3, 5)], lines: [wire(5, 0)] }
+  for _ in 0..rng.below(10) {
+    since = rng.below(15)
+    world.links.push(wire(1 + rng.below(6), 1 + rng.below(6), since, since + 1 + rng.below(40)))
+  }
+
+  for _ in 0..rng.below(4) {
+    since = rng.below(15)
+    world.lines.push(wire(1 + rng.below(6), rng.below(2), since, since + 1 + rng.below(40)))
+  }
+
+  for _ in 0..rng.below(25) {
+    (device, probe) = (1 + rng.below(6), rng.below(3))
+    world.reports.push(Said { device, probe, at: 30 * rng.below(60), is_down: rng.below(2) == 0 })
+  }
+
+  world
+}
+
+test "statements agree with the model" (seed: u64) {
+  world = random_world(seed)
+  for customer, statement in history_of(world).statements() {
+    var shares = Map<Int, Int>()
+    for minute in period.start..period.end {
+      causes = world.causes(customer, minute)
+      stretch = statement.stretches.first_where(stretch => stretch.span.has(minute))
+      expect (stretch?.causes else []) == causes
+      if not causes.is_empty() { shares.increment(causes[minute % causes.size]) }
+    }
+
+    expect statement.shares == shares
+  }
+}
