@@ -1,12 +1,14 @@
 // Who is calling, and which tables they may reach. A statement takes each table from one of these
 // functions, and each function takes the kind of caller who may use it.
+import error
 import json { Json }
 import keys
 import sql { Row }
 import server/auth
-import server/http { Staff }
+import server/http { SignedIn, Staff }
 import server/row_ids
 import server/tables
+import server/verbs { NoDatabase }
 
 // ## Callers
 
@@ -16,6 +18,17 @@ pub Role is Json
 pub Role is Row
 
 pub type Admin = Staff<Text>
+
+// An operator or an administrator. Probes run unattended, so their tokens can read nothing.
+pub check Reader {}
+
+pub Reader is verbs.Caller<Text> {
+  checks = ["operator or admin"]
+  fn admit(take by: SignedIn<Text>, _given: (), edit _tx: NoDatabase) -> Reader {
+    if by.role == Int(Role.probe) { fail error.forbidden() }
+    Reader {}
+  }
+}
 
 // The first migration adds this account, whose token is the setting ADMIN_TOKEN.
 pub const first_admin_id = 1
@@ -53,3 +66,25 @@ pub Accounts is row_ids.Table {
 }
 
 pub fn accounts(_: Admin) -> sql.Writable<Accounts, sql.Everyone> { Accounts.rows() }
+
+pub type Devices {}
+Devices is tables.Shared { name = "device" }
+
+pub Devices is row_ids.Table {
+  Key = Int
+  fn column() -> row_ids.Column { Devices.whole().ids_in("id") }
+}
+
+pub fn devices(_: Reader) -> sql.Rows<Devices> { Devices.rows().read_only() }
+pub fn devices_to_edit(_: Admin) -> sql.Writable<Devices, sql.Everyone> { Devices.rows() }
+
+pub type Customers {}
+Customers is tables.Shared { name = "customer" }
+
+pub Customers is row_ids.Table {
+  Key = Int
+  fn column() -> row_ids.Column { Customers.whole().ids_in("id") }
+}
+
+pub fn customers(_: Reader) -> sql.Rows<Customers> { Customers.rows().read_only() }
+pub fn customers_to_edit(_: Admin) -> sql.Writable<Customers, sql.Everyone> { Customers.rows() }

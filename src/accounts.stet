@@ -28,7 +28,7 @@ fn add_account(admin: Admin, edit tx: Tx, new: NewAccount) -> Created<Account> {
     insert into {access.accounts(admin)} (name, role) values ({new.name}, {new.role})
     on conflict (name) do nothing returning id, name, role
     """)
-  Created(added else fail error.conflict("that name is taken", code: "name_taken"))
+  Created(added else fail inputs.name_taken())
 }
 
 fn list_accounts(admin: Admin, paging: Paging) -> Page<Account> {

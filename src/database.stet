@@ -21,5 +21,15 @@ pub Migrations is db.Schema {
         insert into account (name, role) values ('admin', 'admin')
         """,
     ),
+    db.step(
+      "create_device_and_customer",
+      """
+        create table device (
+          id bigserial primary key,
+          name text not null unique,
+          is_core boolean not null);
+        create table customer (id bigserial primary key, name text not null unique)
+        """,
+    ),
   ]
 }

@@ -1,7 +1,10 @@
 // Kinds of input that several routes read.
+import error
 import server/owned
 
 pub type Name = Text where 1 <= it.char_count() <= 200
+
+pub fn name_taken() -> error.Error { error.conflict("that name is taken", code: "name_taken") }
 
 // Reads a list's `after` and `limit` from the query string.
 pub type Paging = owned.Wanted<100>

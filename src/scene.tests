@@ -29,3 +29,12 @@ pub fn signed_in(name: Str, role: Role) -> TestClient {
   id = admin().post("/accounts", body).int_at("id")
   with_token(name, admin().post("/accounts/{id}/token", "").text_at("token"))
 }
+
+pub fn add_device(name: Str, is_core: Bool = false) -> Int {
+  body = json.object().put("name", name).put("is_core", is_core).finish()
+  admin().post("/devices", body).int_at("id")
+}
+
+pub fn add_customer(name: Str) -> Int {
+  admin().post("/customers", json.object().put("name", name).finish()).int_at("id")
+}

@@ -1,0 +1,47 @@
+// Devices and customers. Neither is ever deleted, since past statements name them. To retire one,
+// end its links.
+import json { Json }
+import sql { Row }
+import server/db { Page, Tx }
+import server/http { Created }
+import server/row_ids { Id }
+import server/verbs { Verbs }
+import ./access { Admin, Customers, Devices, Reader }
+import ./inputs { Name, Paging }
+
+pub fn add_routes(edit router: http.Router<Text>) {
+  router.change("POST /devices", add_device)
+  router.read("GET /devices", list_devices)
+  router.change("POST /customers", add_customer)
+  router.read("GET /customers", list_customers)
+}
+
+data NewDevice is Json { name: Name, is_core: Bool = false }
+data Device is Json, Row { id: Id<Devices>, name: Text, is_core: Bool }
+
+fn add_device(admin: Admin, edit tx: Tx, new: NewDevice) -> Created<Device> {
+  added = tx.execute_one<Device>("""
+    insert into {access.devices_to_edit(admin)} (name, is_core) values ({new.name}, {new.is_core})
+    on conflict (name) do nothing returning *
+    """)
+  Created(added else fail inputs.name_taken())
+}
+
+fn list_devices(reader: Reader, paging: Paging) -> Page<Device> {
+  db.page<Device>(access.devices(reader), "id", paging.page())
+}
+
+data NewCustomer is Json { name: Name }
+data Customer is Json, Row { id: Id<Customers>, name: Text }
+
+fn add_customer(admin: Admin, edit tx: Tx, new: NewCustomer) -> Created<Customer> {
+  added = tx.execute_one<Customer>("""
+    insert into {access.customers_to_edit(admin)} (name) values ({new.name})
+    on conflict (name) do nothing returning *
+    """)
+  Created(added else fail inputs.name_taken())
+}
+
+fn list_customers(reader: Reader, paging: Paging) -> Page<Customer> {
+  db.page<Customer>(access.customers(reader), "id", paging.page())
+}
