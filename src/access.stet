@@ -88,3 +88,9 @@ pub Customers is row_ids.Table {
 
 pub fn customers(_: Reader) -> sql.Rows<Customers> { Customers.rows().read_only() }
 pub fn customers_to_edit(_: Admin) -> sql.Writable<Customers, sql.Everyone> { Customers.rows() }
+
+pub type Links {}
+Links is tables.Shared { name = "link" }
+
+pub fn links(_: Reader) -> sql.Rows<Links> { Links.rows().read_only() }
+pub fn links_to_edit(_: Admin) -> sql.Writable<Links, sql.Everyone> { Links.rows() }

@@ -31,5 +31,22 @@ pub Migrations is db.Schema {
         create table customer (id bigserial primary key, name text not null unique)
         """,
     ),
+    db.step(
+      "create_link",
+      """
+        create table link (
+          id bigserial primary key,
+          upstream_id bigint not null references device,
+          device_id bigint references device check (device_id <> upstream_id),
+          customer_id bigint references customer,
+          since timestamptz not null,
+          until timestamptz check (until >= since),
+          constraint feeds_one_thing check ((device_id is null) <> (customer_id is null)));
+        create index link_by_device on link (device_id);
+        create index link_by_customer on link (customer_id);
+        create unique index open_link on link (upstream_id, device_id) where until is null;
+        create unique index open_line on link (upstream_id, customer_id) where until is null
+        """,
+    ),
   ]
 }

@@ -11,11 +11,13 @@ import server/http
 import ./access { Role }
 import ./accounts
 import ./database
+import ./links
 import ./inventory
 
 fn add_routes(edit router: http.Router<Text>) {
   accounts.add_routes(edit router)
   inventory.add_routes(edit router)
+  links.add_routes(edit router)
   router.health("/healthz", () => true)
 }
 

@@ -38,3 +38,11 @@ pub fn add_device(name: Str, is_core: Bool = false) -> Int {
 pub fn add_customer(name: Str) -> Int {
   admin().post("/customers", json.object().put("name", name).finish()).int_at("id")
 }
+
+pub const long_ago: Str = "2026-01-01T00:00:00Z"
+
+// `downstream` is "device_id" or "customer_id".
+pub fn add_link(upstream_id: Int, downstream: Str, id: Int, since: Str = long_ago) -> Int {
+  body = json.object().put("upstream_id", upstream_id).put(downstream, id).put("since", since)
+  admin().post("/links", body.finish()).int_at("id")
+}

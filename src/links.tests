@@ -1,0 +1,60 @@
+import keys
+import tasks
+import server/scenarios
+import ./scene { add_customer, add_device, admin, with_server }
+
+with scenarios
+with Keys, keys.KeyChecks = scene.test_keys()
+
+fn with_two_devices(then: fn()) {
+  with_server(() => {
+    _ = (add_device("core", is_core: true), add_device("edge"), add_customer("Acme"))
+    then()
+  })
+}
+
+test "a link joins a device to one other device or customer" {
+  with_two_devices(() => {
+    expect admin()
+      .post("/links", `{"upstream_id":1,"device_id":2}`)
+      .text_at("since")
+      .starts_with("2027-03-01T09:0")
+    expect admin().post("/links", `{"upstream_id":2,"customer_id":1}`).status() == 201
+    expect admin().get("/links?customer_id=1").int_at("items.0.upstream_id") == 2
+    expect admin().get("/links?upstream_id=1&device_id=2").int_at("items.size") == 1
+
+    for body in [
+      `{"upstream_id":1}`,
+      `{"upstream_id":1,"device_id":2,"customer_id":1}`,
+      `{"upstream_id":1,"device_id":1}`,
+      `{"upstream_id":9,"device_id":1}`,
+      `{"upstream_id":1,"device_id":9}`,
+      `{"upstream_id":1,"customer_id":9}`,
+      `{"upstream_id":2,"device_id":1,"since":"0000-01-01T00:00:00Z"}`,
+    ] {
+      expect admin().post("/links", body).status() == 400
+    }
+  })
+}
+
+test "a link's end can be brought forward, as far as its start" {
+  with_two_devices(() => {
+    id = scene.add_link(1, "device_id", 2)
+    expect admin().delete("/links/{id}?at=").status() == 400
+    for (at, until) in [("2027-01", "2027-01"), ("2027-02", "2027-01"), ("2020-01", "2026-01")] {
+      ended = admin().delete("/links/{id}?at={at}-01T00:00:00Z")
+      expect ended.text_at("until") == "{until}-01T00:00:00.000Z"
+    }
+
+    expect scene.add_link(1, "device_id", 2) != id
+    expect admin().delete("/links/99").status() == 404
+  })
+}
+
+test "a link that's added twice at once is only kept once" {
+  with_two_devices(() => {
+    statuses =
+      tasks.map_index(2, _ => admin().post("/links", `{"upstream_id":1,"device_id":2}`).status())
+    expect statuses.sorted() == [201, 409]
+  })
+}
