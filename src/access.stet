@@ -19,6 +19,15 @@ pub Role is Row
 
 pub type Admin = Staff<Text>
 
+pub check Probe { pub readonly id: Int }
+
+pub Probe is verbs.Caller<Text> {
+  checks = ["probe"]
+  fn admit(take by: SignedIn<Text>, _given: (), edit _tx: NoDatabase) -> Probe {
+    Probe { id: account_with_role(by, :probe) }
+  }
+}
+
 // An operator or an administrator. Probes run unattended, so their tokens can read nothing.
 pub check Reader {}
 
@@ -28,6 +37,11 @@ pub Reader is verbs.Caller<Text> {
     if by.role == Int(Role.probe) { fail error.forbidden() }
     Reader {}
   }
+}
+
+fn account_with_role(caller: SignedIn<Text>, role: Role) -> Int {
+  if caller.role != Int(role) { fail error.forbidden() }
+  caller.id.to_int() else panic("sign_in gives an account's id")
 }
 
 // The first migration adds this account, whose token is the setting ADMIN_TOKEN.
@@ -76,6 +90,7 @@ pub Devices is row_ids.Table {
 }
 
 pub fn devices(_: Reader) -> sql.Rows<Devices> { Devices.rows().read_only() }
+pub fn devices_to_report(_: Probe) -> sql.Rows<Devices> { Devices.rows().read_only() }
 pub fn devices_to_edit(_: Admin) -> sql.Writable<Devices, sql.Everyone> { Devices.rows() }
 
 pub type Customers {}
@@ -94,3 +109,12 @@ Links is tables.Shared { name = "link" }
 
 pub fn links(_: Reader) -> sql.Rows<Links> { Links.rows().read_only() }
 pub fn links_to_edit(_: Admin) -> sql.Writable<Links, sql.Everyone> { Links.rows() }
+
+pub type Reports {}
+Reports is tables.Shared { name = "report" }
+
+pub fn reports(_: Reader) -> sql.Rows<Reports> { Reports.rows().read_only() }
+
+pub fn own_reports(probe: Probe) -> sql.Writable<Reports, sql.Everyone> {
+  Reports.rows().restrict_to("probe_id = {probe.id}")
+}

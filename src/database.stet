@@ -1,6 +1,7 @@
 // The tables, and the rules that the database itself keeps.
 import server/db
 import server/idempotency_sql
+import server/row
 
 pub type Migrations {}
 
@@ -48,5 +49,21 @@ pub Migrations is db.Schema {
         create unique index open_line on link (upstream_id, customer_id) where until is null
         """,
     ),
+    // The key is in the order that `health.Watch` reads, and makes a repeated report harmless.
+    db.step(
+      "create_report",
+      """
+        create table report (
+          device_id bigint not null references device,
+          at timestamptz not null,
+          is_down boolean not null,
+          probe_id bigint not null references account,
+          received_at timestamptz not null default now(),
+          primary key (device_id, at, is_down, probe_id))
+        """,
+    ),
   ]
 }
+
+// When the transaction began. Every copy of the server goes by the database's clock.
+pub fn now(edit tx: db.Tx) -> Moment { row.required(tx.one<Moment>("select now()")) }

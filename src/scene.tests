@@ -3,7 +3,7 @@
 import json
 import keys { FakeKeys }
 import server/db { Schema }
-import server/scenarios { TestClient, as_user }
+import server/scenarios { Reply, TestClient, as_user }
 import server/test_db
 import ./access { Role }
 import ./database
@@ -45,4 +45,13 @@ pub const long_ago: Str = "2026-01-01T00:00:00Z"
 pub fn add_link(upstream_id: Int, downstream: Str, id: Int, since: Str = long_ago) -> Int {
   body = json.object().put("upstream_id", upstream_id).put(downstream, id).put("since", since)
   admin().post("/links", body.finish()).int_at("id")
+}
+
+// Each report is a device, "up" or "down", and a time.
+pub fn report(probe: TestClient, reports: [(Int, Str, Str)]) -> Reply {
+  items = reports.map(((device_id, status, at)) => {
+    json.object().put("device_id", device_id).put("status", status).put("at", at).finish()
+  })
+
+  probe.post("/reports", `{"reports":[` + items.join(",") + "]}")
 }
