@@ -11,6 +11,7 @@ import server/http
 import ./access { Role }
 import ./accounts
 import ./database
+import ./downtime
 import ./reports
 import ./links
 import ./inventory
@@ -20,6 +21,7 @@ fn add_routes(edit router: http.Router<Text>) {
   inventory.add_routes(edit router)
   links.add_routes(edit router)
   reports.add_routes(edit router)
+  downtime.add_routes(edit router)
   router.health("/healthz", () => true)
 }
 

@@ -30,11 +30,22 @@ pub fn Span.overlap(self, other: Span) -> Span? {
   Span.of(max(@start, other.start), min(@end, other.end))
 }
 
-// The minutes of `month` that are over by `now`, if there are any.
-pub fn elapsed_in(month: YearMonth, now: Moment) -> Span? {
-  start = first_from(month.first_day().start_of_day())
-  end = first_from(month.last_day().start_of_day() + 24h)
-  Span.of(start, min(end, now.micros().floor_div(micros_per_minute)))
+pub fn of_month(month: YearMonth) -> Span {
+  Span {
+    start: first_from(month.first_day().start_of_day()),
+    end: first_from(month.last_day().start_of_day() + 24h),
+  }
+}
+
+// The minutes of this span that are over by `now`, if there are any.
+pub fn Span.elapsed(self, now: Moment) -> Span? {
+  Span.of(@start, min(@end, now.micros().floor_div(micros_per_minute)))
+}
+
+// The minutes of this span that begin at or after `since` and before `until`, if there are any.
+pub fn Span.between(self, since: Moment, until: Moment?) -> Span? {
+  end = if until is some(moment) { min(@end, first_from(moment)) } else { @end }
+  Span.of(max(@start, first_from(since)), end)
 }
 
 // Cuts this span wherever one of `others` begins or ends, so that each piece is wholly inside or

@@ -1,7 +1,6 @@
 fn elapsed_size(month: Str, now: Str) -> Int? {
-  span =
-    elapsed_in(YearMonth.parse(month) else panic("a month"), time.parse(now) else panic("a time"))
-  span.map(found => found.size())
+  whole = of_month(YearMonth.parse(month) else panic("a month"))
+  whole.elapsed(time.parse(now) else panic("a time")).map(span => span.size())
 }
 
 test elapsed_size {

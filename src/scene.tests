@@ -55,3 +55,20 @@ pub fn report(probe: TestClient, reports: [(Int, Str, Str)]) -> Reply {
 
   probe.post("/reports", `{"reports":[` + items.join(",") + "]}")
 }
+
+// The core (1) feeds north (2) and south (3), which both feed the edge (4), which serves
+// customer 1.
+pub fn add_diamond() {
+  for name in ["core", "north", "south", "edge"] { _ = add_device(name, is_core: name == "core") }
+  for (upstream, device) in [(1, 2), (1, 3), (2, 4), (3, 4)] {
+    _ = add_link(upstream, "device_id", device)
+  }
+
+  _ = add_link(4, "customer_id", add_customer("Acme"))
+}
+
+// The times are like "03-01T10:00", in 2027.
+pub fn report_outage(probe: TestClient, device_id: Int, start: Str, end: Str) {
+  (down_at, up_at) = ("2027-{start}:00Z", "2027-{end}:00Z")
+  expect report(probe, [(device_id, "down", down_at), (device_id, "up", up_at)]).status() == 200
+}

@@ -1,0 +1,83 @@
+import keys
+import server/scenarios { Reply, TestClient }
+import ./scene { admin, report, report_outage, signed_in, with_server }
+
+with scenarios
+with Keys, keys.KeyChecks = scene.test_keys()
+
+fn with_diamond(then: fn(TestClient)) {
+  with_server(() => {
+    scene.add_diamond()
+    then(signed_in("pip", :probe))
+  })
+}
+
+fn downtime_in(month: Str) -> Reply { admin().get("/customers/1/downtime/{month}") }
+
+test "late reports move the blame upstream, but only while both paths were lost" {
+  with_diamond(probe => {
+    report_outage(probe, 4, "02-10T10:00", "02-10T11:00")
+    report_outage(probe, 2, "02-10T09:00", "02-10T10:50")
+    expect downtime_in("2027-02").json_at("devices")
+      == `[{"device_id":4,"name":"edge","minutes":60}]`
+
+    report_outage(probe, 3, "02-10T10:30", "02-10T12:00")
+    february = downtime_in("2027-02")
+    expect february.int_at("downtime_minutes") == 60 and february.int_at("stretches.size") == 3
+    expect [0, 1, 2].map(i => february.int_at("devices.{i}.minutes")) == [40, 10, 10]
+    expect february.text_at("stretches.1.start") == "2027-02-10T10:30:00.000Z"
+    expect february.text_at("stretches.1.end") == "2027-02-10T10:50:00.000Z"
+    expect february.json_at("stretches.1.device_ids") == "[2,3]"
+  })
+}
+
+test "an outage is split between its months, and counted up to the present" {
+  with_diamond(probe => {
+    _ = report(probe, [(1, "down", "2027-01-31T23:00:00Z")])
+    months = ["1970-01", "2026-12", "2027-01", "2027-02", "2027-03", "2027-04", "9999-12"]
+    expect months.map(month => downtime_in(month).int_at("downtime_minutes"))
+      == [0, 0, 60, 28 * 24 * 60, 9 * 60, 0, 0]
+  })
+}
+
+test "votes from the end of one month count in the next" {
+  with_diamond(first => {
+    _ = report(first, [(4, "down", "2027-01-31T23:55:00Z")])
+    _ = report(signed_in("pam", :probe), [(4, "up", "2027-01-31T23:59:00Z")])
+    expect downtime_in("2027-02").int_at("downtime_minutes") == 5
+  })
+}
+
+test "rewiring the network today leaves last month as it was" {
+  with_diamond(probe => {
+    for device in [2, 3] { report_outage(probe, device, "02-10T10:00", "02-10T11:00") }
+    before = downtime_in("2027-02")
+    expect before.int_at("downtime_minutes") == 60
+
+    expect admin().post("/links", `{"upstream_id":1,"device_id":4}`).status() == 201
+    for link in 1..=5 { expect admin().delete("/links/{link}").status() == 200 }
+    expect downtime_in("2027-02").body == before.body
+  })
+}
+
+test "a month is listed for every customer" {
+  with_diamond(probe => {
+    _ = scene.add_link(2, "customer_id", scene.add_customer("Bolt"))
+    _ = scene.add_customer("Not connected yet")
+    report_outage(probe, 2, "02-10T10:00", "02-10T10:25")
+
+    listed = admin().get("/downtime/2027-02")
+    expect [0, 1, 2].map(i => listed.int_at("items.{i}.downtime_minutes")) == [0, 25, 0]
+    expect listed.text_at("items.1.devices.0.name") == "north" and not listed.contains("stretches")
+
+    next = admin().get("/downtime/2027-02?limit=1").text_at("next")
+    expect admin().get("/downtime/2027-02?after={next}").text_at("items.0.name") == "Bolt"
+  })
+}
+
+test "an unknown customer or month isn't found" {
+  with_diamond(_ => {
+    expect admin().get("/customers/2/downtime/2027-02").status() == 404
+    for month in ["2027-13", "0000-01", "february"] { expect downtime_in(month).status() == 404 }
+  })
+}
