@@ -1,0 +1,74 @@
+// Which minutes a maintenance window excuses. A window is a list of revisions that only grows, and
+// each minute is judged by the revision that was in force when the minute began.
+import ./minutes { Minute, Span }
+
+pub data Plan { start: Moment, end: Moment } where start < end
+
+// A revision with no plan cancels the window.
+pub data Revision { declared_at: Moment, plan: Plan? }
+
+// Whether `minute` begins at or after `moment`.
+pub spec fn is_from(minute: Minute, moment: Moment) -> Bool {
+  moment.micros() <= minute * 60_000_000
+}
+
+pub spec fn excuses(revisions: [Revision], minute: Minute) -> Bool {
+  // Nothing is excused before it was declared.
+  claim if result {
+    any revision in revisions {
+      is_from(minute, revision.declared_at) and revision.plans(minute)
+    }
+  }
+
+  last = revisions.last() else return false
+  if is_from(minute, last.declared_at) { return last.plans(minute) }
+  excuses(revisions[..revisions.size - 1], minute)
+}
+
+pub spec fn Revision.plans(self, minute: Minute) -> Bool {
+  @plan is some(plan) and is_from(minute, plan.start) and not is_from(minute, plan.end)
+}
+
+pub spec fn is_among(minute: Minute, spans: [Span]) -> Bool {
+  any span in spans { span.start <= minute < span.end }
+}
+
+// Returns the minutes that a window excuses, in order.
+pub fn excused_spans(revisions: [Revision]) -> List<Span> {
+  claim every minute: Minute { is_among(minute, result) == excuses(revisions, minute) }
+
+  var spans = List<Span>(), superseded = Int.max_value()
+  for at, revision in reverse revisions {
+    invariant every minute: Minute {
+      if minute < superseded {
+        not is_among(minute, spans)
+          and excuses(revisions, minute) == excuses(revisions[..at], minute)
+      } else {
+        is_among(minute, spans) == excuses(revisions, minute)
+      }
+    }
+
+    declared = minutes.first_from(revision.declared_at)
+    if revision.plan is some(plan) {
+      start = max(declared, minutes.first_from(plan.start))
+      end = min(superseded, minutes.first_from(plan.end))
+      if start < end { spans.push(Span { start, end }) }
+    }
+
+    superseded = min(superseded, declared)
+  }
+
+  spans.reversed()
+}
+
+// Whatever an edit says, every minute that began before it is excused or not just as it was.
+pub proof fn an_edit_leaves_the_past(
+  before: [Revision],
+  after: [Revision],
+  change: Revision,
+  minute: Minute,
+) {
+  require after == before + [change], not is_from(minute, change.declared_at)
+
+  claim is_among(minute, excused_spans(after)) == is_among(minute, excused_spans(before))
+}
