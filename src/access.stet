@@ -28,6 +28,15 @@ pub Probe is verbs.Caller<Text> {
   }
 }
 
+pub check Operator { pub readonly id: Int }
+
+pub Operator is verbs.Caller<Text> {
+  checks = ["operator"]
+  fn admit(take by: SignedIn<Text>, _given: (), edit _tx: NoDatabase) -> Operator {
+    Operator { id: account_with_role(by, :operator) }
+  }
+}
+
 // An operator or an administrator. Probes run unattended, so their tokens can read nothing.
 pub check Reader {}
 
@@ -38,6 +47,8 @@ pub Reader is verbs.Caller<Text> {
     Reader {}
   }
 }
+
+pub fn Operator.as_reader(self) -> Reader { Reader {} }
 
 fn account_with_role(caller: SignedIn<Text>, role: Role) -> Int {
   if caller.role != Int(role) { fail error.forbidden() }
@@ -117,4 +128,19 @@ pub fn reports(_: Reader) -> sql.Rows<Reports> { Reports.rows().read_only() }
 
 pub fn own_reports(probe: Probe) -> sql.Writable<Reports, sql.Everyone> {
   Reports.rows().restrict_to("probe_id = {probe.id}")
+}
+
+pub type Windows {}
+Windows is tables.Shared { name = "maintenance_window" }
+
+pub fn windows(_: Reader) -> sql.Rows<Windows> { Windows.rows().read_only() }
+pub fn windows_to_edit(_: Operator) -> sql.Writable<Windows, sql.Everyone> { Windows.rows() }
+
+pub type Revisions {}
+Revisions is tables.Shared { name = "revision" }
+
+pub fn revisions(_: Reader) -> sql.Rows<Revisions> { Revisions.rows().read_only() }
+
+pub fn own_revisions(operator: Operator) -> sql.Writable<Revisions, sql.Everyone> {
+  Revisions.rows().restrict_to("operator_id = {operator.id}")
 }

@@ -1,5 +1,6 @@
 // The tables, and the rules that the database itself keeps.
 import server/db
+import server/db_rules
 import server/idempotency_sql
 import server/row
 
@@ -62,6 +63,29 @@ pub Migrations is db.Schema {
           primary key (device_id, at, is_down, probe_id))
         """,
     ),
+    db.step(
+      "create_maintenance_window",
+      """
+        create table maintenance_window (
+          id bigserial primary key,
+          device_id bigint not null references device);
+        create index window_by_device on maintenance_window (device_id, id);
+        create table revision (
+          id bigserial primary key,
+          window_id bigint not null references maintenance_window,
+          operator_id bigint not null references account,
+          declared_at timestamptz not null default now(),
+          starts_at timestamptz,
+          ends_at timestamptz check (ends_at > starts_at),
+          constraint has_both_ends check ((starts_at is null) = (ends_at is null)));
+        create index revision_by_window on revision (window_id, id)
+        """,
+    ),
+    // What a window excuses rests on its revisions, so no route may backdate, alter or move one.
+    db_rules.on_insert("revision_is_not_backdated", "revision", "new.declared_at >= now()"),
+    db_rules.on_update("revision_is_final", "revision", "false"),
+    db_rules.on_delete("revision_is_kept", "revision", "false"),
+    db_rules.on_update("window_keeps_its_device", "maintenance_window", "false"),
   ]
 }
 

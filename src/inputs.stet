@@ -9,8 +9,9 @@ pub fn name_taken() -> error.Error { error.conflict("that name is taken", code: 
 // Reads a list's `after` and `limit` from the query string.
 pub type Paging = owned.Wanted<100>
 
-const end_of_9999 = Moment.from_seconds(253_402_300_799)
+// The last minute that RFC 3339 can show. A later time would round up past it.
+const last_minute = Moment.from_seconds(253_402_300_740)
 
 // Any offset is accepted, so this bounds the time in UTC, in which it's stored and shown.
 pub type Time = Moment
-  where Moment.epoch() <= it <= end_of_9999, "must be in the years 1970 to 9999"
+  where Moment.epoch() <= it <= last_minute, "must be in the years 1970 to 9999"

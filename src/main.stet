@@ -11,6 +11,7 @@ import server/http
 import ./access { Role }
 import ./accounts
 import ./database
+import ./windows
 import ./downtime
 import ./reports
 import ./links
@@ -22,6 +23,7 @@ fn add_routes(edit router: http.Router<Text>) {
   links.add_routes(edit router)
   reports.add_routes(edit router)
   downtime.add_routes(edit router)
+  windows.add_routes(edit router)
   router.health("/healthz", () => true)
 }
 

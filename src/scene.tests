@@ -72,3 +72,16 @@ pub fn report_outage(probe: TestClient, device_id: Int, start: Str, end: Str) {
   (down_at, up_at) = ("2027-{start}:00Z", "2027-{end}:00Z")
   expect report(probe, [(device_id, "down", down_at), (device_id, "up", up_at)]).status() == 200
 }
+
+// The times are like "03-01T10:00", in 2027.
+fn times(start: Str, end: Str) -> json.Writer {
+  json.object().put("start", "2027-{start}:00Z").put("end", "2027-{end}:00Z")
+}
+
+pub fn declare(operator: TestClient, device_id: Int, start: Str, end: Str) -> Reply {
+  operator.post("/windows", times(start, end).put("device_id", device_id).finish())
+}
+
+pub fn reschedule(operator: TestClient, window_id: Int, start: Str, end: Str) -> Reply {
+  operator.put("/windows/{window_id}", times(start, end).finish())
+}

@@ -1,0 +1,107 @@
+import keys
+import tasks
+import server/scenarios { Reply, TestClient, wait }
+import server/test_db
+import ./scene { add_device, admin, declare, reschedule, signed_in, with_server }
+
+with scenarios
+with Keys, keys.KeyChecks = scene.test_keys()
+
+fn with_operator(then: fn(TestClient)) {
+  with_server(() => {
+    _ = (add_device("core", is_core: true), add_device("edge"))
+    then(signed_in("olga", :operator))
+  })
+}
+
+// What a window excuses, as in "09:01-10:00".
+fn excuses(window: Reply) -> List<Text> {
+  List.filled_by(window.int_at("excuses.size"), i => {
+    (start, end) = (window.text_at("excuses.{i}.start"), window.text_at("excuses.{i}.end"))
+    "{start[11..16]}-{end[11..16]}"
+  })
+}
+
+test "declaring, editing and canceling a window each take effect from then on" {
+  with_operator(operator => {
+    expect excuses(declare(operator, 1, "03-01T08:00", "03-01T09:10")) == ["09:01-09:10"]
+
+    wait(20m)
+    edited = reschedule(operator, 1, "03-01T07:00", "03-01T11:00")
+    expect excuses(edited) == ["09:01-09:10", "09:21-11:00"]
+    expect edited.text_at("start") == "2027-03-01T07:00:00.000Z"
+
+    wait(10m)
+    expect excuses(operator.delete("/windows/1")) == ["09:01-09:10", "09:21-09:31"]
+    shown = admin().get("/windows/1")
+    expect shown.int_at("revisions.size") == 3 and shown.int_at("revisions.2.operator_id") == 2
+  })
+}
+
+test "a window needs a device, and an end after its start" {
+  with_operator(operator => {
+    expect declare(operator, 9, "03-02T08:00", "03-02T09:00").text_at("field") == "device_id"
+    expect declare(operator, 1, "03-02T08:00", "03-02T08:00").text_at("field") == "end"
+    expect reschedule(operator, 1, "03-02T08:00", "03-02T09:00").status() == 404
+
+    for device in [1, 2] { _ = declare(operator, device, "03-02T08:00", "03-02T09:00") }
+    expect reschedule(operator, 1, "03-02T09:00", "03-02T08:00").text_at("field") == "end"
+    expect operator.get("/windows").int_at("items.size") == 2
+    expect operator.get("/windows?device_id=2").int_at("items.0.id") == 2
+  })
+}
+
+test "a window may reach from the earliest time to the latest" {
+  with_operator(operator => {
+    body = `{"device_id":1,"start":"1970-01-01T00:00:00Z","end":"9999-12-31T23:59:00Z"}`
+    expect operator.post("/windows", body).text_at("excuses.0.end") == "9999-12-31T23:59:00.000Z"
+    expect operator.post("/windows", body.replace("59:00Z", "59:01Z")).status() == 400
+  })
+}
+
+test "edits that are made at once are all kept, and one of them wins" {
+  with_operator(first => {
+    operators = [first, signed_in("omar", :operator), signed_in("oona", :operator)]
+    _ = declare(first, 1, "03-02T08:00", "03-02T09:00")
+    statuses =
+      tasks.map_index(3, i => reschedule(operators[i], 1, "03-02T08:00", "03-02T1{i}:00").status())
+    expect statuses == [200, 200, 200]
+
+    window = first.get("/windows/1")
+    expect window.int_at("revisions.size") == 4
+    expect excuses(window) == ["08:00-{window.text_at("revisions.3.end")[11..16]}"]
+  })
+}
+
+test "a retry doesn't declare a window twice, even if a reply is lost" {
+  with_operator(plain => {
+    operator = plain.with_header("idempotency-key", "k")
+    _ = simulate(only: [:lost_reply], () => declare(operator, 1, "03-02T08:00", "03-02T09:00"))
+    expect declare(operator, 1, "03-02T08:00", "03-02T09:00").status() == 201
+    expect operator.get("/windows").int_at("items.size") == 1
+  })
+}
+
+test "the database refuses to backdate, alter, delete or move a revision" {
+  with_operator(operator => {
+    _ = declare(operator, 1, "03-02T08:00", "03-02T09:00")
+    before = operator.get("/windows/1").body
+    with db.Pool = db.new_pool(), db.Db = test_db.of_scene() {
+      expect db.execute("""
+        insert into revision (window_id, operator_id, declared_at) values (1, 2, now() - interval '1s')
+        """) fails error.Error { status: 500, .. }
+      expect db.execute(
+        "update revision set starts_at = starts_at - interval '1h'"
+      ) fails error.Error { status: 500, .. }
+      expect db.execute("delete from revision") fails error.Error { status: 500, .. }
+      expect db.execute("update maintenance_window set device_id = 2") fails error.Error {
+        status: 500,
+        ..,
+      }
+
+      expect operator.get("/windows/1").body == before
+
+      expect db.execute("insert into revision (window_id, operator_id) values (1, 2)") == 1
+    }
+  })
+}
