@@ -12,7 +12,7 @@ import ./blame { Device }
 import ./evidence
 import ./inputs { Paging }
 import ./minutes
-import ./statement { Statement, Stretch }
+import ./statement { Statement, Stretch, Treatment }
 
 pub fn add_routes(edit router: http.Router<Text>) {
   // A month of a large network has millions of reports.
@@ -29,12 +29,22 @@ data Downtime is Json {
   name: Text,
   month: YearMonth,
   downtime_minutes: Int,
+  exempt_minutes: Int,
+  unexcused_minutes: Int,
+  cap_minutes: Int,
   devices: List<ShareView>,
   stretches: List<StretchView>? = none,  // A list of customers leaves these out.
 }
 
-data ShareView is Json { device_id: Int, name: Text, minutes: Int }
-data StretchView is Json { start: Moment, end: Moment, minutes: Int, device_ids: List<Int> }
+data ShareView is Json { device_id: Int, name: Text, minutes: Int, exempt_minutes: Int }
+
+data StretchView is Json {
+  start: Moment,
+  end: Moment,
+  minutes: Int,
+  device_ids: List<Int>,
+  treatment: Treatment,
+}
 
 // Postgres has no year 0, and no report is older than 1970.
 type Month = YearMonth where it.year >= 1970
@@ -84,7 +94,8 @@ fn summary(
   var devices = List<ShareView>()
   for device_id, share in statement.shares {
     name = names.get(device_id) else panic("every device that's upstream was read")
-    devices.push(ShareView { device_id, name, minutes: share })
+    exempt_minutes = statement.exempt_shares.get(device_id) else 0
+    devices.push(ShareView { device_id, name, minutes: share, exempt_minutes })
   }
 
   devices.sort_by(device => (-device.minutes, device.device_id))
@@ -92,7 +103,10 @@ fn summary(
     customer_id: customer.id,
     name: customer.name,
     month,
-    downtime_minutes: statement.downtime(),
+    downtime_minutes: statement.downtime,
+    exempt_minutes: statement.exempt,
+    unexcused_minutes: statement.downtime - statement.exempt,
+    cap_minutes: statement.cap,
     devices,
   }
 }
@@ -103,5 +117,6 @@ fn view_of(stretch: Stretch) -> StretchView {
     end: minutes.start_of(stretch.span.end),
     minutes: stretch.span.size(),
     device_ids: stretch.causes,
+    treatment: stretch.treatment,
   }
 }

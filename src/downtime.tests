@@ -1,6 +1,6 @@
 import keys
-import server/scenarios { Reply, TestClient }
-import ./scene { admin, report, report_outage, signed_in, with_server }
+import server/scenarios { Reply, TestClient, wait }
+import ./scene { admin, declare, report, report_outage, signed_in, with_server }
 
 with scenarios
 with Keys, keys.KeyChecks = scene.test_keys()
@@ -19,7 +19,7 @@ test "late reports move the blame upstream, but only while both paths were lost"
     report_outage(probe, 4, "02-10T10:00", "02-10T11:00")
     report_outage(probe, 2, "02-10T09:00", "02-10T10:50")
     expect downtime_in("2027-02").json_at("devices")
-      == `[{"device_id":4,"name":"edge","minutes":60}]`
+      == `[{"device_id":4,"name":"edge","minutes":60,"exempt_minutes":0}]`
 
     report_outage(probe, 3, "02-10T10:30", "02-10T12:00")
     february = downtime_in("2027-02")
@@ -79,5 +79,55 @@ test "an unknown customer or month isn't found" {
   with_diamond(_ => {
     expect admin().get("/customers/2/downtime/2027-02").status() == 404
     for month in ["2027-13", "0000-01", "february"] { expect downtime_in(month).status() == 404 }
+  })
+}
+
+// Each stretch of the first of March, as in "09:01-10:00 exempt".
+fn stretches() -> List<Text> {
+  march = downtime_in("2027-03")
+  List.filled_by(march.int_at("stretches.size"), i => {
+    (start, end) = (march.text_at("stretches.{i}.start"), march.text_at("stretches.{i}.end"))
+    "{start[11..16]}-{end[11..16]} {march.text_at("stretches.{i}.treatment")}"
+  })
+}
+
+test "no window or edit excuses the past, or takes back what it excused" {
+  with_diamond(probe => {
+    operator = signed_in("olga", :operator)
+    _ = report(probe, [(4, "down", "2027-03-01T08:30:00Z")])
+    _ = declare(operator, 4, "03-01T08:00", "03-01T09:10")
+    wait(20m)
+    before = stretches()
+    expect before == ["08:30-09:01 unplanned", "09:01-09:10 exempt", "09:10-09:20 unplanned"]
+
+    _ = scene.reschedule(operator, 1, "03-01T08:00", "03-01T12:00")
+    expect stretches() == before
+
+    wait(10m)
+    _ = operator.delete("/windows/1")
+    wait(10m)
+    expect stretches()[1..] == [
+      "09:01-09:10 exempt",
+      "09:10-09:21 unplanned",
+      "09:21-09:31 exempt",
+      "09:31-09:40 unplanned",
+    ]
+  })
+}
+
+test "a window excuses only the downtime that's blamed on its device" {
+  with_diamond(probe => {
+    operator = signed_in("olga", :operator)
+    for device in [1, 2] { _ = declare(operator, device, "03-01T09:05", "03-01T09:15") }
+    _ = declare(operator, 4, "03-01T09:15", "03-01T09:20")
+    wait(30m)
+    report_outage(probe, 1, "03-01T09:05", "03-01T09:10")
+    for device in [2, 3, 4] { report_outage(probe, device, "03-01T09:05", "03-01T09:20") }
+
+    expect stretches() == ["09:05-09:10 exempt", "09:10-09:20 unplanned"]
+    march = downtime_in("2027-03")
+    expect march.int_at("exempt_minutes") == 5 and march.int_at("unexcused_minutes") == 10
+    expect march.json_at("devices.0")
+      == `{"device_id":1,"name":"core","minutes":5,"exempt_minutes":5}`
   })
 }

@@ -7,6 +7,9 @@ import ./database
 import ./health { Outages, Report, Watch }
 import ./history { DatedLink, History, Line }
 import ./minutes { Span }
+import ./windows
+
+const cap_minutes = 240
 
 pub data Evidence { history: History, device_names: Map<Device, Text> }
 
@@ -51,6 +54,8 @@ pub fn gather(reader: Reader, edit tx: Tx, customer_ids: [Int], month: Span) -> 
       lines.filter(row => row.downstream_id == id).filter_map(row => row.as_line(month))
     }),
     outages,
+    schedule: windows.schedule(reader, edit tx, device_ids, month),
+    cap: cap_minutes,
   }
 
   Evidence { history, device_names: Map.of(devices, device => (device.id, device.name)) }

@@ -1,6 +1,7 @@
 // Replays a period of the network's history, to make its customers' statements.
 import ./blame { Device, Link, Network }
 import ./health { Outages }
+import ./maintenance { Schedule }
 import ./minutes { Minute, Span }
 import ./statement { Statement }
 
@@ -15,15 +16,18 @@ pub data History {
   links: List<DatedLink>,
   lines: List<List<Line>>,  // for each customer
   outages: Map<Device, Outages>,
+  schedule: Schedule,
+  cap: Size,
 }
 
 // Returns a statement for each customer, in the order of `lines`. They're made together, since most
 // of the work is finding what the core can reach, which is the same for all of them.
 pub fn History.statements(self) -> List<Statement> {
-  var statements = @lines.map(_ => Statement(@period))
+  var statements = @lines.map(_ => Statement(@period, @schedule, @cap))
   rewirings =
     @links.map(dated => dated.span) + @lines.flat_map(lines => lines.map(line => line.span))
   events = @outages.values().flat_map(outages => outages.spans)
+    + @schedule.by_device.values().flat_map(spans => spans)
 
   for era in @period.cut_by(rewirings) {
     network = @network_at(era.start)

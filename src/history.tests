@@ -32,6 +32,8 @@ fn history_of(world: World) -> History {
       wires.map(wire => Line { device: wire.upstream, span: span_of(wire) })
     }),
     outages: Map.of(world.reports, said => (said.device, outages_of(world, said.device))),
+    schedule: Schedule {},
+    cap: 0,
   }
 }
 

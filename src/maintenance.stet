@@ -1,5 +1,6 @@
 // Which minutes a maintenance window excuses. A window is a list of revisions that only grows, and
 // each minute is judged by the revision that was in force when the minute began.
+import ./blame { Device }
 import ./minutes { Minute, Span }
 
 pub data Plan { start: Moment, end: Moment } where start < end
@@ -71,4 +72,26 @@ pub proof fn an_edit_leaves_the_past(
   require after == before + [change], not is_from(minute, change.declared_at)
 
   claim is_among(minute, excused_spans(after)) == is_among(minute, excused_spans(before))
+}
+
+// What each device's windows excuse. The spans may overlap.
+pub data Schedule { by_device: Map<Device, List<Span>> = Map() }
+
+// Whether every one of `devices` is under maintenance in every minute of `span`.
+pub spec fn Schedule.is_planned(self, span: Span, devices: [Device]) -> Bool {
+  every device in devices {
+    every minute in span.start..span.end {
+      @by_device.get(device) is some(spans) and is_among(minute, spans)
+    }
+  }
+}
+
+// Whether each of `devices` has a window that holds all of `span`.
+pub fn Schedule.covers(self, span: Span, devices: [Device]) -> Bool {
+  claim if result { @is_planned(span, devices) }
+
+  devices.all(device => {
+    @by_device.get(device) is some(spans)
+      and spans.any(held => held.start <= span.start and span.end <= held.end)
+  })
 }

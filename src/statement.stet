@@ -1,13 +1,37 @@
-// One customer's downtime in a period: its stretches, and each device's share of it.
+// One customer's downtime in a period: its stretches, each device's share of it, and how much of it
+// is exempt as maintenance.
+import json { Json }
 import ./blame { Device }
-import ./minutes { Minute, Span }
+import ./maintenance { Schedule }
+import ./minutes { Span }
 
-pub data Stretch { span: Span, causes: List<Device> }
+// `over_cap` is planned work that came after the cap was used up.
+pub type Treatment = unplanned | exempt | over_cap
+pub Treatment is Json
+
+pub data Stretch { span: Span, causes: List<Device>, treatment: Treatment }
+
+pub spec fn total_minutes(stretches: [Stretch]) -> Int {
+  stretches.sum(stretch => stretch.span.end - stretch.span.start)
+}
+
+pub spec fn exempt_minutes(stretches: [Stretch]) -> Int {
+  stretches.sum(stretch => if stretch.treatment == :exempt {
+    stretch.span.end - stretch.span.start
+  } else {
+    0
+  })
+}
 
 pub type Statement {
   pub readonly period: Span,
+  pub readonly schedule: read Schedule,
+  pub readonly cap: Size,
   pub readonly stretches: List<Stretch> = [],
-  pub readonly shares: Map<Device, Int> = Map(),  // in minutes
+  pub readonly downtime: Int = 0,
+  pub readonly exempt: Int = 0,                   // This is part of the downtime.
+  pub readonly shares: Map<Device, Int> = Map(),  // of the downtime
+  pub readonly exempt_shares: Map<Device, Int> = Map(),
 }
   // No minute is counted twice, or in another period.
   claim every i in 0..@stretches.size {
@@ -18,31 +42,70 @@ pub type Statement {
     @period.start <= stretch.span.start and stretch.span.end <= @period.end
   }
 
-  // The shares add up to the downtime.
-  claim @shares.values().sum() == @stretches.sum(stretch => stretch.span.end - stretch.span.start)
+  // The stretches add up to the totals, and so do the shares.
+  claim @downtime == total_minutes(@stretches) and @downtime == @shares.values().sum()
+  claim @exempt == exempt_minutes(@stretches) and @exempt == @exempt_shares.values().sum()
 
-pub fn Statement.new(period: Span) -> Statement { Statement { period } }
+  // The cap is never exceeded, and planned work is only charged once the cap is used up.
+  claim 0 <= @exempt <= @cap and @exempt <= @downtime
+  claim every stretch in @stretches {
+    if stretch.treatment == :over_cap { @exempt == @cap }
+  }
 
-pub fn Statement.downtime(self) -> Int {
-  claim result == @shares.values().sum()
+  // A minute is never exempt if any device that caused it wasn't under maintenance then.
+  claim every stretch in @stretches {
+    if stretch.treatment == :exempt { @schedule.is_planned(stretch.span, stretch.causes) }
+  }
 
-  @stretches.sum(stretch => stretch.span.end - stretch.span.start)
+pub fn Statement.new(period: Span, schedule: Schedule, cap: Size) -> Statement {
+  claim result.period == period and result.cap == cap and identical(result.schedule, schedule)
+
+  Statement { period, schedule, cap }
 }
 
-// Counts `span` as downtime. Spans have to come in order of time.
+// Counts `span` as downtime. Spans have to come in order of time, so the earliest planned minutes
+// use up the cap. A span that reaches past the edge of a window counts as unplanned, so cut it
+// there.
 pub fn Statement.add(edit self, span: Span, causes: [Device]) {
   require not causes.is_empty(), @period.start <= span.start, span.end <= @period.end
   require if @stretches.last() is some(last) { last.span.end <= span.start }
 
-  claim @shares.values().sum() == (old @shares).values().sum() + span.end - span.start
+  claim @downtime == old @downtime + span.end - span.start
+  claim if @schedule.covers(span, causes) {
+    @exempt == min(old @exempt + span.end - span.start, @cap)
+  }
 
+  claim @cap == old @cap and @period == old @period and identical(@schedule, old @schedule)
+
+  if not @schedule.covers(span, causes) { return @append(span, causes, :unplanned) }
+
+  cap_reached = span.start + min(span.size(), @cap - @exempt)
+  if Span.of(span.start, cap_reached) is some(within) { @append(within, causes, :exempt) }
+  if Span.of(cap_reached, span.end) is some(beyond) { @append(beyond, causes, :over_cap) }
+}
+
+fn Statement.append(edit self, span: Span, causes: [Device], treatment: Treatment) {
+  proved require not causes.is_empty(), @period.start <= span.start, span.end <= @period.end
+  proved require if @stretches.last() is some(last) { last.span.end <= span.start }
+  proved require if treatment == :over_cap { @exempt == @cap }
+  proved require if treatment == :exempt {
+    @schedule.is_planned(span, causes) and @exempt + span.end - span.start <= @cap
+  }
+
+  @downtime += span.size()
   share_out(edit @shares, span, causes)
+  if treatment == :exempt {
+    @exempt += span.size()
+    share_out(edit @exempt_shares, span, causes)
+  }
+
   if edit @stretches.last() is some(last)
       and last.span.end == span.start
-      and last.causes == causes {
+      and last.causes == causes
+      and last.treatment == treatment {
     last.span.end = span.end
   } else {
-    @stretches.push(Stretch { span, causes })
+    @stretches.push(Stretch { span, causes, treatment })
   }
 }
 

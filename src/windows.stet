@@ -9,7 +9,7 @@ import server/row
 import server/verbs { Verbs }
 import ./access { Operator, Reader }
 import ./inputs { Paging, Time }
-import ./maintenance { Plan, Revision }
+import ./maintenance { Plan, Revision, Schedule }
 import ./minutes { Span }
 
 pub fn add_routes(edit router: http.Router<Text>) {
@@ -101,6 +101,24 @@ fn Revisions.excused_by(self, window: Window) -> List<Span> {
 
     Revision { declared_at: stored.declared_at, plan }
   }))
+}
+
+// What the windows of `devices` excuse in `period`.
+pub fn schedule(reader: Reader, edit tx: Tx, devices: [Int], period: Span) -> Schedule {
+  (start, end) = (minutes.start_of(period.start), minutes.start_of(period.end))
+  windows = tx.all<Window>("""
+    select * from {access.windows(reader)} where device_id = any({devices}) and exists (
+      select 1 from {access.revisions(reader)}
+      where window_id = maintenance_window.id and starts_at < {end} and ends_at > {start})
+    """)
+
+  revisions = revisions_of(reader, edit tx, windows)
+  var by_device = Map<Int, List<Span>>()
+  for window in windows {
+    by_device.get_or_insert(window.device_id, []).append(revisions.excused_by(window))
+  }
+
+  Schedule { by_device }
 }
 
 // A window that's canceled, and the revision that canceled it, have no start or end.
