@@ -144,3 +144,9 @@ pub fn revisions(_: Reader) -> sql.Rows<Revisions> { Revisions.rows().read_only(
 pub fn own_revisions(operator: Operator) -> sql.Writable<Revisions, sql.Everyone> {
   Revisions.rows().restrict_to("operator_id = {operator.id}")
 }
+
+pub type Caps {}
+Caps is tables.Shared { name = "cap" }
+
+pub fn caps(_: Reader) -> sql.Rows<Caps> { Caps.rows().read_only() }
+pub fn caps_to_edit(_: Admin) -> sql.Writable<Caps, sql.Everyone> { Caps.rows() }

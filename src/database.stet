@@ -86,6 +86,16 @@ pub Migrations is db.Schema {
     db_rules.on_update("revision_is_final", "revision", "false"),
     db_rules.on_delete("revision_is_kept", "revision", "false"),
     db_rules.on_update("window_keeps_its_device", "maintenance_window", "false"),
+    // Months are written as in 2027-03, so they sort as text. The first row is the default.
+    db.step(
+      "create_cap",
+      """
+        create table cap (
+          month text collate "C" primary key,
+          minutes integer not null check (minutes >= 0));
+        insert into cap (month, minutes) values ('1970-01', 240)
+        """,
+    ),
   ]
 }
 

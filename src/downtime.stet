@@ -10,7 +10,7 @@ import server/verbs { Verbs }
 import ./access { Reader }
 import ./blame { Device }
 import ./evidence
-import ./inputs { Paging }
+import ./inputs { Month, Paging }
 import ./minutes
 import ./statement { Statement, Stretch, Treatment }
 
@@ -46,13 +46,10 @@ data StretchView is Json {
   treatment: Treatment,
 }
 
-// Postgres has no year 0, and no report is older than 1970.
-type Month = YearMonth where it.year >= 1970
-
 fn show_customer(reader: Reader, request: http.Request, id: Int, month: Month) -> Downtime {
   (customer, found) = db.snapshot(tx => {
     row = error.found(tx.find<Customer>(access.customers(reader), id))
-    (row, evidence.gather(reader, edit tx, [id], minutes.of_month(month)))
+    (row, evidence.gather(reader, edit tx, [id], month))
   })
 
   request.compute(() => {
@@ -71,7 +68,7 @@ fn list_customers(
   (page, found) = db.snapshot(tx => {
     rows = tx.page<Customer>(access.customers(reader), "id", paging.page())
     ids = rows.items.map(customer => customer.id)
-    (rows, evidence.gather(reader, edit tx, ids, minutes.of_month(month)))
+    (rows, evidence.gather(reader, edit tx, ids, month))
   })
 
   items = request.compute(() => {

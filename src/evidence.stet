@@ -3,13 +3,13 @@ import sql { Row }
 import server/db { Tx }
 import ./access { Reader }
 import ./blame { Device, Link }
+import ./caps
 import ./database
 import ./health { Outages, Report, Watch }
 import ./history { DatedLink, History, Line }
+import ./inputs { Month }
 import ./minutes { Span }
 import ./windows
-
-const cap_minutes = 240
 
 pub data Evidence { history: History, device_names: Map<Device, Text> }
 
@@ -17,8 +17,9 @@ pub data Evidence { history: History, device_names: Map<Device, Text> }
 data LinkRow is Row { upstream_id: Int, downstream_id: Int, since: Moment, until: Moment? }
 data DeviceRow is Row { id: Int, name: Text, is_core: Bool }
 
-pub fn gather(reader: Reader, edit tx: Tx, customer_ids: [Int], month: Span) -> Evidence {
-  (start, end) = (minutes.start_of(month.start), minutes.start_of(month.end))
+pub fn gather(reader: Reader, edit tx: Tx, customer_ids: [Int], month: Month) -> Evidence {
+  period = minutes.of_month(month)
+  (start, end) = (minutes.start_of(period.start), minutes.start_of(period.end))
   in_use = access.links(reader).where("since < {end} and (until is null or until > {start})")
   lines = tx.all<LinkRow>("""
     select upstream_id, customer_id as downstream_id, since, until from {in_use}
@@ -42,32 +43,32 @@ pub fn gather(reader: Reader, edit tx: Tx, customer_ids: [Int], month: Span) -> 
 
   // A device that's down now isn't taken to stay down for the rest of the month.
   var outages = Map<Device, Outages>()
-  if month.elapsed(database.now(edit tx)) is some(elapsed) {
+  if period.elapsed(database.now(edit tx)) is some(elapsed) {
     for id in device_ids { outages[id] = outages_of(reader, edit tx, id, elapsed) }
   }
 
   history = History {
-    period: month,
+    period,
     cores: devices.filter(device => device.is_core).map(device => device.id),
-    links: links.filter_map(row => row.as_link(month)),
+    links: links.filter_map(row => row.as_link(period)),
     lines: customer_ids.map(id => {
-      lines.filter(row => row.downstream_id == id).filter_map(row => row.as_line(month))
+      lines.filter(row => row.downstream_id == id).filter_map(row => row.as_line(period))
     }),
     outages,
-    schedule: windows.schedule(reader, edit tx, device_ids, month),
-    cap: cap_minutes,
+    schedule: windows.schedule(reader, edit tx, device_ids, period),
+    cap: caps.in_month(reader, edit tx, month),
   }
 
   Evidence { history, device_names: Map.of(devices, device => (device.id, device.name)) }
 }
 
-fn LinkRow.as_link(self, month: Span) -> DatedLink? {
+fn LinkRow.as_link(self, period: Span) -> DatedLink? {
   link = Link { upstream: @upstream_id, downstream: @downstream_id }
-  DatedLink { link, span: try month.between(@since, @until) }
+  DatedLink { link, span: try period.between(@since, @until) }
 }
 
-fn LinkRow.as_line(self, month: Span) -> Line? {
-  Line { device: @upstream_id, span: try month.between(@since, @until) }
+fn LinkRow.as_line(self, period: Span) -> Line? {
+  Line { device: @upstream_id, span: try period.between(@since, @until) }
 }
 
 const reports_per_read = 10_000

@@ -11,6 +11,7 @@ import server/http
 import ./access { Role }
 import ./accounts
 import ./database
+import ./caps
 import ./windows
 import ./downtime
 import ./reports
@@ -24,6 +25,7 @@ fn add_routes(edit router: http.Router<Text>) {
   reports.add_routes(edit router)
   downtime.add_routes(edit router)
   windows.add_routes(edit router)
+  caps.add_routes(edit router)
   router.health("/healthz", () => true)
 }
 
