@@ -1,5 +1,5 @@
 import random
-import ./model { Said, Wire, World }
+import ./model { DownMinute, Notice, Said, Wire, World }
 
 const period = Span { start: 2, end: 30 }
 
@@ -14,6 +14,20 @@ fn outages_of(world: World, device: Device) -> Outages {
   }
 
   watch.finish()
+}
+
+// Each device has one window.
+fn schedule_of(world: World) -> Schedule {
+  var schedule = Schedule {}
+  for device, notices in world.notices.group_by(notice => notice.device) {
+    schedule.by_device[device] = maintenance.excused_spans(notices.map(notice => {
+      (start, end) = (Moment.from_seconds(notice.start), Moment.from_seconds(notice.end))
+      plan = if start < end { maintenance.Plan { start, end } } else { none }
+      maintenance.Revision { declared_at: Moment.from_seconds(notice.declared), plan }
+    }))
+  }
+
+  schedule
 }
 
 // The customers are 0 and 1.
@@ -32,8 +46,8 @@ fn history_of(world: World) -> History {
       wires.map(wire => Line { device: wire.upstream, span: span_of(wire) })
     }),
     outages: Map.of(world.reports, said => (said.device, outages_of(world, said.device))),
-    schedule: Schedule {},
-    cap: 0,
+    schedule: schedule_of(world),
+    cap: world.cap,
   }
 }
 
@@ -94,20 +108,28 @@ fn random_world(seed: u64) -> World {
     world.reports.push(Said { device, probe, at: 30 * rng.below(60), is_down: rng.below(2) == 0 })
   }
 
+  world.cap = rng.below(20)
+  for _ in 0..rng.below(12) {
+    (device, start) = (1 + rng.below(6), 30 * rng.below(30))
+    end = start + 30 * rng.below(40)
+    world.notices.push(Notice { window: device, device, declared: 30 * rng.below(40), start, end })
+  }
+
   world
 }
 
 test "statements agree with the model" (seed: u64) {
   world = random_world(seed)
   for customer, statement in history_of(world).statements() {
-    var shares = Map<Int, Int>()
-    for minute in period.start..period.end {
-      causes = world.causes(customer, minute)
-      stretch = statement.stretches.first_where(stretch => stretch.span.has(minute))
-      expect (stretch?.causes else []) == causes
-      if not causes.is_empty() { shares.increment(causes[minute % causes.size]) }
+    var down = List<DownMinute>()
+    for stretch in statement.stretches {
+      for minute in stretch.span.start..stretch.span.end {
+        down.push(DownMinute { minute, causes: stretch.causes, treatment: stretch.treatment.name })
+      }
     }
 
-    expect statement.shares == shares
+    expected = world.outcome(customer, period.start, period.end)
+    expect down == expected.minutes
+    expect statement.shares == expected.shares and statement.exempt_shares == expected.exempt_shares
   }
 }

@@ -32,11 +32,16 @@ pub data Wire { upstream: Int, downstream: Int, since: Int, until: Int }
 
 fn Wire.is_in_use(self, minute: Int) -> Bool { @since <= 60 * minute < @until }
 
+// One version of a window. A canceled one ends when it starts.
+pub data Notice { window: Int, device: Int, declared: Int, start: Int, end: Int }
+
 pub data World {
   cores: List<Int>,
   links: List<Wire> = [],
   lines: List<Wire> = [],  // Each of these leads to a customer.
   reports: List<Said> = [],
+  notices: List<Notice> = [],  // in the order that they were given
+  cap: Int = 0,
 }
 
 // Every path without a loop that leads from the core to the start of `tail`, followed by the rest.
@@ -76,4 +81,52 @@ pub fn World.causes(self, customer: Int, minute: Int) -> List<Int> {
   })
 
   Set.of(own).keys().sorted()
+}
+
+fn World.is_under_maintenance(self, device: Int, minute: Int) -> Bool {
+  var in_force = Map<Int, Notice>()
+  for notice in @notices {
+    if notice.device == device and notice.declared <= 60 * minute {
+      in_force[notice.window] = notice
+    }
+  }
+
+  in_force.any((_, notice) => notice.start <= 60 * minute < notice.end)
+}
+
+pub data DownMinute { minute: Int, causes: List<Int>, treatment: Text }
+
+pub data Outcome {
+  minutes: List<DownMinute> = [],
+  shares: Map<Int, Int> = Map(),
+  exempt_shares: Map<Int, Int> = Map(),
+}
+
+// What a customer's statement should say of the minutes from `start` up to `end`.
+pub fn World.outcome(self, customer: Int, start: Int, end: Int) -> Outcome {
+  var outcome = Outcome {}, cap_left = @cap
+  for minute in start..end {
+    causes = @causes(customer, minute)
+    if causes.is_empty() { continue }
+
+    is_planned = causes.all(device => @is_under_maintenance(device, minute))
+    treatment = if not is_planned {
+      "unplanned"
+    } else if cap_left > 0 {
+      "exempt"
+    } else {
+      "over_cap"
+    }
+
+    outcome.minutes.push(DownMinute { minute, causes, treatment })
+
+    charged = causes[minute % causes.size]
+    outcome.shares.increment(charged)
+    if treatment == "exempt" {
+      outcome.exempt_shares.increment(charged)
+      cap_left -= 1
+    }
+  }
+
+  outcome
 }

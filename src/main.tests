@@ -1,0 +1,132 @@
+// Tests of the whole service.
+import json
+import random
+import tasks
+import time
+import server/scenarios { Reply, TestClient, wait }
+import ./model { DownMinute, Notice, Outcome, Said, Wire, World }
+import ./scene { admin, signed_in, with_server }
+
+with scenarios
+with Keys, keys.KeyChecks = scene.test_keys()
+
+// ## The server against the model
+
+// 2027-03-01T09:00Z, in seconds. Each step of a run happens just after a whole minute.
+const scene_start = 1_803_891_600
+const never_ends = 2 * scene_start
+
+fn stamp(second: Int) -> Text { time.format(Moment.from_seconds(second)) }
+
+fn minute_of(text: Str) -> Int { (time.parse(text) else panic("a time")).seconds() / 60 }
+
+// What `scene.add_diamond` makes.
+fn diamond() -> World {
+  wires = [(1, 2), (1, 3), (2, 4), (3, 4), (4, 1)].map(((upstream, downstream)) => {
+    Wire { upstream, downstream, since: 0, until: never_ends }
+  })
+
+  World { cores: [1], links: wires[..4], lines: wires[4..] }
+}
+
+fn outcome_in(reply: Reply) -> Outcome {
+  var outcome = Outcome {}
+  for i in 0..reply.int_at("stretches.size") {
+    at = "stretches.{i}"
+    causes = json.decode<List<Int>>(reply.json_at("{at}.device_ids"))
+    for minute in minute_of(reply.text_at("{at}.start"))..minute_of(reply.text_at("{at}.end")) {
+      outcome.minutes.push(DownMinute {
+        minute,
+        causes,
+        treatment: reply.text_at("{at}.treatment"),
+      })
+    }
+  }
+
+  for i in 0..reply.int_at("devices.size") {
+    (device, exempt) =
+      (reply.int_at("devices.{i}.device_id"), reply.int_at("devices.{i}.exempt_minutes"))
+    outcome.shares[device] = reply.int_at("devices.{i}.minutes")
+    if exempt > 0 { outcome.exempt_shares[device] = exempt }
+  }
+
+  outcome
+}
+
+fn send_reports(edit world: World, edit rng: random.Rng, probes: [TestClient], now: Int) {
+  var reports = List<Said>()
+  for probe in 0..probes.size {
+    at = now - 30 * rng.below(20)
+    reports.push(Said { device: 1 + rng.below(4), probe, at, is_down: rng.below(2) == 0 })
+  }
+
+  statuses = tasks.map(reports, said => {
+    status = if said.is_down { "down" } else { "up" }
+    scene.report(probes[said.probe], [(said.device, status, stamp(said.at))]).status()
+  })
+
+  expect statuses.all(status => status == 200)
+  world.reports.append(reports)
+}
+
+// Declares a window, or edits or cancels an earlier one.
+fn send_notice(edit world: World, edit rng: random.Rng, operator: TestClient, now: Int) {
+  start = now + 30 * (rng.below(30) - 20)
+  var end = start + 30 * (1 + rng.below(60))
+  times = json.object().put("start", stamp(start)).put("end", stamp(end))
+
+  window = if rng.below(2) == 0 and rng.choice(world.notices) is some(earlier) {
+    if rng.below(4) == 0 {
+      end = start
+      operator.delete("/windows/{earlier.window}")
+    } else {
+      operator.put("/windows/{earlier.window}", times.finish())
+    }
+  } else {
+    operator.post("/windows", times.put("device_id", 1 + rng.below(4)).finish())
+  }
+
+  (id, device) = (window.int_at("id"), window.int_at("device_id"))
+  world.notices.push(Notice { window: id, device, declared: now + 1, start, end })
+}
+
+// Records a link that was in use for a while, and that the diamond doesn't have.
+fn send_link(edit world: World, edit rng: random.Rng, now: Int) {
+  (upstream, downstream) = [(1, 4), (2, 3), (4, 2), (3, 1)][rng.below(4)]
+  since = now - 30 * rng.below(20)
+  wire = Wire { upstream, downstream, since, until: since + 30 * rng.below(20) }
+  is_line = downstream == 1
+  id = scene.add_link(
+    upstream,
+    if is_line { "customer_id" } else { "device_id" },
+    downstream,
+    stamp(since),
+  )
+  expect admin().delete("/links/{id}?at={stamp(wire.until)}").status() == 200
+  if is_line { world.lines.push(wire) } else { world.links.push(wire) }
+}
+
+test "the server agrees with the model" (seed: u64) {
+  set_time_limit(120s)
+  with_server(() => {
+    var rng = random.new(seed), world = World { ..diamond(), cap: 6 }, now = scene_start
+    scene.add_diamond()
+    _ = admin().put("/caps/2027-03", `{"minutes":6}`)
+    probes = [signed_in("pip", :probe), signed_in("pam", :probe)]
+    operator = signed_in("olga", :operator)
+
+    for _ in 0..8 {
+      send_reports(edit world, edit rng, probes, now)
+      send_notice(edit world, edit rng, operator, now)
+      if rng.below(3) == 0 { send_link(edit world, edit rng, now) }
+      wait(3m)
+      now += 180
+
+      reply = operator.get("/customers/1/downtime/2027-03")
+      expected = world.outcome(1, scene_start / 60 - 10, now / 60)
+      expect outcome_in(reply) == expected
+      expect reply.int_at("downtime_minutes") == expected.minutes.size
+      expect reply.int_at("exempt_minutes") == expected.exempt_shares.values().sum()
+    }
+  })
+}
