@@ -1,0 +1,74 @@
+import server/access_test { Customer }
+import server/scenarios { anonymous }
+import ./scene { admin, signed_in, with_server }
+
+with scenarios
+with Keys, keys.KeyChecks = scene.test_keys()
+
+const times: Str = `"start":"2027-03-02T08:00:00Z","end":"2027-03-02T09:00:00Z"`
+const readers: List<Role> = [:operator, :admin]
+
+// A request that works for each route, and the roles that may send it.
+const requests: List<(Text, Text, Text, List<Role>)> = [
+  ("POST", "/accounts", `{"name":"new","role":"probe"}`, [:admin]),
+  ("GET", "/accounts", "", [:admin]),
+  ("POST", "/accounts/4/token", "", [:admin]),
+  ("DELETE", "/accounts/4/token", "", [:admin]),
+  ("POST", "/devices", `{"name":"new"}`, [:admin]),
+  ("GET", "/devices", "", readers),
+  ("POST", "/customers", `{"name":"new"}`, [:admin]),
+  ("GET", "/customers", "", readers),
+  ("POST", "/links", `{"upstream_id":1,"device_id":4}`, [:admin]),
+  ("DELETE", "/links/1", "", [:admin]),
+  ("GET", "/links", "", readers),
+  ("PUT", "/caps/2027-03", `{"minutes":5}`, [:admin]),
+  ("GET", "/caps", "", readers),
+  ("POST", "/reports", `{"reports":[]}`, [:probe]),
+  ("GET", "/devices/1/reports", "", readers),
+  ("POST", "/windows", "\{\"device_id\":1,{times}}", [:operator]),
+  ("PUT", "/windows/1", "\{{times}}", [:operator]),
+  ("DELETE", "/windows/1", "", [:operator]),
+  ("GET", "/windows/1", "", readers),
+  ("GET", "/windows", "", readers),
+  ("GET", "/customers/1/downtime/2027-03", "", readers),
+  ("GET", "/downtime/2027-03", "", readers),
+]
+
+test "each route is for its own roles alone" {
+  with_server(() => {
+    scene.add_diamond()
+    clients = [signed_in("pip", :probe), signed_in("olga", :operator), admin()]
+    for (method, path, body, roles) in requests {
+      expect anonymous().call(method, path, body).status() == 401
+      for role in Role.all {
+        status = clients[Int(role)].call(method, path, body).status()
+        expect if roles.has(role) { 200 <= status < 300 } else { status == 403 }
+      }
+    }
+  })
+}
+
+fn set_up_team(name: Str) -> Customer {
+  (probe, operator) = (signed_in("{name} probe", :probe), signed_in("{name} operator", :operator))
+  device = scene.add_device(name, is_core: true)
+  _ = scene.add_link(device, "customer_id", scene.add_customer(name))
+  _ = scene.add_link(device, "device_id", scene.add_device("{name} edge"))
+  _ = scene.declare(operator, device, "03-02T08:00", "03-02T09:00")
+  _ = admin().put("/caps/2027-03", `{"minutes":5}`)
+  scene.report_outage(probe, device, "02-10T10:00", "02-10T11:00")
+  for path in ["/downtime/2027-02", "/customers/1/downtime/2027-02"] { _ = operator.get(path) }
+
+  Customer {
+    people: [admin(), operator, probe],
+    refused: [
+      (probe, "/* except /reports /healthz"),
+      (operator, "POST PUT PATCH DELETE /* except /windows/*"),
+    ],
+  }
+}
+
+// This finds each route by itself, so it covers one that's missing from the list above.
+test "a probe can only report, and an operator can only change windows" {
+  set_time_limit(5m)
+  access_test.run(with_server, set_up_team, [:shared("/*")])
+}
