@@ -53,11 +53,15 @@ fn show_customer(reader: Reader, request: http.Request, id: Int, month: Month) -
   })
 
   request.compute(() => {
-    statements = found.history.statements()
+    statements = found.history.statements([id])
     stretches = statements[0].stretches.map(view_of)
     Downtime { ..summary(customer, month, statements[0], found.device_names), stretches }
   })
 }
+
+// A statement can have a stretch for every minute, and a whole page of those is more than a
+// request's memory.
+const statements_at_once = 20
 
 fn list_customers(
   reader: Reader,
@@ -71,13 +75,13 @@ fn list_customers(
     (rows, evidence.gather(reader, edit tx, ids, month))
   })
 
-  items = request.compute(() => {
-    statements = found.history.statements()
+  items = request.compute(() => page.items.chunks(statements_at_once).list().flat_map(customers => {
+    statements = found.history.statements(customers.map(customer => customer.id))
     List.filled_by(
-      page.items.size,
-      i => summary(page.items[i], month, statements[i], found.device_names),
+      customers.size,
+      i => summary(customers[i], month, statements[i], found.device_names),
     )
-  })
+  }))
 
   Page { items, next: page.next }
 }

@@ -51,9 +51,7 @@ pub fn gather(reader: Reader, edit tx: Tx, customer_ids: [Int], month: Month) ->
     period,
     cores: devices.filter(device => device.is_core).map(device => device.id),
     links: links.filter_map(row => row.as_link(period)),
-    lines: customer_ids.map(id => {
-      lines.filter(row => row.downstream_id == id).filter_map(row => row.as_line(period))
-    }),
+    lines: lines.filter_map(row => row.as_line(period)),
     outages,
     schedule: windows.schedule(reader, edit tx, device_ids, period),
     cap: caps.in_month(reader, edit tx, month),
@@ -68,7 +66,7 @@ fn LinkRow.as_link(self, period: Span) -> DatedLink? {
 }
 
 fn LinkRow.as_line(self, period: Span) -> Line? {
-  Line { device: @upstream_id, span: try period.between(@since, @until) }
+  Line { customer: @downstream_id, device: @upstream_id, span: try period.between(@since, @until) }
 }
 
 const reports_per_read = 10_000

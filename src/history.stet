@@ -8,38 +8,37 @@ import ./statement { Statement }
 pub data DatedLink { link: Link, span: Span }
 
 // A link from a device to a customer.
-pub data Line { device: Device, span: Span }
+pub data Line { customer: Int, device: Device, span: Span }
 
 pub data History {
   period: Span,
   cores: List<Device>,
   links: List<DatedLink>,
-  lines: List<List<Line>>,  // for each customer
+  lines: List<Line>,
   outages: Map<Device, Outages>,
   schedule: Schedule,
   cap: Size,
 }
 
-// Returns a statement for each customer, in the order of `lines`. They're made together, since most
-// of the work is finding what the core can reach, which is the same for all of them.
-pub fn History.statements(self) -> List<Statement> {
-  var statements = @lines.map(_ => Statement(@period, @schedule, @cap))
-  rewirings =
-    @links.map(dated => dated.span) + @lines.flat_map(lines => lines.map(line => line.span))
+// Returns a statement for each of `customers`, in that order. They're made together, since much of
+// the work is finding what the core can reach, which is the same for all of them.
+pub fn History.statements(self, customers: [Int]) -> List<Statement> {
+  var statements = customers.map(_ => Statement(@period, @schedule, @cap))
+  rewirings = @links.map(dated => dated.span) + @lines.map(line => line.span)
   events = @outages.values().flat_map(outages => outages.spans)
     + @schedule.by_device.values().flat_map(spans => spans)
 
   for era in @period.cut_by(rewirings) {
     network = @network_at(era.start)
-    served_by = @lines.map(lines => devices_at(lines, era.start))
+    served_by = customers.map(customer => @devices_serving(customer, era.start))
     for span in era.cut_by(events) {
       down = @down_at(span.start)
       if down.is_empty() { continue }
 
       instant = network.with_down(down)
-      for customer, devices in served_by {
+      for index, devices in served_by {
         causes = instant.causes(devices)
-        if not causes.is_empty() { statements[customer].add(span, causes) }
+        if not causes.is_empty() { statements[index].add(span, causes) }
       }
     }
   }
@@ -60,6 +59,7 @@ fn History.down_at(self, minute: Minute) -> Set<Device> {
   down
 }
 
-fn devices_at(lines: [Line], minute: Minute) -> List<Device> {
-  Set.of(lines.filter(line => line.span.has(minute)).map(line => line.device)).keys()
+fn History.devices_serving(self, customer: Int, minute: Minute) -> List<Device> {
+  in_use = @lines.filter(line => line.customer == customer and line.span.has(minute))
+  Set.of(in_use.map(line => line.device)).keys()
 }

@@ -30,7 +30,6 @@ fn schedule_of(world: World) -> Schedule {
   schedule
 }
 
-// The customers are 0 and 1.
 fn history_of(world: World) -> History {
   History {
     period,
@@ -41,9 +40,10 @@ fn history_of(world: World) -> History {
         span: span_of(wire),
       }
     }),
-    lines: List.filled_by(2, customer => {
-      wires = world.lines.filter(wire => wire.downstream == customer)
-      wires.map(wire => Line { device: wire.upstream, span: span_of(wire) })
+    lines: world.lines.map(wire => Line {
+      customer: wire.downstream,
+      device: wire.upstream,
+      span: span_of(wire),
     }),
     outages: Map.of(world.reports, said => (said.device, outages_of(world, said.device))),
     schedule: schedule_of(world),
@@ -63,7 +63,7 @@ fn outage(device: Int, start: Minute, end: Minute) -> List<Said> {
 }
 
 fn stretches_of(world: World) -> List<(Int, Int, List<Int>)> {
-  statements = history_of(world).statements()
+  statements = history_of(world).statements([0])
   statements[0].stretches.map(stretch => (stretch.span.start, stretch.span.end, stretch.causes))
 }
 
@@ -120,7 +120,7 @@ fn random_world(seed: u64) -> World {
 
 test "statements agree with the model" (seed: u64) {
   world = random_world(seed)
-  for customer, statement in history_of(world).statements() {
+  for customer, statement in history_of(world).statements([0, 1]) {
     var down = List<DownMinute>()
     for stretch in statement.stretches {
       for minute in stretch.span.start..stretch.span.end {
