@@ -22,3 +22,25 @@
 5. The same reports give the same answer, however late, out of order or often they arrive.
 6. Only probes report, only operators declare maintenance, and only administrators change the
    network, the cap and the accounts.
+
+## Other rules
+- No month is ever closed. A late report, or a link that's added or ended with a past date, changes
+  its statements.
+- A report may be up to five minutes ahead of the database's clock. One that's further ahead, or that
+  names no device, refuses its whole batch.
+- If a probe says both "up" and "down" of the same instant, "down" wins.
+- Revoking a probe's token leaves its reports. If its last word was "down", the device stays down
+  until some probe reports on it again.
+- A customer with no link has no downtime. One with no recorded path from the core is down only while
+  all of their own devices are, and those get the blame.
+- A link's end can be moved earlier but not later. Ending it before it began means that it never
+  counted. The same pair can't be linked again while their link has no end.
+- Links have a direction, so a ring that works both ways needs a link each way.
+- Any operator may edit or cancel any window, or give a canceled one new times. A window keeps its
+  device, and what it has already excused.
+- A window may have times in the past. It's accepted, and its `excuses` shows what it's worth.
+- A month that's over keeps its cap. Changing the current month's cap applies to all of that month.
+- Accounts, devices and customers have unique names of up to 200 characters, and can't be changed or
+  deleted. That includes an account's role, and whether a device is in the core.
+- Account 1 is the administrator whose token is `ADMIN_TOKEN`. No route can replace or revoke that.
+- Times are in the years 1970 to 9999. A month that hasn't begun has no downtime.

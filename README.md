@@ -1,3 +1,106 @@
 # Outage attribution
 
-An HTTP service on Postgres that traces each customer's downtime to the devices that caused it.
+An HTTP service on Postgres that says how much downtime each customer of a network had in a month,
+which devices caused each stretch of it, and how much was exempt as maintenance.
+
+## Running it
+Build it with `stet build`, and give it a Postgres database (14 or later), which it sets up itself.
+It listens on `HOST` and `PORT`, or else on 127.0.0.1:8080. Any number of copies can share a database.
+
+    export DATABASE_URL=postgres://user:password@localhost/outages
+    export ADMIN_TOKEN=$(openssl rand -hex 16)
+    tmp/main &
+
+Here two paths lead from the core to a customer's device. That device is down for an hour, and for
+the last 20 minutes of it both paths are down too.
+
+    call() { curl -s "127.0.0.1:8080$2" -H "Authorization: Bearer $1" ${3:+--json "$3"}; echo; }
+    link() { call $ADMIN_TOKEN /links '{"upstream_id":'$1',"'$2'":'$3',"since":"2026-01-01T00:00:00Z"}'; }
+
+    call $ADMIN_TOKEN /devices '{"name":"core","is_core":true}'
+    for name in north south edge; do call $ADMIN_TOKEN /devices '{"name":"'$name'"}'; done
+    call $ADMIN_TOKEN /customers '{"name":"Acme"}'
+    link 1 device_id 2; link 1 device_id 3; link 2 device_id 4; link 3 device_id 4; link 4 customer_id 1
+
+    call $ADMIN_TOKEN /accounts '{"name":"pip","role":"probe"}'
+    PROBE=$(call $ADMIN_TOKEN /accounts/2/token '{}' | cut -d'"' -f4)
+    outage() {
+      call $PROBE /reports '{"reports":[{"device_id":'$1',"status":"down","at":"2026-12-10T'$2':00Z"},
+                                        {"device_id":'$1',"status":"up","at":"2026-12-10T'$3':00Z"}]}'
+    }
+    outage 4 10:00 11:00; outage 2 09:00 11:00; outage 3 10:40 11:00
+
+    call $ADMIN_TOKEN /customers/1/downtime/2026-12
+
+```json
+{"customer_id":1,"name":"Acme","month":"2026-12",
+ "downtime_minutes":60,"exempt_minutes":0,"unexcused_minutes":60,"cap_minutes":240,
+ "devices":[{"device_id":4,"name":"edge","minutes":40,"exempt_minutes":0},
+            {"device_id":2,"name":"north","minutes":10,"exempt_minutes":0},
+            {"device_id":3,"name":"south","minutes":10,"exempt_minutes":0}],
+ "stretches":[{"start":"2026-12-10T10:00:00.000Z","end":"2026-12-10T10:40:00.000Z",
+               "minutes":40,"device_ids":[4],"treatment":"unplanned"},
+              {"start":"2026-12-10T10:40:00.000Z","end":"2026-12-10T11:00:00.000Z",
+               "minutes":20,"device_ids":[2,3],"treatment":"unplanned"}]}
+```
+
+## Routes
+Send a token as `Authorization: Bearer …`. Times are RFC 3339, and months are like `2026-12`. A list
+has up to 100 `items`, and a `next` to pass as `?after=`. A write that's repeated with the same
+`Idempotency-Key` header is done once. `GET /healthz` needs no token.
+
+| Who | Route | Input, where `?` marks what's optional |
+|-|-|-|
+| admin | `POST /accounts`, `GET /accounts` | `name`, and a `role` of `probe`, `operator` or `admin` |
+| admin | `POST`, `DELETE /accounts/:id/token` | Replaces or revokes the account's token |
+| admin | `POST /devices` | `name`, `is_core?` |
+| admin | `POST /customers` | `name` |
+| admin | `POST /links` | `upstream_id`, the `device_id` or `customer_id` that it feeds, and `since?`, **which is now by default** |
+| admin | `DELETE /links/:id` | Ends the link now, or at `?at=` |
+| admin | `PUT /caps/:month` | `minutes`, for that month and later ones |
+| probe | `POST /reports` | Up to 1,000 `reports`, each with `device_id`, `at`, and a `status` of `up` or `down` |
+| operator | `POST /windows` | `device_id`, `start`, `end` |
+| operator | `PUT`, `DELETE /windows/:id` | A new `start` and `end`, or cancels the window |
+| operator, admin | `GET /customers/:id/downtime/:month` | |
+| operator, admin | `GET /downtime/:month` | Every customer, without the stretches |
+| operator, admin | `GET /devices`, `/customers`, `/caps`, `/windows/:id` | |
+| operator, admin | `GET /links`, `/windows`, `/devices/:id/reports` | Filters: `upstream_id`, `device_id` or `customer_id`; `device_id`; `since` |
+
+## How downtime is worked out
+- **Minutes.** Time is counted in whole minutes of UTC, up to the last that's over. Each minute is as
+  things stood at its first instant, with the links that were in use then.
+- **Probes.** A probe's latest report on a device is its vote for ten minutes. The majority decides,
+  and a tie counts as down. If every probe is silent for longer, the newest minute's reports stand,
+  so a probe may report only changes. A device that was never reported is up.
+- **Downtime.** A customer is down while no path of working devices leads to them from a core device.
+- **Blame.** A device that's down while a path to it survives is a failure of its own. On each lost
+  path, the one of those that's nearest the customer is blamed. If that makes several, they take the
+  minutes in turn, so their shares of a stretch are equal to within a minute.
+- **Maintenance.** A minute is `exempt` if every device blamed for it had a window that covered it,
+  as that window stood when the minute began. A customer's first 240 such minutes in a month are
+  exempt, unless another cap is set, and the rest are `over_cap`. Other downtime is `unplanned`.
+
+[NOTES.md](NOTES.md) has the open questions, and the smaller rules.
+
+## What's proved, and what's tested
+These are proved, for every input:
+- **Blame, given the links and which devices are down.** A customer with a working path has no
+  downtime. If a path survives to each of their devices, no other device is blamed. No working device
+  is blamed, nor one upstream that has no surviving path itself. When a customer is offline, every
+  path to them has a blamed device on it.
+- **A statement.** Its stretches never overlap or leave the month. They add up to its totals, and so
+  do the devices' shares. The exempt minutes never exceed the cap, and none is `over_cap` before the
+  cap is used up. A minute is exempt only if each of its causes was scheduled for maintenance then.
+- **A window, given its revisions.** It excuses no minute that began before the revision that covers
+  it was declared, and an edit changes nothing about the minutes that began before it.
+
+The database refuses a revision of a window that's backdated, altered or deleted. That spans are
+added to a statement in order is checked as the program runs.
+
+The rest is only tested: the probes' votes, that each blamed device is the nearest on its path, that
+shares are equal, and replaying a month from the database into the proved parts, so that no down or
+excused minute is missed. Those are compared with a minute-by-minute model, on random networks and
+through the whole server. Roles, retries and simultaneous writes have tests of their own.
+
+Each answer is worked out afresh from the reports. On four cores, with 5.4 million reports from 121
+devices in the month, one customer took 0.3 s and a page of 100 took 2 s.
