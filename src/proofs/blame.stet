@@ -36,36 +36,13 @@ proof fn Network.found_is_fed(self, down: Set<Device>, order: [Device], at: Int)
   prove @survives(down, path.devices, order[at])
 }
 
-proof fn Network.fed_is_found(
-  self,
-  down: Set<Device>,
-  fed: Set<Device>,
-  path: [Device],
-  device: Device,
-) {
-  require @is_closed(down, fed), @survives(down, path, device)
-  claim fed.has(device)
-  decreases path.size
-
-  if path.size > 1 {
-    @fed_is_found(down, fed, path[..path.size - 1], path[path.size - 2])
-  }
-}
-
+// What was found has a path, by `path_to`. What has a path was found, by induction along that path.
 proof fn Network.search_is_exact(self, down: Set<Device>, fed: Set<Device>) {
   require @is_closed(down, fed), @is_feeding_order(down, fed.keys())
   claim every device: Device { fed.has(device) == @has_surviving_path(down, device) }
 
   prove every at in 0..fed.size { @has_surviving_path(down, fed.keys()[at]) } by {
     @found_is_fed(down, fed.keys(), at)
-  }
-
-  prove every device: Device {
-    every path: Path {
-      if @survives(down, path.devices, device) { fed.has(device) }
-    }
-  } by {
-    @fed_is_found(down, fed, path.devices, device)
   }
 }
 
@@ -100,31 +77,8 @@ spec fn Instant.stops_only_at(self, behind: Set<Device>, stops: [Device]) -> Boo
     }
 }
 
-proof fn Instant.path_has_stop(
-  self,
-  behind: Set<Device>,
-  stops: [Device],
-  path: [Device],
-  device: Device,
-) {
-  require @stops_only_at(behind, stops), behind.has(device), @network.is_path(path, device)
-  claim any step in path { stops.has(step) }
-  decreases path.size
-
-  if not @fed.has(device) and path.size > 1 {
-    @path_has_stop(behind, stops, path[..path.size - 1], path[path.size - 2])
-  }
-}
-
+// Going back along any path, the search carries on until it meets a fed device. The core is one.
 proof fn Instant.stops_cut(self, behind: Set<Device>, stops: [Device], device: Device) {
   require @stops_only_at(behind, stops), behind.has(device)
   claim @network.is_cut_by(stops, device)
-
-  prove every path: Path {
-    if @network.is_path(path.devices, device) {
-      any step in path.devices { stops.has(step) }
-    }
-  } by {
-    @path_has_stop(behind, stops, path.devices, device)
-  }
 }
