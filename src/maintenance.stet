@@ -1,17 +1,12 @@
 // Which minutes a maintenance window excuses. A window is a list of revisions that only grows, and
 // each minute is judged by the revision that was in force when the minute began.
 import ./blame { Device }
-import ./minutes { Minute, Span }
+import ./minutes { Minute, Span, is_among, is_from }
 
 pub data Plan { start: Moment, end: Moment } where start < end
 
 // A revision with no plan cancels the window.
 pub data Revision { declared_at: Moment, plan: Plan? }
-
-// Whether `minute` begins at or after `moment`.
-pub spec fn is_from(minute: Minute, moment: Moment) -> Bool {
-  moment.micros() <= minute * 60_000_000
-}
 
 pub spec fn excuses(revisions: [Revision], minute: Minute) -> Bool {
   // Nothing is excused before it was declared.
@@ -28,10 +23,6 @@ pub spec fn excuses(revisions: [Revision], minute: Minute) -> Bool {
 
 pub spec fn Revision.plans(self, minute: Minute) -> Bool {
   @plan is some(plan) and is_from(minute, plan.start) and not is_from(minute, plan.end)
-}
-
-pub spec fn is_among(minute: Minute, spans: [Span]) -> Bool {
-  any span in spans { span.start <= minute < span.end }
 }
 
 // Returns the minutes that a window excuses, in order.

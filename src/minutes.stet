@@ -6,6 +6,11 @@ pub type Minute = Int
 
 const micros_per_minute = 60_000_000
 
+// Whether `minute` begins at or after `moment`.
+pub spec fn is_from(minute: Minute, moment: Moment) -> Bool {
+  moment.micros() <= minute * 60_000_000
+}
+
 // The first minute that something which happens at `moment` can affect.
 pub fn first_from(moment: Moment) -> Minute {
   claim (result - 1) * 60_000_000 < moment.micros() <= result * 60_000_000
@@ -26,6 +31,10 @@ pub fn Span.size(self) -> Int { @end - @start }
 
 pub fn Span.has(self, minute: Minute) -> Bool { @start <= minute < @end }
 
+pub spec fn is_among(minute: Minute, spans: [Span]) -> Bool {
+  any span in spans { span.start <= minute < span.end }
+}
+
 pub fn Span.overlap(self, other: Span) -> Span? {
   Span.of(max(@start, other.start), min(@end, other.end))
 }
@@ -39,20 +48,48 @@ pub fn of_month(month: YearMonth) -> Span {
 
 // The minutes of this span that are over by `now`, if there are any.
 pub fn Span.elapsed(self, now: Moment) -> Span? {
+  claim every minute: Minute {
+    (result is some(span) and span.has(minute))
+      == (@has(minute) and (minute + 1) * 60_000_000 <= now.micros())
+  }
+
   Span.of(@start, min(@end, now.micros().floor_div(micros_per_minute)))
 }
 
 // The minutes of this span that begin at or after `since` and before `until`, if there are any.
 pub fn Span.between(self, since: Moment, until: Moment?) -> Span? {
+  claim every minute: Minute {
+    has_ended = until is some(moment) and is_from(minute, moment)
+    (result is some(span) and span.has(minute))
+      == (@has(minute) and is_from(minute, since) and not has_ended)
+  }
+
   end = if until is some(moment) { min(@end, first_from(moment)) } else { @end }
   Span.of(max(@start, first_from(since)), end)
 }
 
-// Cuts this span wherever one of `others` begins or ends, so that each piece is wholly inside or
-// wholly outside each of them.
+// Whether this span is wholly inside or wholly outside each of `others`.
+pub spec fn Span.is_uncut_by(self, others: [Span]) -> Bool {
+  every other in others {
+    not (@start < other.start < @end) and not (@start < other.end < @end)
+  }
+}
+
+// Cuts this span wherever one of `others` begins or ends.
 pub fn Span.cut_by(self, others: [Span]) -> List<Span> {
+  // Each minute is in exactly one piece, and the pieces are in order.
+  claim result.size > 0 and result[0].start == @start and result[result.size - 1].end == @end
+  claim every i in 1..result.size { result[i - 1].end == result[i].start }
+  claim every piece in result { @start <= piece.start and piece.end <= @end }
+
+  claim every piece in result { piece.is_uncut_by(others) }
+
   var cuts: List<Minute> = [@start, @end]
-  for other in others {
+  for at, other in others {
+    invariant every done in others[..at] {
+      (not @has(done.start) or cuts.has(done.start)) and (not @has(done.end) or cuts.has(done.end))
+    }
+
     if @has(other.start) { cuts.push(other.start) }
     if @has(other.end) { cuts.push(other.end) }
   }

@@ -13,3 +13,10 @@ test elapsed_size {
 }
 
 expect first_from(Moment.from_seconds(60)) == 1 and first_from(Moment.from_ms(60_001)) == 2
+
+// The claims would allow needless cuts, which only cost time.
+test "a span is cut only where another begins or ends inside it" {
+  others = [(0, 10), (12, 15), (12, 30), (40, 50)].map(((start, end)) => Span { start, end })
+  pieces = Span { start: 10, end: 20 }.cut_by(others)
+  expect pieces.map(piece => (piece.start, piece.end)) == [(10, 12), (12, 15), (15, 20)]
+}
