@@ -56,15 +56,21 @@ pub fn Network.new(cores: [Device], links: [Link]) -> Network {
   Network { cores, links, upstreams, downstreams }
 }
 
-// ## Paths
-// These are the terms in which the claims are stated.
+// ## The rules
+// These are the terms in which the claims are stated. A customer is served by any one of the
+// devices in `served_by`.
 
-pub spec fn Network.feeds(self, upstream: Device, downstream: Device) -> Bool {
+// All that blame depends on.
+pub spec data Snapshot { cores: List<Device>, links: List<Link>, down: List<Device> }
+
+pub spec data Path { devices: List<Device> }
+
+pub spec fn Snapshot.feeds(self, upstream: Device, downstream: Device) -> Bool {
   any link in @links { link.upstream == upstream and link.downstream == downstream }
 }
 
 // Whether `path` begins in the core, ends at `device`, and each device on it feeds the next.
-pub spec fn Network.is_path(self, path: [Device], device: Device) -> Bool {
+pub spec fn Snapshot.is_path(self, path: [Device], device: Device) -> Bool {
   path.size > 0
     and @cores.has(path[0])
     and path[path.size - 1] == device
@@ -72,56 +78,16 @@ pub spec fn Network.is_path(self, path: [Device], device: Device) -> Bool {
 }
 
 // Whether that path has nothing down on it, apart from perhaps the device itself.
-pub spec fn Network.survives(self, down: Set<Device>, path: [Device], device: Device) -> Bool {
-  @is_path(path, device) and every i in 0..path.size - 1 { not down.has(path[i]) }
+pub spec fn Snapshot.survives(self, path: [Device], device: Device) -> Bool {
+  @is_path(path, device) and every i in 0..path.size - 1 { not @down.has(path[i]) }
 }
 
-pub spec data Path { devices: List<Device> }
-
-pub spec fn Network.has_surviving_path(self, down: Set<Device>, device: Device) -> Bool {
-  any path: Path { @survives(down, path.devices, device) }
-}
-
-// The devices that still have a path from the core, whether or not they're down themselves.
-fn Network.fed_devices(self, down: Set<Device>) -> Set<Device> {
-  claim @is_closed(down, result)
-  claim every device: Device { result.has(device) == @has_surviving_path(down, device) }
-
-  fed = graph.reachable(@cores, device => {
-    if down.has(device) { [] } else { neighbors_of(@downstreams, device) }
-  })
-
-  prove @is_closed(down, fed)
-  prove @is_feeding_order(down, fed.keys())
-  proof @search_is_exact(down, fed)
-  fed
-}
-
-// ## Blame
-
-// A network, and which of its devices are down.
-pub type Instant {
-  pub readonly network: read Network,
-  pub readonly down: read Set<Device>,
-  fed: Set<Device>,
-}
-  claim @network.is_closed(@down, @fed)
-  claim every device: Device {
-    @fed.has(device) == @network.has_surviving_path(@down, device)
-  }
-
-pub fn Network.with_down(self, down: Set<Device>) -> Instant {
-  claim identical(result.network, self) and identical(result.down, down)
-
-  Instant { network: self, down, fed: @fed_devices(down) }
-}
-
-pub spec fn Instant.is_fed(self, device: Device) -> Bool {
-  @network.has_surviving_path(@down, device)
+pub spec fn Snapshot.is_fed(self, device: Device) -> Bool {
+  any path: Path { @survives(path.devices, device) }
 }
 
 // Whether every path from the core to `device` has one of `causes` on it.
-pub spec fn Network.is_cut_by(self, causes: [Device], device: Device) -> Bool {
+pub spec fn Snapshot.is_cut_by(self, causes: [Device], device: Device) -> Bool {
   every path: Path {
     if @is_path(path.devices, device) {
       any step in path.devices { causes.has(step) }
@@ -129,16 +95,112 @@ pub spec fn Network.is_cut_by(self, causes: [Device], device: Device) -> Bool {
   }
 }
 
+pub spec fn Snapshot.is_online(self, served_by: [Device]) -> Bool {
+  any device in served_by { @is_fed(device) and not @down.has(device) }
+}
+
+// Whether any path to the customer is recorded, working or not.
+pub spec fn Snapshot.is_connected(self, served_by: [Device]) -> Bool {
+  any device in served_by {
+    any path: Path { @is_path(path.devices, device) }
+  }
+}
+
+pub spec fn Snapshot.is_offline(self, served_by: [Device]) -> Bool {
+  if @is_connected(served_by) { return not @is_online(served_by) }
+  served_by.size > 0 and every device in served_by { @down.has(device) }
+}
+
+pub spec fn Snapshot.is_own_failure(self, device: Device) -> Bool {
+  @down.has(device) and @is_fed(device)
+}
+
+pub spec fn Snapshot.is_last_failure(self, path: [Device], at: Int) -> Bool {
+  0 <= at < path.size
+    and @is_own_failure(path[at])
+    and every later in at + 1..path.size { not @is_own_failure(path[later]) }
+}
+
+// Whether, on some path to the customer, `cause` is the failure of its own that's nearest to them.
+pub spec fn Snapshot.is_nearest_failure(self, served_by: [Device], cause: Device) -> Bool {
+  any device in served_by {
+    any path: Path {
+      @is_path(path.devices, device) and any at in 0..path.devices.size {
+        path.devices[at] == cause and @is_last_failure(path.devices, at)
+      }
+    }
+  }
+}
+
+pub spec fn Snapshot.blames(self, served_by: [Device], device: Device) -> Bool {
+  if not @is_offline(served_by) { return false }
+  if @is_connected(served_by) {
+    @is_nearest_failure(served_by, device)
+  } else {
+    served_by.has(device)
+  }
+}
+
+// Whether `devices` are in order of id, with none listed twice.
+pub spec fn is_ascending(devices: [Device]) -> Bool {
+  every j in 0..devices.size {
+    every i in 0..j { devices[i] < devices[j] }
+  }
+}
+
+// ## Finding the causes
+
+pub spec fn Network.snapshot(self, down: Set<Device>) -> Snapshot {
+  Snapshot { cores: @cores, links: @links, down: down.keys() }
+}
+
+// The devices that still have a path from the core, whether or not they're down themselves.
+fn Network.fed_devices(self, down: Set<Device>) -> Set<Device> {
+  spec now = @snapshot(down)
+  claim now.is_closed(result)
+  claim every device: Device { result.has(device) == now.is_fed(device) }
+
+  fed = graph.reachable(@cores, device => {
+    if down.has(device) { [] } else { neighbors_of(@downstreams, device) }
+  })
+
+  prove now.is_closed(fed)
+  prove now.is_feeding_order(fed.keys())
+  proof now.search_is_exact(fed)
+  fed
+}
+
+// A network, and which of its devices are down.
+pub type Instant {
+  pub readonly network: read Network,
+  pub readonly down: read Set<Device>,
+  fed: Set<Device>,
+}
+  claim @network.snapshot(@down).is_closed(@fed)
+  claim every device: Device { @fed.has(device) == @network.snapshot(@down).is_fed(device) }
+
+pub fn Network.with_down(self, down: Set<Device>) -> Instant {
+  claim identical(result.network, self) and identical(result.down, down)
+
+  Instant { network: self, down, fed: @fed_devices(down) }
+}
+
+pub spec fn Instant.snapshot(self) -> Snapshot { @network.snapshot(@down) }
+
 // Goes upstream from `starts` along every path, and returns the first device on each that the core
 // still feeds. Whatever has failed beyond such a device makes no difference to it.
 fn Instant.nearest_fed(self, starts: [Device]) -> List<Device> {
+  spec now = @snapshot()
   claim every device in result { @fed.has(device) }
   claim every device in result { starts.has(device) or @down.has(device) }
   claim if every start in starts { @fed.has(start) } {
     every device in result { starts.has(device) }
   }
 
-  claim every start in starts { @network.is_cut_by(result, start) }
+  claim every start in starts { now.is_cut_by(result, start) }
+  claim if not now.is_online(starts) {
+    every device: Device { result.has(device) == now.is_nearest_failure(starts, device) }
+  }
 
   behind = graph.reachable(starts, device => {
     if @fed.has(device) { [] } else { neighbors_of(@network.upstreams, device) }
@@ -153,38 +215,64 @@ fn Instant.nearest_fed(self, starts: [Device]) -> List<Device> {
   }
 
   prove @stops_only_at(behind, nearest)
-  prove every start in starts { @network.is_cut_by(nearest, start) } by {
+  prove every start in starts { now.is_cut_by(nearest, start) } by {
     @stops_cut(behind, nearest, start)
+  }
+
+  prove every at in 0..behind.size {
+    if now.is_own_failure(behind.keys()[at]) { now.is_nearest_failure(starts, behind.keys()[at]) }
+  } by {
+    @found_is_nearest(starts, behind.keys(), at)
+  }
+
+  prove every device: Device {
+    if not now.is_online(starts) and now.is_nearest_failure(starts, device) { nearest.has(device) }
+  } by {
+    @nearest_is_found(starts, behind, nearest, device)
   }
 
   nearest
 }
 
-// Returns the devices to blame, in order of id, for a customer who's served by any one of
-// `served_by`. There are none if the customer is online.
+// Returns the devices to blame for a customer's downtime. There are none if they're not offline.
 pub fn Instant.causes(self, served_by: [Device]) -> List<Device> {
-  spec is_online = any device in served_by { @is_fed(device) and not @down.has(device) }
-  claim if is_online { result.is_empty() }
+  spec now = @snapshot()
+  claim every device: Device { result.has(device) == now.blames(served_by, device) }
+  claim result.is_empty() == not now.is_offline(served_by)
+  claim is_ascending(result)
+
+  // The rest say what must never happen, whatever `blames` says.
+  claim if now.is_online(served_by) { result.is_empty() }
 
   // While a path to it survives, a device's downtime is its own.
-  claim if every device in served_by { @is_fed(device) } {
+  claim if every device in served_by { now.is_fed(device) } {
     every cause in result { served_by.has(cause) }
   }
 
   // No working device is blamed, and nor is one upstream that was only cut off by another.
   claim every cause in result { @down.has(cause) }
-  claim every cause in result { served_by.has(cause) or @is_fed(cause) }
+  claim every cause in result { served_by.has(cause) or now.is_fed(cause) }
 
   // No outage goes unexplained: the blamed devices account for every lost path.
-  claim if not is_online {
-    every device in served_by { @network.is_cut_by(result, device) }
+  claim if not now.is_online(served_by) {
+    every device in served_by { now.is_cut_by(result, device) }
   }
 
   if served_by.any(device => @fed.has(device) and not @down.has(device)) { return [] }
 
   nearest = @nearest_fed(served_by)
+  prove nearest.is_empty() == not now.is_connected(served_by)
 
   // If no path from the core was ever recorded, there's no upstream failure to blame.
   is_own = nearest.is_empty() and served_by.all(device => @down.has(device))
-  if is_own { served_by.sorted() } else { nearest.sorted() }
+  ascending(if is_own { served_by } else { nearest })
+}
+
+fn ascending(devices: [Device]) -> List<Device> {
+  claim is_ascending(result)
+  claim every device: Device { result.has(device) == devices.has(device) }
+
+  var sorted = devices.sorted()
+  sorted.dedup()
+  sorted
 }

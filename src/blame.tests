@@ -28,4 +28,5 @@ test "a ring can't feed itself" {
 test "a device with no recorded path has only its own downtime" {
   expect causes_in([(2, 3)], [2], [3]) == []
   expect causes_in([(2, 3)], [2, 3], [3]) == [3]
+  expect causes_in([(2, 3)], [2, 3], [3, 2, 3]) == [2, 3]
 }

@@ -3,47 +3,45 @@ part of blame
 
 // ## The search down from the core
 
-spec fn Network.is_closed(self, down: Set<Device>, fed: Set<Device>) -> Bool {
+spec fn Snapshot.is_closed(self, fed: Set<Device>) -> Bool {
   (every core in @cores { fed.has(core) }) and every link in @links {
-    if fed.has(link.upstream) and not down.has(link.upstream) { fed.has(link.downstream) }
+    if fed.has(link.upstream) and not @down.has(link.upstream) { fed.has(link.downstream) }
   }
 }
 
-spec fn Network.is_feeding_order(self, down: Set<Device>, order: [Device]) -> Bool {
+spec fn Snapshot.is_feeding_order(self, order: [Device]) -> Bool {
   every at, device in order {
     @cores.has(device) or any earlier in 0..at {
-      not down.has(order[earlier]) and @feeds(order[earlier], device)
+      not @down.has(order[earlier]) and @feeds(order[earlier], device)
     }
   }
 }
 
-spec fn Network.path_to(self, down: Set<Device>, order: [Device], at: Int) -> [Device] {
-  require @is_feeding_order(down, order), 0 <= at < order.size
-  claim @survives(down, result, order[at])
+spec fn Snapshot.path_to(self, order: [Device], at: Int) -> [Device] {
+  require @is_feeding_order(order), 0 <= at < order.size
+  claim @survives(result, order[at])
   decreases at
 
   if @cores.has(order[at]) { return [order[at]] }
-  earlier =
-    order[..at].find_where(other => not down.has(other) and @feeds(other, order[at])) else return []
-  @path_to(down, order, earlier) + [order[at]]
+  earlier = order[..at].find_where(other => not @down.has(other) and @feeds(other, order[at]))
+    else return []
+  @path_to(order, earlier) + [order[at]]
 }
 
-proof fn Network.found_is_fed(self, down: Set<Device>, order: [Device], at: Int) {
-  require @is_feeding_order(down, order), 0 <= at < order.size
-  claim @has_surviving_path(down, order[at])
+proof fn Snapshot.found_is_fed(self, order: [Device], at: Int) {
+  require @is_feeding_order(order), 0 <= at < order.size
+  claim @is_fed(order[at])
 
-  path = Path { devices: @path_to(down, order, at) }
-  prove @survives(down, path.devices, order[at])
+  path = Path { devices: @path_to(order, at) }
+  prove @survives(path.devices, order[at])
 }
 
 // What was found has a path, by `path_to`. What has a path was found, by induction along that path.
-proof fn Network.search_is_exact(self, down: Set<Device>, fed: Set<Device>) {
-  require @is_closed(down, fed), @is_feeding_order(down, fed.keys())
-  claim every device: Device { fed.has(device) == @has_surviving_path(down, device) }
+proof fn Snapshot.search_is_exact(self, fed: Set<Device>) {
+  require @is_closed(fed), @is_feeding_order(fed.keys())
+  claim every device: Device { fed.has(device) == @is_fed(device) }
 
-  prove every at in 0..fed.size { @has_surviving_path(down, fed.keys()[at]) } by {
-    @found_is_fed(down, fed.keys(), at)
-  }
+  prove every at in 0..fed.size { @is_fed(fed.keys()[at]) } by { @found_is_fed(fed.keys(), at) }
 }
 
 // ## The search up from a customer
@@ -51,7 +49,7 @@ proof fn Network.search_is_exact(self, down: Set<Device>, fed: Set<Device>) {
 spec fn Instant.is_walk_up(self, starts: [Device], order: [Device]) -> Bool {
   every at, device in order {
     starts.has(device) or any earlier in 0..at {
-      not @fed.has(order[earlier]) and @network.feeds(device, order[earlier])
+      not @fed.has(order[earlier]) and @snapshot().feeds(device, order[earlier])
     }
   }
 }
@@ -80,5 +78,94 @@ spec fn Instant.stops_only_at(self, behind: Set<Device>, stops: [Device]) -> Boo
 // Going back along any path, the search carries on until it meets a fed device. The core is one.
 proof fn Instant.stops_cut(self, behind: Set<Device>, stops: [Device], device: Device) {
   require @stops_only_at(behind, stops), behind.has(device)
-  claim @network.is_cut_by(stops, device)
+  claim @snapshot().is_cut_by(stops, device)
+}
+
+// A path to a device that the search found goes on to a start, through devices that aren't fed.
+proof fn Instant.path_goes_on(
+  self,
+  starts: [Device],
+  order: [Device],
+  at: Int,
+  path: [Device],
+  last: Int,
+) {
+  require @is_walk_up(starts, order), 0 <= at < order.size
+  require @snapshot().is_path(path, order[at]), @snapshot().is_last_failure(path, last)
+  claim @snapshot().is_nearest_failure(starts, path[last])
+  decreases at
+
+  if starts.has(order[at]) {
+    whole = Path { devices: path }
+    prove @snapshot().is_path(whole.devices, order[at])
+      and @snapshot().is_last_failure(whole.devices, last)
+  } else if order[..at].find_where(
+    next => not @fed.has(next) and @snapshot().feeds(order[at], next)
+  ) is some(earlier) {
+    @path_goes_on(starts, order, earlier, path + [order[earlier]], last)
+  }
+}
+
+proof fn Instant.found_is_nearest(self, starts: [Device], order: [Device], at: Int) {
+  require @is_walk_up(starts, order), 0 <= at < order.size, @snapshot().is_own_failure(order[at])
+  claim @snapshot().is_nearest_failure(starts, order[at])
+
+  prove every path: Path {
+    if @snapshot().survives(path.devices, order[at]) {
+      @snapshot().is_nearest_failure(starts, order[at])
+    }
+  } by {
+    @path_goes_on(starts, order, at, path.devices, path.devices.size - 1)
+  }
+}
+
+// Nothing after the last failure on a lost path is fed, or the customer would be online. So the
+// search goes back along that path as far as the failure.
+proof fn Instant.walk_reaches(
+  self,
+  behind: Set<Device>,
+  stops: [Device],
+  path: [Device],
+  device: Device,
+  last: Int,
+  at: Int,
+) {
+  require @stops_only_at(behind, stops),
+    behind.has(device),
+    @down.has(device) or not @fed.has(device)
+  require @snapshot().is_path(path, device),
+    @snapshot().is_last_failure(path, last),
+    last <= at < path.size
+  claim behind.has(path[at]) and (at == last or not @fed.has(path[at]))
+  decreases path.size - at
+
+  if at + 1 < path.size {
+    @walk_reaches(behind, stops, path, device, last, at + 1)
+    prove @snapshot().feeds(path[at], path[at + 1])
+  }
+}
+
+proof fn Instant.nearest_is_found(
+  self,
+  starts: [Device],
+  behind: Set<Device>,
+  stops: [Device],
+  cause: Device,
+) {
+  require @stops_only_at(behind, stops), every start in starts { behind.has(start) }
+  require not @snapshot().is_online(starts), @snapshot().is_nearest_failure(starts, cause)
+  claim stops.has(cause)
+
+  prove every start in starts {
+    every path: Path {
+      every at in 0..path.devices.size {
+        if @snapshot().is_path(path.devices, start)
+            and @snapshot().is_last_failure(path.devices, at) {
+          stops.has(path.devices[at])
+        }
+      }
+    }
+  } by {
+    @walk_reaches(behind, stops, path.devices, start, at, at)
+  }
 }
