@@ -1,9 +1,11 @@
 // One customer's downtime in a period: its stretches, each device's share of it, and how much of it
 // is exempt as maintenance.
 import json { Json }
-import ./blame { Device }
+import ./blame { Device, is_ascending }
 import ./maintenance { Schedule }
 import ./minutes { Span }
+
+part proofs/statement
 
 // `over_cap` is planned work that came after the cap was used up.
 pub type Treatment = unplanned | exempt | over_cap
@@ -18,6 +20,33 @@ pub spec fn total_minutes(stretches: [Stretch]) -> Int {
 pub spec fn exempt_minutes(stretches: [Stretch]) -> Int {
   stretches.sum(stretch => if stretch.treatment == :exempt {
     stretch.span.end - stretch.span.start
+  } else {
+    0
+  })
+}
+
+// How many minutes of `span` fall to `device`, when `causes` take them in turn.
+pub spec fn turns(span: Span, causes: [Device], device: Device) -> Int {
+  turns_between(span.start, span.end, causes, device)
+}
+
+pub spec fn turns_between(start: Int, end: Int, causes: [Device], device: Device) -> Int {
+  claim 0 <= result <= max(end - start, 0)
+  claim if result > 0 { causes.has(device) }
+  decreases end - start
+
+  if end <= start or causes.size == 0 { return 0 }
+  is_its_turn = causes[(end - 1).floor_mod(causes.size)] == device
+  turns_between(start, end - 1, causes, device) + if is_its_turn { 1 } else { 0 }
+}
+
+pub spec fn share_of(stretches: [Stretch], device: Device) -> Int {
+  stretches.sum(stretch => turns(stretch.span, stretch.causes, device))
+}
+
+pub spec fn exempt_share_of(stretches: [Stretch], device: Device) -> Int {
+  stretches.sum(stretch => if stretch.treatment == :exempt {
+    turns(stretch.span, stretch.causes, device)
   } else {
     0
   })
@@ -45,6 +74,22 @@ pub type Statement {
   // The stretches add up to the totals, and so do the shares.
   claim @downtime == total_minutes(@stretches) and @downtime == @shares.values().sum()
   claim @exempt == exempt_minutes(@stretches) and @exempt == @exempt_shares.values().sum()
+
+  // Each device's share is the minutes that were its turn.
+  claim every device: Device { (@shares.get(device) else 0) == share_of(@stretches, device) }
+  claim every device: Device {
+    (@exempt_shares.get(device) else 0) == exempt_share_of(@stretches, device)
+  }
+
+  // No device is listed that caused nothing, or has more minutes exempt than it was charged.
+  claim every device: Device {
+    if @shares.get(device) is some(share) {
+      share > 0 and any stretch in @stretches { stretch.causes.has(device) }
+    }
+  }
+  claim every device: Device {
+    0 <= (@exempt_shares.get(device) else 0) <= (@shares.get(device) else 0)
+  }
 
   // The cap is never exceeded, and planned work is only charged once the cap is used up.
   claim 0 <= @exempt <= @cap and @exempt <= @downtime
@@ -103,6 +148,13 @@ fn Statement.append(edit self, span: Span, causes: [Device], treatment: Treatmen
       and last.span.end == span.start
       and last.causes == causes
       and last.treatment == treatment {
+    prove every device: Device {
+      turns_between(last.span.start, span.end, causes, device)
+        == turns(last.span, causes, device) + turns(span, causes, device)
+    } by {
+      turns_add_up(last.span.start, span.start, span.end, causes, device)
+    }
+
     last.span.end = span.end
   } else {
     @stretches.push(Stretch { span, causes, treatment })
@@ -114,8 +166,29 @@ fn Statement.append(edit self, span: Span, causes: [Device], treatment: Treatmen
 fn share_out(edit shares: Map<Device, Int>, span: Span, causes: [Device]) {
   require not causes.is_empty()
   claim shares.values().sum() == (old shares).values().sum() + span.end - span.start
+  claim every device: Device {
+    (shares.get(device) else 0) == ((old shares).get(device) else 0) + turns(span, causes, device)
+  }
+
+  claim every device: Device {
+    shares.has(device) == ((old shares).has(device) or turns(span, causes, device) > 0)
+  }
 
   for minute in span.start..span.end {
+    invariant every device: Device {
+      so_far = turns_between(span.start, minute, causes, device)
+      (shares.get(device) else 0) == ((old shares).get(device) else 0) + so_far
+        and shares.has(device) == ((old shares).has(device) or so_far > 0)
+    }
+
     shares.get_or_insert(causes[minute.floor_mod(causes.size)], 0) += 1
   }
+}
+
+// Simultaneous failures share a stretch equally, to within a minute.
+pub proof fn shares_are_equal(span: Span, causes: [Device], i: Int, j: Int) {
+  require is_ascending(causes), 0 <= i < causes.size, 0 <= j < causes.size
+  claim turns(span, causes, causes[i]) <= turns(span, causes, causes[j]) + 1
+
+  turns_go_round(span.start, span.end, causes, i, j)
 }
