@@ -4,7 +4,7 @@
 // down. The reports of the newest minute never expire, so when every probe falls silent, the last
 // word stands. A device that was never reported is up.
 import sql { Row }
-import ./minutes { Minute, Span }
+import ./minutes { Minute, Span, is_among }
 
 pub const vote_minutes = 10
 
@@ -12,7 +12,9 @@ pub data Report is Row { at: Moment, probe_id: Int, is_down: Bool }
 
 // The spans in which a device was down.
 pub type Outages { pub readonly spans: List<Span> = [] }
-  claim every i in 1..@spans.size { @spans[i - 1].end < @spans[i].start }
+  claim every j in 0..@spans.size {
+    every i in 0..j { @spans[i].end < @spans[j].start }
+  }
 
 fn Outages.add(edit self, span: Span) {
   require if @spans.last() is some(last) { last.end <= span.start }
@@ -25,6 +27,8 @@ fn Outages.add(edit self, span: Span) {
 }
 
 pub fn Outages.has(self, minute: Minute) -> Bool {
+  claim result == is_among(minute, @spans)
+
   next = @spans.partition_point(span => span.end <= minute)
   @spans.get(next) is some(span) and span.has(minute)
 }

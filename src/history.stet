@@ -1,9 +1,11 @@
 // Replays a period of the network's history, to make its customers' statements.
-import ./blame { Device, Link, Network }
+import ./blame { Device, Link, Network, Snapshot }
 import ./health { Outages }
 import ./maintenance { Schedule }
-import ./minutes { Minute, Span }
+import ./minutes { Minute, Span, is_among }
 import ./statement { Statement }
+
+part proofs/history
 
 pub data DatedLink { link: Link, span: Span }
 
@@ -20,25 +22,122 @@ pub data History {
   cap: Size,
 }
 
+// ## The rules
+// These look at one minute by itself, and are the terms in which the claims are stated.
+
+pub spec fn History.snapshot(self, minute: Minute) -> Snapshot {
+  in_use = @links.filter(dated => dated.span.start <= minute < dated.span.end)
+  down = @outages.entry_list().filter(entry => is_among(minute, entry.value.spans))
+  Snapshot {
+    cores: @cores,
+    links: in_use.map(dated => dated.link),
+    down: down.map(entry => entry.key),
+  }
+}
+
+pub spec fn History.served_by(self, customer: Int, minute: Minute) -> [Device] {
+  @lines
+    .filter(line => line.customer == customer and line.span.start <= minute < line.span.end)
+    .map(line => line.device)
+}
+
+pub spec fn History.blames(self, customer: Int, minute: Minute, device: Device) -> Bool {
+  opaque
+  @snapshot(minute).blames(@served_by(customer, minute), device)
+}
+
+pub spec fn History.is_offline(self, customer: Int, minute: Minute) -> Bool {
+  opaque
+  @snapshot(minute).is_offline(@served_by(customer, minute))
+}
+
+pub spec fn History.minutes_offline(self, customer: Int, start: Minute, end: Minute) -> Int {
+  range_list(start, end).count(minute => @is_offline(customer, minute))
+}
+
+// Whether `made` has every minute before `end` in which the customer was offline, with that
+// minute's causes, and no other. Its type's claims then settle its totals, shares and exemptions.
+pub spec fn History.is_statement_until(self, end: Minute, customer: Int, made: Statement) -> Bool {
+  made.period == @period
+    and made.cap == @cap
+    and identical(made.schedule, @schedule)
+    and made.ends_by(end)
+    and made.downtime == @minutes_offline(customer, @period.start, end)
+    and every minute: Minute {
+      every device: Device {
+        statement.blames(made.stretches, minute, device)
+          == (@period.start <= minute < end and @blames(customer, minute, device))
+      }
+    }
+}
+
+pub spec fn History.is_statement_of(self, customer: Int, made: Statement) -> Bool {
+  @is_statement_until(@period.end, customer, made)
+}
+
+// ## Replaying
+
 // Returns a statement for each of `customers`, in that order. They're made together, since much of
 // the work is finding what the core can reach, which is the same for all of them.
 pub fn History.statements(self, customers: [Int]) -> List<Statement> {
+  claim result.size == customers.size
+  claim every i, customer in customers { @is_statement_of(customer, result[i]) }
+
   var statements = customers.map(_ => Statement(@period, @schedule, @cap))
   rewirings = @links.map(dated => dated.span) + @lines.map(line => line.span)
   events = @outages.values().flat_map(outages => outages.spans)
     + @schedule.by_device.values().flat_map(spans => spans)
 
-  for era in @period.cut_by(rewirings) {
+  eras = @period.cut_by(rewirings)
+  for e, era in eras {
+    invariant @are_made_until(
+      if e == 0 { @period.start } else { eras[e - 1].end },
+      customers,
+      statements,
+    )
+
     network = @network_at(era.start)
     served_by = customers.map(customer => @devices_serving(customer, era.start))
-    for span in era.cut_by(events) {
+    spans = era.cut_by(events)
+    prove @is_wired_alike_in(era)
+    for s, span in spans {
+      invariant @are_made_until(
+        if s == 0 { era.start } else { spans[s - 1].end },
+        customers,
+        statements,
+      )
+
+      prove @is_steady_in(span)
+      prove @are_made_until(span.start, customers, statements)
+      proof @nothing_changes(era, span, customers)
       down = @down_at(span.start)
-      if down.is_empty() { continue }
+      if down.is_empty() {
+        proof @nothing_down(span, customers, statements)
+        continue
+      }
 
       instant = network.with_down(down)
+      prove identical(instant.snapshot(), @snapshot(span.start))
       for index, devices in served_by {
+        invariant statements.size == customers.size
+        invariant every i in 0..customers.size {
+          @is_statement_until(
+            if i < index { span.end } else { span.start },
+            customers[i],
+            statements[i],
+          )
+        }
+
         causes = instant.causes(devices)
+        prove every minute in span.start..span.end {
+          every device: Device {
+            causes.has(device) == @blames(customers[index], minute, device)
+          }
+        }
+
+        proof @count_span(customers[index], span, not causes.is_empty())
         if not causes.is_empty() { statements[index].add(span, causes) }
+        prove @is_statement_until(span.end, customers[index], statements[index])
       }
     }
   }
@@ -47,10 +146,14 @@ pub fn History.statements(self, customers: [Int]) -> List<Statement> {
 }
 
 fn History.network_at(self, minute: Minute) -> Network {
+  claim result.cores == @cores and result.links == @snapshot(minute).links
+
   Network(@cores, @links.filter(dated => dated.span.has(minute)).map(dated => dated.link))
 }
 
 fn History.down_at(self, minute: Minute) -> Set<Device> {
+  claim result.keys() == @snapshot(minute).down
+
   var down = Set<Device>()
   for device, outages in @outages {
     if outages.has(minute) { down.add(device) }
@@ -60,6 +163,9 @@ fn History.down_at(self, minute: Minute) -> Set<Device> {
 }
 
 fn History.devices_serving(self, customer: Int, minute: Minute) -> List<Device> {
-  in_use = @lines.filter(line => line.customer == customer and line.span.has(minute))
-  Set.of(in_use.map(line => line.device)).keys()
+  claim result == @served_by(customer, minute)
+
+  @lines
+    .filter(line => line.customer == customer and line.span.has(minute))
+    .map(line => line.device)
 }

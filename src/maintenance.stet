@@ -68,18 +68,32 @@ pub proof fn an_edit_leaves_the_past(
 // What each device's windows excuse. The spans may overlap.
 pub data Schedule { by_device: Map<Device, List<Span>> = Map() }
 
-// Whether every one of `devices` is under maintenance in every minute of `span`.
-pub spec fn Schedule.is_planned(self, span: Span, devices: [Device]) -> Bool {
+// Whether every one of `devices` is under maintenance in `minute`.
+pub spec fn Schedule.is_planned_at(self, minute: Minute, devices: [Device]) -> Bool {
   every device in devices {
-    every minute in span.start..span.end {
-      @by_device.get(device) is some(spans) and is_among(minute, spans)
-    }
+    @by_device.get(device) is some(spans) and is_among(minute, spans)
   }
+}
+
+// Whether that's so in every minute of `span`.
+pub spec fn Schedule.is_planned(self, span: Span, devices: [Device]) -> Bool {
+  every minute in span.start..span.end { @is_planned_at(minute, devices) }
+}
+
+// Whether it's so in none.
+pub spec fn Schedule.is_unplanned(self, span: Span, devices: [Device]) -> Bool {
+  every minute in span.start..span.end { not @is_planned_at(minute, devices) }
+}
+
+// Whether no window begins or ends partway through `span`.
+pub spec fn Schedule.is_steady_in(self, span: Span) -> Bool {
+  every _, spans in @by_device { span.is_uncut_by(spans) }
 }
 
 // Whether each of `devices` has a window that holds all of `span`.
 pub fn Schedule.covers(self, span: Span, devices: [Device]) -> Bool {
   claim if result { @is_planned(span, devices) }
+  claim if not result and @is_steady_in(span) { @is_unplanned(span, devices) }
 
   devices.all(device => {
     @by_device.get(device) is some(spans)

@@ -3,7 +3,7 @@
 import json { Json }
 import ./blame { Device, is_ascending }
 import ./maintenance { Schedule }
-import ./minutes { Span }
+import ./minutes { Minute, Span }
 
 part proofs/statement
 
@@ -71,6 +71,9 @@ pub type Statement {
     @period.start <= stretch.span.start and stretch.span.end <= @period.end
   }
 
+  // Each stretch has a cause, and names none twice.
+  claim every stretch in @stretches { stretch.causes.size > 0 and is_ascending(stretch.causes) }
+
   // The stretches add up to the totals, and so do the shares.
   claim @downtime == total_minutes(@stretches) and @downtime == @shares.values().sum()
   claim @exempt == exempt_minutes(@stretches) and @exempt == @exempt_shares.values().sum()
@@ -97,23 +100,54 @@ pub type Statement {
     if stretch.treatment == :over_cap { @exempt == @cap }
   }
 
-  // A minute is never exempt if any device that caused it wasn't under maintenance then.
-  claim every stretch in @stretches {
-    if stretch.treatment == :exempt { @schedule.is_planned(stretch.span, stretch.causes) }
+  // It's the earliest planned minutes that are exempt.
+  claim every i in 0..@stretches.size {
+    every j in 0..i {
+      not (@stretches[j].treatment == :over_cap and @stretches[i].treatment == :exempt)
+    }
   }
+
+  // A minute is never exempt if any device that caused it wasn't under maintenance then, and never
+  // unplanned if they all were.
+  claim every stretch in @stretches {
+    if stretch.treatment == :unplanned {
+      @schedule.is_unplanned(stretch.span, stretch.causes)
+    } else {
+      @schedule.is_planned(stretch.span, stretch.causes)
+    }
+  }
+
+// Whether one of `stretches` has `minute` in it, and names `device` as a cause.
+pub spec fn blames(stretches: [Stretch], minute: Minute, device: Device) -> Bool {
+  any stretch in stretches {
+    stretch.span.start <= minute < stretch.span.end and stretch.causes.has(device)
+  }
+}
+
+pub spec fn Statement.ends_by(self, minute: Minute) -> Bool {
+  if @stretches.last() is some(last) { last.span.end <= minute }
+}
 
 pub fn Statement.new(period: Span, schedule: Schedule, cap: Size) -> Statement {
   claim result.period == period and result.cap == cap and identical(result.schedule, schedule)
+  claim result.stretches.is_empty()
 
   Statement { period, schedule, cap }
 }
 
 // Counts `span` as downtime. Spans have to come in order of time, so the earliest planned minutes
-// use up the cap. A span that reaches past the edge of a window counts as unplanned, so cut it
-// there.
+// use up the cap.
 pub fn Statement.add(edit self, span: Span, causes: [Device]) {
-  require not causes.is_empty(), @period.start <= span.start, span.end <= @period.end
-  require if @stretches.last() is some(last) { last.span.end <= span.start }
+  proved require not causes.is_empty(), @period.start <= span.start, span.end <= @period.end
+  proved require is_ascending(causes), @ends_by(span.start), @schedule.is_steady_in(span)
+
+  claim @ends_by(span.end)
+  claim every minute: Minute {
+    every device: Device {
+      is_added = span.start <= minute < span.end and causes.has(device)
+      blames(@stretches, minute, device) == (blames(old @stretches, minute, device) or is_added)
+    }
+  }
 
   claim @downtime == old @downtime + span.end - span.start
   claim if @schedule.covers(span, causes) {
@@ -131,10 +165,21 @@ pub fn Statement.add(edit self, span: Span, causes: [Device]) {
 
 fn Statement.append(edit self, span: Span, causes: [Device], treatment: Treatment) {
   proved require not causes.is_empty(), @period.start <= span.start, span.end <= @period.end
-  proved require if @stretches.last() is some(last) { last.span.end <= span.start }
+  proved require is_ascending(causes), @ends_by(span.start)
   proved require if treatment == :over_cap { @exempt == @cap }
-  proved require if treatment == :exempt {
-    @schedule.is_planned(span, causes) and @exempt + span.end - span.start <= @cap
+  proved require if treatment == :exempt { @exempt + span.end - span.start <= @cap }
+  proved require if treatment == :unplanned {
+    @schedule.is_unplanned(span, causes)
+  } else {
+    @schedule.is_planned(span, causes)
+  }
+
+  claim @ends_by(span.end)
+  claim every minute: Minute {
+    every device: Device {
+      is_added = span.start <= minute < span.end and causes.has(device)
+      blames(@stretches, minute, device) == (blames(old @stretches, minute, device) or is_added)
+    }
   }
 
   @downtime += span.size()
