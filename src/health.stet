@@ -4,11 +4,67 @@
 // down. The reports of the newest minute never expire, so when every probe falls silent, the last
 // word stands. A device that was never reported is up.
 import sql { Row }
-import ./minutes { Minute, Span, is_among }
+import ./minutes { Minute, Span, is_among, is_from }
+
+part proofs/health
 
 pub const vote_minutes = 10
 
 pub data Report is Row { at: Moment, probe_id: Int, is_down: Bool }
+
+// ## The rules
+// These are the terms in which the claims are stated. `reports` may be in any order.
+
+// The first minute that the report counts for.
+pub spec fn Report.minute(self) -> Int { @at.micros().ceil_div(60_000_000) }
+
+// Of two reports of one instant, "down" is taken to be the later.
+pub spec fn Report.is_after(self, other: Report) -> Bool {
+  @at > other.at or (@at == other.at and @is_down and not other.is_down)
+}
+
+pub spec fn is_vote(reports: [Report], report: Report, minute: Int) -> Bool {
+  reports.has(report) and report.minute() <= minute and every other in reports {
+    is_replaced = other.probe_id == report.probe_id and other.is_after(report)
+    has_expired = minute >= report.minute() + 10 and other.minute() > report.minute()
+    if other.minute() <= minute { not is_replaced and not has_expired }
+  }
+}
+
+pub spec data Ballot { votes: List<Report> }
+
+// Whether `votes` has each of the minute's votes, once.
+pub spec fn is_ballot(reports: [Report], votes: [Report], minute: Int) -> Bool {
+  votes.all_distinct(vote => vote)
+    and every report: Report { votes.has(report) == is_vote(reports, report, minute) }
+}
+
+pub spec fn says_down(votes: [Report]) -> Bool {
+  votes.size > 0 and votes.count(vote => vote.is_down) >= votes.count(vote => not vote.is_down)
+}
+
+pub spec fn is_down(reports: [Report], minute: Int) -> Bool {
+  opaque
+  any ballot: Ballot {
+    is_ballot(reports, ballot.votes, minute) and says_down(ballot.votes)
+  }
+}
+
+// The same reports give the same answer, in any order, and however often each is listed.
+pub proof fn only_the_set_matters(a: [Report], b: [Report], minute: Minute) {
+  require every report: Report { a.has(report) == b.has(report) }
+  claim is_down(a, minute) == is_down(b, minute)
+
+  same_votes_agree(a, b, minute)
+}
+
+// A device is never down unless a probe has said so, by then.
+pub proof fn down_was_reported(reports: [Report], minute: Minute) {
+  require is_down(reports, minute)
+  claim any report in reports { report.is_down and is_from(minute, report.at) }
+}
+
+// ## Counting the votes
 
 // The spans in which a device was down.
 pub type Outages { pub readonly spans: List<Span> = [] }
@@ -18,6 +74,10 @@ pub type Outages { pub readonly spans: List<Span> = [] }
 
 fn Outages.add(edit self, span: Span) {
   require if @spans.last() is some(last) { last.end <= span.start }
+  claim @spans.last() is some(last) and last.end == span.end
+  claim every minute: Minute {
+    is_among(minute, @spans) == (is_among(minute, old @spans) or span.start <= minute < span.end)
+  }
 
   if edit @spans.last() is some(last) and last.end == span.start {
     last.end = span.end
@@ -33,49 +93,107 @@ pub fn Outages.has(self, minute: Minute) -> Bool {
   @spans.get(next) is some(span) and span.has(minute)
 }
 
-data Vote { minute: Minute, is_down: Bool }
+data Vote { report: Report, minute: Minute }
 
 // Follows one device through a period. It takes reports one by one, since a month can have more of
 // them than a request should hold.
 pub type Watch {
-  period: Span,
+  pub readonly period: Span,
+  pub readonly heard: ProofOnly<List<Report>> = proof_only([]),
   votes: Map<Int, Vote> = Map(),  // by probe
-  newest: Minute? = none,         // The minutes before this one have been decided.
+  newest: Vote? = none,           // The minutes before this one's have been decided.
   outages: Outages = Outages {},
 }
+  claim if @newest is none {
+    @heard.is_empty() and @votes.is_empty() and @outages.spans.is_empty()
+  }
+  claim if @newest is some(newest) {
+    is_newest(newest, @heard)
+      and has_votes(@votes, @heard, newest.minute, newest.minute)
+      and is_decided(@outages, @heard, @period, newest.minute)
+  }
 
-pub fn Watch.new(period: Span) -> Watch { Watch { period } }
+pub fn Watch.new(period: Span) -> Watch {
+  claim result.period == period and result.heard.is_empty()
+
+  Watch { period }
+}
 
 // Reports have to come in order of time. If a probe says both things of one instant, "down" has to
-// come last, so that it wins whichever was sent first.
+// come last. One that's out of order panics, since the answer would depend on it.
 pub fn Watch.hear(edit self, report: Report) {
-  minute = minutes.first_from(report.at)
-  if @newest is some(newest) and minute < newest { panic("reports are read in order of time") }
+  claim @heard == old @heard + [report] and @period == old @period
 
-  @decide_until(minute)
-  @votes[report.probe_id] = Vote { minute, is_down: report.is_down }
-  @newest = minute
+  vote = Vote { report, minute: minutes.first_from(report.at) }
+  if @newest is some(newest) {
+    if (report.at, report.is_down) < (newest.report.at, newest.report.is_down) {
+      panic("reports are read in order of time")
+    }
+
+    decide(edit @outages, edit @votes, @period, newest.minute, vote.minute, @heard)
+  }
+
+  prove is_decided(@outages, @heard, @period, vote.minute) by {
+    silence_is_up(@heard, @outages, @period, vote.minute)
+  }
+
+  proof past_is_kept(@outages, @heard, report, @period)
+  @votes[report.probe_id] = vote
+  @newest = vote
+  @heard = proof_only(@heard + [report])
 }
 
 pub fn Watch.finish(take self) -> Outages {
-  @decide_until(@period.end)
+  claim every minute: Minute {
+    is_among(minute, result.spans)
+      == ((old @period).start <= minute < (old @period).end and is_down(old @heard, minute))
+  }
+
+  if @newest is some(newest) {
+    decide(edit @outages, edit @votes, @period, newest.minute, @period.end, @heard)
+  }
+
   take @outages
 }
 
-fn Watch.decide_until(edit self, end: Minute) {
-  newest = @newest else return
+// Decides the minutes from `newest`, which is the last that has a report, up to `end`.
+fn decide(
+  edit outages: Outages,
+  edit votes: Map<Int, Vote>,
+  period: Span,
+  newest: Minute,
+  end: Minute,
+  heard: ProofOnly<List<Report>>,
+) {
+  proved require every report in heard { report.minute() <= newest }
+  proved require any report in heard { report.minute() == newest }
+  proved require has_votes(votes, heard, newest, newest), is_decided(outages, heard, period, newest)
+  claim has_votes(votes, heard, newest, max(newest, end))
+  claim is_decided(outages, heard, period, max(newest, end))
+
   var minute = newest
   while minute < end {
-    @votes.retain((_, vote) => vote.minute == newest or minute < vote.minute + vote_minutes)
+    invariant newest <= minute <= max(newest, end)
+    invariant has_votes(votes, heard, newest, minute)
+    invariant is_decided(outages, heard, period, minute)
+
+    votes.retain((_, vote) => vote.minute == newest or minute < vote.minute + vote_minutes)
+    prove has_votes(votes, heard, newest, minute)
 
     var next_change = end
-    for _, vote in @votes {
+    for _, vote in votes {
       if vote.minute < newest { next_change = min(next_change, vote.minute + vote_minutes) }
     }
 
-    is_down = 2 * @votes.count((_, vote) => vote.is_down) >= @votes.size
-    if is_down and @period.overlap(Span { start: minute, end: next_change }) is some(span) {
-      @outages.add(span)
+    prove minute < next_change <= end
+    prove every _, vote in votes { vote.minute == newest or next_change <= vote.minute + 10 }
+    is_outage = 2 * votes.count((_, vote) => vote.report.is_down) >= votes.size
+    prove every later in minute..next_change { is_down(heard, later) == is_outage } by {
+      votes_decide(votes, heard, newest, later)
+    }
+
+    if is_outage and period.overlap(Span { start: minute, end: next_change }) is some(span) {
+      outages.add(span)
     }
 
     minute = next_change
