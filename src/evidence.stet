@@ -74,11 +74,8 @@ const reports_per_read = 10_000
 fn outages_of(reader: Reader, edit tx: Tx, device: Device, period: Span) -> Outages {
   (start, end) = (minutes.start_of(period.start), minutes.start_of(period.end))
   reports = access.reports(reader).where("device_id = {device}")
-
-  // How the period begins depends on the last report before it, and on any that still had a vote
-  // then.
   latest = tx.one<Moment>("select at from {reports} where at <= {start} order by at desc limit 1")
-  first_at = (latest else start) - 1m * health.vote_minutes
+  first_at = health.first_to_read(latest else start)
 
   var watch = Watch(period), last = Report { at: first_at, is_down: false, probe_id: 0 }
   loop {

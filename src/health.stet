@@ -8,7 +8,7 @@ import ./minutes { Minute, Span, is_among, is_from }
 
 part proofs/health
 
-pub const vote_minutes = 10
+const vote_minutes = 10
 
 pub data Report is Row { at: Moment, probe_id: Int, is_down: Bool }
 
@@ -65,6 +65,29 @@ pub proof fn down_was_reported(reports: [Report], minute: Minute) {
 }
 
 // ## Counting the votes
+
+// Returns the time to read reports from, given that of the last one before a period, or else the
+// period's start. How the period begins depends on that report, and on any that still had a vote.
+pub fn first_to_read(latest: Moment) -> Moment { latest - 1m * vote_minutes }
+
+// Reading only from there to the period's end changes none of its minutes.
+pub proof fn the_rest_is_not_needed(
+  all: [Report],
+  kept: [Report],
+  latest: Moment,
+  end: Moment,
+  minute: Minute,
+) {
+  require (any report in all { report.at == latest }) or every report in all { report.at > latest }
+  require every report: Report {
+    kept.has(report) == (all.has(report) and first_to_read(latest) <= report.at < end)
+  }
+
+  require is_from(minute, latest), not is_from(minute, end), latest >= Moment.epoch()
+  claim is_down(kept, minute) == is_down(all, minute)
+
+  same_votes_agree(kept, all, minute)
+}
 
 // The spans in which a device was down.
 pub type Outages { pub readonly spans: List<Span> = [] }
