@@ -9,7 +9,8 @@ import server/http
 import server/verbs { Verbs }
 import ./access { Reader }
 import ./blame { Device }
-import ./evidence
+import ./evidence { Evidence }
+import ./history { History }
 import ./inputs { Month, Paging }
 import ./minutes
 import ./statement { Statement, Stretch, Treatment }
@@ -52,16 +53,8 @@ fn show_customer(reader: Reader, request: http.Request, id: Int, month: Month) -
     (row, evidence.gather(reader, edit tx, [id], month))
   })
 
-  request.compute(() => {
-    statements = found.history.statements([id])
-    stretches = statements[0].stretches.map(view_of)
-    Downtime { ..summary(customer, month, statements[0], found.device_names), stretches }
-  })
+  request.compute(() => detail(found, customer, month))
 }
-
-// A statement can have a stretch for every minute, and a whole page of those is more than a
-// request's memory.
-const statements_at_once = 20
 
 fn list_customers(
   reader: Reader,
@@ -75,15 +68,86 @@ fn list_customers(
     (rows, evidence.gather(reader, edit tx, ids, month))
   })
 
-  items = request.compute(() => page.items.chunks(statements_at_once).list().flat_map(customers => {
-    statements = found.history.statements(customers.map(customer => customer.id))
-    List.filled_by(
-      customers.size,
-      i => summary(customers[i], month, statements[i], found.device_names),
-    )
-  }))
+  Page { items: request.compute(() => summaries(found, page.items, month)), next: page.next }
+}
 
-  Page { items, next: page.next }
+// ## The replies
+
+// Whether this has the totals of `made`, and each of its shares once.
+spec fn Downtime.sums_up(self, made: Statement) -> Bool {
+  @downtime_minutes == made.downtime
+    and @exempt_minutes == made.exempt
+    and @unexcused_minutes == made.downtime - made.exempt
+    and @cap_minutes == made.cap
+    and @devices.size == made.shares.size
+    and @devices.all_distinct(share => share.device_id)
+    and every share in @devices { share.is_in(made) }
+}
+
+spec fn ShareView.is_in(self, made: Statement) -> Bool {
+  made.shares.get(@device_id) == @minutes
+    and (made.exempt_shares.get(@device_id) else 0) == @exempt_minutes
+}
+
+spec fn StretchView.shows(self, stretch: Stretch) -> Bool {
+  @start.micros() == stretch.span.start * 60_000_000
+    and @end.micros() == stretch.span.end * 60_000_000
+    and @minutes == stretch.span.end - stretch.span.start
+    and @device_ids == stretch.causes
+    and @treatment == stretch.treatment
+}
+
+spec fn Downtime.has_stretches_of(self, made: Statement) -> Bool {
+  @stretches is some(views)
+    and views.size == made.stretches.size
+    and every i, view in views { view.shows(made.stretches[i]) }
+}
+
+spec fn Downtime.is_about(self, customer: Customer, history: History) -> Bool {
+  @customer_id == customer.id and @name == customer.name and any made: Statement {
+    history.is_statement_of(customer.id, made) and @sums_up(made)
+  }
+}
+
+fn detail(found: Evidence, customer: Customer, month: YearMonth) -> Downtime {
+  claim result.customer_id == customer.id and result.name == customer.name
+  claim any made: Statement {
+    found.history.is_statement_of(customer.id, made)
+      and result.sums_up(made)
+      and result.has_stretches_of(made)
+  }
+
+  statements = found.history.statements([customer.id])
+  stretches = statements[0].stretches.map(view_of)
+  Downtime { ..summary(customer, month, statements[0], found.device_names), stretches }
+}
+
+// A statement can have a stretch for every minute, and a whole page of those is more than a
+// request's memory.
+const statements_at_once = 20
+
+fn summaries(found: Evidence, customers: [Customer], month: YearMonth) -> List<Downtime> {
+  // Whichever batch a customer is in, they get their own figures, in their own place.
+  claim result.size == customers.size
+  claim every i, customer in customers { result[i].is_about(customer, found.history) }
+
+  var items = List<Downtime>()
+  while items.size < customers.size {
+    invariant items.size <= customers.size
+    invariant every i, item in items { item.is_about(customers[i], found.history) }
+
+    spec first = items.size
+    batch = customers[items.size..].first_items(statements_at_once)
+    statements = found.history.statements(batch.map(customer => customer.id))
+    for at, customer in batch {
+      invariant items.size == first + at
+      invariant every i, item in items { item.is_about(customers[i], found.history) }
+
+      items.push(summary(customer, month, statements[at], found.device_names))
+    }
+  }
+
+  items
 }
 
 fn summary(
@@ -92,6 +156,9 @@ fn summary(
   statement: Statement,
   names: Map<Device, Text>,
 ) -> Downtime {
+  claim result.customer_id == customer.id and result.name == customer.name
+  claim result.sums_up(statement)
+
   var devices = List<ShareView>()
   for device_id, share in statement.shares {
     name = names.get(device_id) else panic("every device that's upstream was read")
@@ -113,6 +180,8 @@ fn summary(
 }
 
 fn view_of(stretch: Stretch) -> StretchView {
+  claim result.shows(stretch)
+
   StretchView {
     start: minutes.start_of(stretch.span.start),
     end: minutes.start_of(stretch.span.end),

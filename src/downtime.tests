@@ -75,6 +75,52 @@ test "a month is listed for every customer" {
   })
 }
 
+// Follows the list of February to its end, and returns each item as JSON.
+fn listed_by(limit: Int) -> List<Text> {
+  var items = List<Text>(), after = ""
+  loop {
+    page = admin().get("/downtime/2027-02?limit={limit}&after={after}")
+    count = page.int_at("items.size")
+    for i in 0..count { items.push(page.json_at("items.{i}")) }
+    after = json.parse(page.body).at("next").opt_text() else return items
+    expect count == limit
+  }
+}
+
+test "each customer has their own figures, in whichever batch or page they're listed" {
+  set_time_limit(120s)
+  with_server(() => {
+    probe = signed_in("pip", :probe)
+
+    // Customer n hangs on device n alone, which is down for n minutes. No two answers are alike.
+    var expected = List<Text>()
+    for n in 1..=103 {
+      device = scene.add_device("device {n}", is_core: true)
+      _ = scene.add_link(device, "customer_id", scene.add_customer("customer {n}"))
+      report_outage(probe, device, "02-10T00:00", "02-10T0{n / 60}:{(n % 60).zero_pad(2)}")
+
+      share = json.object()
+        .put("device_id", n)
+        .put("name", "device {n}")
+        .put("minutes", n)
+        .put("exempt_minutes", 0)
+      item = json.object()
+        .put("customer_id", n)
+        .put("name", "customer {n}")
+        .put("month", "2027-02")
+        .put("downtime_minutes", n)
+        .put("exempt_minutes", 0)
+        .put("unexcused_minutes", n)
+        .put("cap_minutes", 240)
+      expected.push(item.put("devices", [share.finish_raw()]).finish())
+    }
+
+    for limit in [100, statements_at_once - 1, statements_at_once, statements_at_once + 1] {
+      expect listed_by(limit) == expected
+    }
+  })
+}
+
 test "an unknown customer or month isn't found" {
   with_diamond(_ => {
     expect admin().get("/customers/2/downtime/2027-02").status() == 404

@@ -3,7 +3,8 @@
 
 That's the most stretches that a statement can have. They're asked for one customer and for a full
 page of customers, behind a ring of routers, after being reported in the largest batches, newest
-first, by two probes at once.
+first, by two probes at once. Each customer is connected two minutes after the one before, so no
+two have the same answer.
 """
 import datetime
 import json
@@ -51,8 +52,9 @@ def add_device(name, is_core=False):
     return call("/devices", {"name": name, "is_core": is_core})["id"]
 
 
-def link(upstream, **downstream):
-    call("/links", {"upstream_id": upstream, "since": START.isoformat(), **downstream})
+def link(upstream, minute=0, **downstream):
+    since = START + datetime.timedelta(minutes=minute)
+    call("/links", {"upstream_id": upstream, "since": since.isoformat(), **downstream})
 
 
 def build_network():
@@ -65,7 +67,7 @@ def build_network():
     for i in range(CUSTOMERS):
         edge = add_device(f"edge {i}")
         link(ring[i % ROUTERS], device_id=edge)
-        link(edge, customer_id=call("/customers", {"name": f"customer {i}"})["id"])
+        link(edge, minute=2 * i, customer_id=call("/customers", {"name": f"customer {i}"})["id"])
     return core, ring[0]
 
 
@@ -86,16 +88,20 @@ def report_flapping(device, turn):
 
 
 def check(core, gateway):
-    shares = [
-        {"device_id": device, "name": name, "minutes": MINUTES // 2, "exempt_minutes": 0}
-        for device, name in [(core, "core"), (gateway, "router 0")]
-    ]
+    def shares(i):
+        return [
+            {"device_id": device, "name": name, "minutes": MINUTES // 2 - i, "exempt_minutes": 0}
+            for device, name in [(core, "core"), (gateway, "router 0")]
+        ]
+
     one = timed(f"/customers/1/downtime/{MONTH}")
     assert len(one["stretches"]) == one["downtime_minutes"] == MINUTES
-    assert one["devices"] == shares
+    assert one["devices"] == shares(0)
 
     page = timed(f"/downtime/{MONTH}")
-    assert [item["devices"] for item in page["items"]] == [shares] * CUSTOMERS
+    assert [(item["name"], item["downtime_minutes"], item["devices"]) for item in page["items"]] == [
+        (f"customer {i}", MINUTES - 2 * i, shares(i)) for i in range(CUSTOMERS)
+    ]
 
 
 with subprocess.Popen([os.environ["PROGRAM"]], env={**os.environ, "ADMIN_TOKEN": ADMIN}) as server:
