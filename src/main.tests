@@ -3,7 +3,7 @@ import json
 import random
 import tasks
 import time
-import server/scenarios { Reply, TestClient, wait }
+import server/scenarios { Reply, TestClient, kill, start, wait }
 import ./model { DownMinute, Notice, Outcome, Said, Wire, World }
 import ./scene { admin, signed_in, with_server }
 
@@ -53,11 +53,17 @@ fn outcome_in(reply: Reply) -> Outcome {
   outcome
 }
 
-fn send_reports(edit world: World, edit rng: random.Rng, probes: [TestClient], now: Int) {
+fn send_reports(
+  edit world: World,
+  edit rng: random.Rng,
+  probes: [TestClient],
+  now: Int,
+  devices: Int = 4,
+) {
   var reports = List<Said>()
   for probe in 0..probes.size {
     at = now - 30 * rng.below(20)
-    reports.push(Said { device: 1 + rng.below(4), probe, at, is_down: rng.below(2) == 0 })
+    reports.push(Said { device: 1 + rng.below(devices), probe, at, is_down: rng.below(2) == 0 })
   }
 
   statuses = tasks.map(reports, said => {
@@ -70,7 +76,13 @@ fn send_reports(edit world: World, edit rng: random.Rng, probes: [TestClient], n
 }
 
 // Declares a window, or edits or cancels an earlier one.
-fn send_notice(edit world: World, edit rng: random.Rng, operator: TestClient, now: Int) {
+fn send_notice(
+  edit world: World,
+  edit rng: random.Rng,
+  operator: TestClient,
+  now: Int,
+  devices: Int = 4,
+) {
   start = now + 30 * (rng.below(30) - 20)
   var end = start + 30 * (1 + rng.below(60))
   times = json.object().put("start", stamp(start)).put("end", stamp(end))
@@ -83,7 +95,7 @@ fn send_notice(edit world: World, edit rng: random.Rng, operator: TestClient, no
       operator.put("/windows/{earlier.window}", times.finish())
     }
   } else {
-    operator.post("/windows", times.put("device_id", 1 + rng.below(4)).finish())
+    operator.post("/windows", times.put("device_id", 1 + rng.below(devices)).finish())
   }
 
   (id, device) = (window.int_at("id"), window.int_at("device_id"))
@@ -127,6 +139,125 @@ test "the server agrees with the model" (seed: u64) {
       expect outcome_in(reply) == expected
       expect reply.int_at("downtime_minutes") == expected.minutes.size
       expect reply.int_at("exempt_minutes") == expected.exempt_shares.values().sum()
+    }
+  })
+}
+
+// ## Several customers and cores, across the end of a month
+
+// 2027-04-01T00:00Z, in seconds.
+const april = 1_806_537_600
+
+const customers: List<Int> = [1, 2, 3]
+
+// Two cores (1 and 5) feed the diamond, and device 6 has no path. Customer 2 has two lines, and
+// customer 3 has only one, to device 6.
+fn add_two_cores() -> World {
+  scene.add_diamond()
+  _ = (scene.add_device("second core", is_core: true), scene.add_device("island"))
+  _ = (scene.add_customer("Bolt"), scene.add_customer("Cog"))
+
+  var world = World { ..diamond(), cores: [1, 5] }
+  _ = scene.add_link(5, "device_id", 3)
+  world.links.push(Wire { upstream: 5, downstream: 3, since: 0, until: never_ends })
+  for (upstream, downstream) in [(2, 2), (5, 2), (6, 3)] {
+    _ = scene.add_link(upstream, "customer_id", downstream)
+    world.lines.push(Wire { upstream, downstream, since: 0, until: never_ends })
+  }
+
+  world
+}
+
+// Ends a link or a line that has no end, or else adds it, as of some minutes before or after now.
+fn rewire(edit world: World, edit rng: random.Rng, now: Int) {
+  is_line = rng.below(3) == 0
+  (upstream, downstream) = (1 + rng.below(6), 1 + rng.below(if is_line { 3 } else { 6 }))
+  if not is_line and upstream == downstream { return }
+
+  field = if is_line { "customer_id" } else { "device_id" }
+  at = now + 30 * (rng.below(25) - 19)
+  edit wires = if is_line { world.lines } else { world.links }
+  for edit wire in wires {
+    if wire.upstream == upstream and wire.downstream == downstream and wire.until == never_ends {
+      listed = admin().get("/links?upstream_id={upstream}&{field}={downstream}")
+      id = listed.int_at("items.{listed.int_at("items.size") - 1}.id")
+      expect admin().delete("/links/{id}?at={stamp(at)}").status() == 200
+      wire.until = at
+      return
+    }
+  }
+
+  _ = scene.add_link(upstream, field, downstream, stamp(at))
+  wires.push(Wire { upstream, downstream, since: at, until: never_ends })
+}
+
+// The model isn't told, since a repeat should change nothing.
+fn repeat_a_report(world: World, edit rng: random.Rng, probes: [TestClient]) {
+  said = rng.choice(world.reports) else return
+  status = if said.is_down { "down" } else { "up" }
+  reply = scene.report(probes[said.probe], [(said.device, status, stamp(said.at))])
+  expect reply.int_at("added") == 0
+}
+
+// Compares each customer's answer, and their item in the month's list, with the model's.
+fn expect_month(world: World, month: Str, from: Int, to: Int) {
+  listed = admin().get("/downtime/{month}")
+  expect listed.int_at("items.size") == customers.size
+  for index, customer in customers {
+    reply = admin().get("/customers/{customer}/downtime/{month}")
+    expected = world.outcome(customer, from / 60, to / 60)
+    expect outcome_in(reply) == expected
+
+    exempt = expected.exempt_shares.values().sum()
+    totals = [
+      ("customer_id", customer),
+      ("downtime_minutes", expected.minutes.size),
+      ("exempt_minutes", exempt),
+      ("unexcused_minutes", expected.minutes.size - exempt),
+      ("cap_minutes", world.cap),
+    ]
+
+    for (field, total) in totals {
+      expect reply.int_at(field) == total and listed.int_at("items.{index}.{field}") == total
+    }
+
+    expect listed.json_at("items.{index}.devices") == reply.json_at("devices")
+  }
+}
+
+test "the server agrees with the model on every customer, in two months" (seed: u64) {
+  set_time_limit(120s)
+  with_server(() => {
+    var rng = random.new(seed), world = add_two_cores()
+    (march_cap, april_cap) = (rng.below(4), rng.below(8))
+    for (month, cap) in [("2027-03", march_cap), ("2027-04", april_cap)] {
+      expect admin().put("/caps/{month}", json.object().put("minutes", cap).finish()).status()
+        == 200
+    }
+
+    probes = ["pip", "pam", "pat"].map(name => signed_in(name, :probe))
+    operator = signed_in("olga", :operator)
+
+    // Time passes quickest while the server is off.
+    began = april - 12 * 60
+    kill()
+    wait(Duration.from_seconds(began - scene_start))
+    start([])
+
+    var now = began
+    for _ in 0..8 {
+      for _ in 0..2 {
+        send_reports(edit world, edit rng, probes, now, devices: 6)
+        send_notice(edit world, edit rng, operator, now, devices: 6)
+        rewire(edit world, edit rng, now)
+      }
+
+      repeat_a_report(world, edit rng, probes)
+      wait(3m)
+      now += 180
+
+      expect_month(World { ..world, cap: march_cap }, "2027-03", began - 600, min(now, april))
+      expect_month(World { ..world, cap: april_cap }, "2027-04", april, now)
     }
   })
 }
