@@ -1,5 +1,6 @@
 import server/access_test { Customer }
 import server/scenarios { anonymous }
+import server/two_worlds
 import ./scene { admin, signed_in, with_server }
 
 with scenarios
@@ -71,4 +72,22 @@ fn set_up_team(name: Str) -> Customer {
 test "a probe can only report, and an operator can only change windows" {
   set_time_limit(5m)
   access_test.run(with_server, set_up_team, [:shared("/*")])
+}
+
+test "a probe can't tell what another has reported, even by sending the same" {
+  set_time_limit(120s)
+  two_worlds.run(with_server, worlds => {
+    (pip, pam) = (signed_in("pip", :probe), signed_in("pam", :probe))
+    scene.add_diamond()
+    reports = [(1, "down", "2027-02-10T10:00:00Z")]
+    _ = worlds.secretly(
+      owner: admin(),
+      outsiders: [pip, anonymous()],
+      () => scene.report(pam, reports),
+    )
+    expect scene.report(pip, reports).int_at("added") == 1
+
+    // The search can't make up a month.
+    for outsider in [pip, anonymous()] { _ = outsider.put("/caps/2027-03", `{"minutes":5}`) }
+  })
 }

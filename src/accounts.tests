@@ -30,6 +30,13 @@ test "a token works until it's replaced or revoked" {
   })
 }
 
+test "the list of accounts shows nothing of their tokens" {
+  with_server(() => {
+    expect signed_in("ann", :admin).get("/accounts").json_at("items")
+      == `[{"id":1,"name":"admin","role":"admin"},{"id":2,"name":"ann","role":"admin"}]`
+  })
+}
+
 test "the first administrator's token can only be changed in the settings" {
   with_server(() => {
     expect admin().post("/accounts/1/token", "").text_at("code") == "token_is_setting"

@@ -60,6 +60,18 @@ test "rewiring the network today leaves last month as it was" {
   })
 }
 
+test "a revoked probe's last word stands until another probe reports" {
+  with_diamond(probe => {
+    _ = report(probe, [(4, "down", "2027-02-28T22:00:00Z")])
+    expect admin().delete("/accounts/2/token").status() == 204
+    expect report(probe, [(4, "up", "2027-02-28T22:30:00Z")]).status() == 401
+    expect downtime_in("2027-02").int_at("downtime_minutes") == 120
+
+    _ = report(signed_in("pam", :probe), [(4, "up", "2027-02-28T23:00:00Z")])
+    expect downtime_in("2027-02").int_at("downtime_minutes") == 60
+  })
+}
+
 test "a month is listed for every customer" {
   with_diamond(probe => {
     _ = scene.add_link(2, "customer_id", scene.add_customer("Bolt"))

@@ -38,6 +38,19 @@ test "declaring, editing and canceling a window each take effect from then on" {
   })
 }
 
+// The database dates a revision by when its transaction began, so that mustn't be any earlier.
+test "a request that's sent slowly counts from when its last byte arrived" {
+  with_operator(operator => {
+    slow = operator.with_slow_body(20s)
+    wait(50s)
+    expect excuses(declare(slow, 1, "03-01T08:00", "03-01T09:03")) == ["09:02-09:03"]
+
+    wait(160s)
+    expect excuses(reschedule(slow, 1, "03-01T08:00", "03-01T10:00"))
+      == ["09:02-09:03", "09:05-10:00"]
+  })
+}
+
 test "a window needs a device, and an end after its start" {
   with_operator(operator => {
     expect declare(operator, 9, "03-02T08:00", "03-02T09:00").text_at("field") == "device_id"
