@@ -133,15 +133,11 @@ fn summaries(found: Evidence, customers: [Customer], month: YearMonth) -> List<D
 
   var items = List<Downtime>()
   while items.size < customers.size {
-    invariant items.size <= customers.size
-    invariant every i, item in items { item.is_about(customers[i], found.history) }
-
     spec first = items.size
     batch = customers[items.size..].first_items(statements_at_once)
     statements = found.history.statements(batch.map(customer => customer.id))
     for at, customer in batch {
       invariant items.size == first + at
-      invariant every i, item in items { item.is_about(customers[i], found.history) }
 
       items.push(summary(customer, month, statements[at], found.device_names))
     }

@@ -156,10 +156,6 @@ pub fn Watch.hear(edit self, report: Report) {
     decide(edit @outages, edit @votes, @period, newest.minute, vote.minute, @heard)
   }
 
-  prove is_decided(@outages, @heard, @period, vote.minute) by {
-    silence_is_up(@heard, @outages, @period, vote.minute)
-  }
-
   proof past_is_kept(@outages, @heard, report, @period)
   @votes[report.probe_id] = vote
   @newest = vote
@@ -198,7 +194,7 @@ fn decide(
   while minute < end {
     invariant newest <= minute <= max(newest, end)
     invariant has_votes(votes, heard, newest, minute)
-    invariant is_decided(outages, heard, period, minute)
+    invariant is_decided(outages, heard, period, minute)  // The earlier minutes are done.
 
     votes.retain((_, vote) => vote.minute == newest or minute < vote.minute + vote_minutes)
     prove has_votes(votes, heard, newest, minute)

@@ -99,7 +99,6 @@ pub fn History.statements(self, customers: [Int]) -> List<Statement> {
     network = @network_at(era.start)
     served_by = customers.map(customer => @devices_serving(customer, era.start))
     spans = era.cut_by(events)
-    prove @is_wired_alike_in(era)
     for s, span in spans {
       invariant @are_made_until(
         if s == 0 { era.start } else { spans[s - 1].end },
@@ -108,7 +107,6 @@ pub fn History.statements(self, customers: [Int]) -> List<Statement> {
       )
 
       prove @is_steady_in(span)
-      prove @are_made_until(span.start, customers, statements)
       proof @nothing_changes(era, span, customers)
       down = @down_at(span.start)
       if down.is_empty() {
@@ -116,10 +114,10 @@ pub fn History.statements(self, customers: [Int]) -> List<Statement> {
         continue
       }
 
+      // Nothing changes within the span, so its first minute stands for all of it.
       instant = network.with_down(down)
-      prove identical(instant.snapshot(), @snapshot(span.start))
+      prove identical(instant.snapshot(), @snapshot(span.start))  // So `causes` speaks of that.
       for index, devices in served_by {
-        invariant statements.size == customers.size
         invariant every i in 0..customers.size {
           @is_statement_until(
             if i < index { span.end } else { span.start },

@@ -95,15 +95,11 @@ proof fn Instant.path_goes_on(
   claim @snapshot().is_nearest_failure(starts, path[last])
   decreases at
 
-  if starts.has(order[at]) {
-    whole = Path { devices: path }
-    prove @snapshot().is_path(whole.devices, order[at])
-      and @snapshot().is_last_failure(whole.devices, last)
-  } else if order[..at].find_where(
+  if starts.has(order[at]) { return }
+  earlier = order[..at].find_where(
     next => not @fed.has(next) and @snapshot().feeds(order[at], next)
-  ) is some(earlier) {
-    @path_goes_on(starts, order, earlier, path + [order[earlier]], last)
-  }
+  ) else return
+  @path_goes_on(starts, order, earlier, path + [order[earlier]], last)
 }
 
 proof fn Instant.found_is_nearest(self, starts: [Device], order: [Device], at: Int) {
@@ -139,10 +135,7 @@ proof fn Instant.walk_reaches(
   claim behind.has(path[at]) and (at == last or not @fed.has(path[at]))
   decreases path.size - at
 
-  if at + 1 < path.size {
-    @walk_reaches(behind, stops, path, device, last, at + 1)
-    prove @snapshot().feeds(path[at], path[at + 1])
-  }
+  if at + 1 < path.size { @walk_reaches(behind, stops, path, device, last, at + 1) }
 }
 
 proof fn Instant.nearest_is_found(

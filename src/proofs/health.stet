@@ -35,8 +35,6 @@ proof fn any_ballot_decides(reports: [Report], votes: [Report], minute: Int) {
   require is_ballot(reports, votes, minute)
   claim is_down(reports, minute) == says_down(votes)
 
-  ours = Ballot { votes }
-  prove is_ballot(reports, ours.votes, minute)
   prove every ballot: Ballot {
     if is_ballot(reports, ballot.votes, minute) { says_down(ballot.votes) == says_down(votes) }
   } by {
@@ -49,17 +47,7 @@ proof fn same_votes(a: [Report], b: [Report]) {
   require every report: Report { a.has(report) == b.has(report) }
   claim says_down(a) == says_down(b)
 
-  prove every vote in a + b { a.count_of(vote) == b.count_of(vote) } by {
-    listed_once(a, vote)
-    listed_once(b, vote)
-  }
-
   prove is_permutation(a, b)
-}
-
-proof fn listed_once(votes: [Report], vote: Report) {
-  require votes.all_distinct(each => each)
-  claim votes.count_of(vote) == if votes.has(vote) { 1 } else { 0 }
 }
 
 proof fn votes_decide(votes: Map<Int, Vote>, heard: [Report], newest: Int, minute: Int) {
@@ -70,18 +58,6 @@ proof fn votes_decide(votes: Map<Int, Vote>, heard: [Report], newest: Int, minut
   claim is_down(heard, minute) == (2 * votes.count((_, vote) => vote.report.is_down) >= votes.size)
 
   ballot = votes.entry_list().map(entry => entry.value.report)
-  prove ballot.size > 0 and ballot.all_distinct(vote => vote)
-  prove every vote in ballot { is_vote(heard, vote, minute) }
-  prove every report in heard {
-    if is_vote(heard, report, minute) {
-      votes.get(report.probe_id) is some(vote) and vote.report == report
-    }
-  }
-
-  prove every report in heard {
-    if is_vote(heard, report, minute) { ballot.has(report) }
-  }
-
   any_ballot_decides(heard, ballot, minute)
 }
 
@@ -89,23 +65,9 @@ proof fn votes_decide(votes: Map<Int, Vote>, heard: [Report], newest: Int, minut
 proof fn same_votes_agree(a: [Report], b: [Report], minute: Int) {
   require every report: Report { is_vote(a, report, minute) == is_vote(b, report, minute) }
   claim is_down(a, minute) == is_down(b, minute)
-
-  prove every ballot: Ballot {
-    is_ballot(a, ballot.votes, minute) == is_ballot(b, ballot.votes, minute)
-  }
-}
-
-proof fn silence_is_up(heard: [Report], outages: Outages, period: Span, end: Int) {
-  claim if heard.is_empty() and outages.spans.is_empty() { is_decided(outages, heard, period, end) }
 }
 
 proof fn past_is_kept(outages: Outages, heard: [Report], report: Report, period: Span) {
   require is_decided(outages, heard, period, report.minute())
   claim is_decided(outages, heard + [report], period, report.minute())
-
-  prove every minute: Minute {
-    if minute < report.minute() { is_down(heard + [report], minute) == is_down(heard, minute) }
-  } by {
-    same_votes_agree(heard + [report], heard, minute)
-  }
 }

@@ -45,7 +45,6 @@ proof fn History.nothing_changes(self, era: Span, span: Span, customers: [Int]) 
     }
   } by {
     @same_wiring(era, customer, minute)
-    @same_wiring(era, customer, span.start)
     @same_down(span, minute)
   }
 
@@ -65,13 +64,6 @@ proof fn History.nothing_down(self, span: Span, customers: [Int], statements: [S
     }
   } by {
     @same_down(span, minute)
-  }
-
-  prove every customer in customers {
-    @minutes_offline(customer, @period.start, span.end)
-      == @minutes_offline(customer, @period.start, span.start)
-  } by {
-    @count_span(customer, span, false)
   }
 }
 

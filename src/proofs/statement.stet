@@ -17,10 +17,7 @@ proof fn turns_go_round(start: Int, end: Int, causes: [Device], i: Int, j: Int) 
     == lead(end, causes.size, i, j) - lead(start, causes.size, i, j)
   decreases end - start
 
-  if start < end {
-    turns_go_round(start, end - 1, causes, i, j)
-    next_turn(end, causes.size)
-  }
+  if start < end { turns_go_round(start, end - 1, causes, i, j) }
 }
 
 // How far the device at `i` is ahead of the one at `j`, in the round that `minute` is in.
@@ -29,14 +26,4 @@ spec fn lead(minute: Int, count: Int, i: Int, j: Int) -> Int {
 
   turn = minute.floor_mod(count)
   (if i < turn { 1 } else { 0 }) - (if j < turn { 1 } else { 0 })
-}
-
-proof fn next_turn(minute: Int, count: Int) {
-  require count > 0
-  claim minute.floor_mod(count)
-    == if (minute - 1).floor_mod(count) == count - 1 {
-      0
-    } else {
-      (minute - 1).floor_mod(count) + 1
-    }
 }
