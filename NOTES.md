@@ -14,14 +14,15 @@
 ## Rules that must always hold
 1. Upstream failures are blamed only while every path from the core is lost. If one path survives,
    a device's downtime is its own.
-2. No minute is counted twice, and none is lost: a customer's stretches never overlap, and the
-   devices' shares add up to the customer's downtime.
+2. No minute is counted twice, and none is lost: a customer's stretches hold just the minutes in
+   which they were offline, and never overlap. The devices' shares add up to the customer's downtime,
+   and a device is only charged for minutes that it caused.
 3. Maintenance excuses only time after it was declared, and editing a window never changes what it
    excused in the past.
 4. No customer has more time excused in a month than the cap.
 5. The same reports give the same answer, however late, out of order or often they arrive.
 6. Only probes report, only operators declare maintenance, and only administrators change the
-   network, the cap and the accounts.
+   network, the cap and the accounts. A probe's token can read no one else's reports.
 
 ## Other rules
 - No month is ever closed. A late report, or a link that's added or ended with a past date, changes

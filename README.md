@@ -83,24 +83,43 @@ has up to 100 `items`, and a `next` to pass as `?after=`. A write that's repeate
 [NOTES.md](NOTES.md) has the open questions, and the smaller rules.
 
 ## What's proved, and what's tested
-These are proved, for every input:
-- **Blame, given the links and which devices are down.** A customer with a working path has no
-  downtime. If a path survives to each of their devices, no other device is blamed. No working device
-  is blamed, nor one upstream that has no surviving path itself. When a customer is offline, every
-  path to them has a blamed device on it.
-- **A statement.** Its stretches never overlap or leave the month. They add up to its totals, and so
-  do the devices' shares. The exempt minutes never exceed the cap, and none is `over_cap` before the
-  cap is used up. A minute is exempt only if each of its causes was scheduled for maintenance then.
-- **A window, given its revisions.** It excuses no minute that began before the revision that covers
+The proofs start from what was read out of the database, and end at a reply's fields. These hold for
+every input. They don't say that an answer comes within a request's time and memory.
+- **Probes.** A device is found down in exactly the minutes that the rule above says, and never
+  before some probe has said so. That depends only on which reports there are, and not on their order
+  or on repeats. The reports that are too old or too new to be read couldn't change it.
+- **Blame.** Given the links and which devices are down, exactly the devices that the rule above
+  names are blamed. A customer with a working path has no downtime. If a path survives to each of
+  their devices, no other device is blamed. No working device is blamed, nor one upstream that has no
+  surviving path itself. When a customer is offline, every path to them has a blamed device on it.
+- **A statement.** Given the dated links and each device's outages, it holds every minute of the
+  month in which its customer was offline, with that minute's causes, and no other minute. Its
+  stretches never overlap, and they add up to its totals.
+- **Shares.** Each device's share is the minutes that were its turn, and the shares add up to the
+  totals. Those of one stretch are equal to within a minute. No device is listed that caused nothing,
+  or has more minutes exempt than it was charged.
+- **The cap.** Given what each device's windows excuse, a minute is `unplanned` exactly when one of
+  its causes wasn't under maintenance. Of the other minutes, the earliest are exempt, up to the cap and
+  never beyond it, and the rest are `over_cap`.
+- **A window.** Given its revisions, it excuses no minute that began before the revision that covers
   it was declared, and an edit changes nothing about the minutes that began before it.
+- **Replies.** A customer's totals, shares and stretches are those of their own statement. A page has
+  one item for each customer that was read, in order, whichever batch they were worked out in.
 
-The database refuses a revision of a window that's backdated, altered or deleted. That spans are
-added to a statement in order is checked as the program runs.
+These are checked as the program runs:
+- A device's reports are read in order of time. If they weren't, the request would fail.
+- The database refuses a revision of a window that's backdated, altered or deleted.
 
-The rest is only tested: the probes' votes, that each blamed device is the nearest on its path, that
-shares are equal, and replaying a month from the database into the proved parts, so that no down or
-excused minute is missed. Those are compared with a minute-by-minute model, on random networks and
-through the whole server. Roles, retries and simultaneous writes have tests of their own.
+The rest is only tested:
+- **Reading the database,** and handing its rows to the proved parts: that no report, link, window or
+  customer is missed, the month's bounds, which cap applies, and that counting stops at the present.
+  The whole server is compared with a minute-by-minute model, on random histories of three customers
+  and two core devices across the end of a month. Other tests walk 103 customers through pages, and
+  end a read among the reports of one instant.
+- **How a reply looks:** its JSON, its month, the devices' names and order, and that touching
+  stretches are joined.
+- **Who may do what,** on every route, and that a probe can't tell what another has reported.
+- **Writing:** refusals, retries, simultaneous writes, and that a slow request can't backdate a window.
 
 Each answer is worked out afresh from the reports. On four cores, with 5.4 million reports from 121
 devices in the month, one customer took 0.3 s and a page of 100 took 2 s.
