@@ -1,4 +1,5 @@
 import random
+import tasks
 import ./model { DownMinute, Notice, Said, Wire, World }
 
 const period = Span { start: 2, end: 30 }
@@ -132,4 +133,91 @@ test "statements agree with the model" (seed: u64) {
     expect down == expected.minutes
     expect statement.shares == expected.shares and statement.exempt_shares == expected.exempt_shares
   }
+}
+
+// ## Large networks
+
+type Shape = rings | grid | fan
+type Trouble = failures | planned_work | failures_in_a_blackout
+
+const device_count = 2000
+const month = Span { start: 0, end: 30_000 }
+
+// Devices 0 and 1 are the core, and the last is the customer's. Each other device has a way round
+// it, and is upstream of the customer.
+fn links_of(shape: Shape) -> List<(Device, Device)> {
+  last = device_count - 1
+  var pairs = List<(Device, Device)>()
+  for device in 0..device_count {
+    match shape {
+      // Rings of ten hang between neighbors on a backbone of twenty.
+      :rings => if device < 20 {
+        pairs.push((device, (device + 1) % 20))
+      } else {
+        if device % 10 == 0 { pairs.push((device / 10 % 20, device)) }
+        pairs.push((device, if device % 10 == 9 { (device / 10 + 1) % 20 } else { device + 1 }))
+      }
+      :grid => {
+        if device % 40 > 0 { pairs.push((device - 1, device)) }
+        if device >= 40 { pairs.push((device - 40, device)) }
+      }
+      :fan => if 1 < device < last { pairs.extend([(0, device), (1, device), (device, last)]) }
+    }
+  }
+
+  if shape == :fan { pairs } else { pairs + pairs.map(((a, b)) => (b, a)) }
+}
+
+fn down_in(spans: [Span]) -> Outages {
+  var watch = health.Watch(month)
+  for span in spans {
+    for (minute, is_down) in [(span.start, true), (span.end, false)] {
+      watch.hear(health.Report { at: minutes.start_of(minute), probe_id: 1, is_down })
+    }
+  }
+
+  watch.finish()
+}
+
+// The cores are down in `blackout`. In every second minute, one other device has the trouble.
+fn troubled_history(shape: Shape, trouble: Trouble, blackout: Span) -> History {
+  var rng = random.new(1), troubled = Map<Device, List<Span>>()
+  for start in month.start..month.end by 2 {
+    troubled.get_or_insert(2 + rng.below(device_count - 3), []).push(Span { start, end: start + 1 })
+  }
+
+  var history = History {
+    period: month,
+    cores: [0, 1],
+    links: links_of(shape).map(((upstream, downstream)) => {
+      DatedLink { link: Link { upstream, downstream }, span: month }
+    }),
+    lines: [Line { customer: 0, device: device_count - 1, span: month }],
+    outages: Map.of([0, 1], core => (core, down_in([blackout]))),
+    schedule: Schedule {},
+    cap: 0,
+  }
+
+  if trouble == :planned_work {
+    history.schedule.by_device = troubled
+
+    // There's nothing to work out unless something is down.
+    history.outages[2] = down_in([month])
+  } else {
+    for device, spans in troubled { history.outages[device] = down_in(spans) }
+  }
+
+  history
+}
+
+test "trouble elsewhere in a large network doesn't hold up a customer's statement" {
+  trouble = each(Trouble.all)
+  blackout = Span { start: 100, end: if trouble == :failures_in_a_blackout { 29_900 } else { 110 } }
+  history = troubled_history(each(Shape.all), trouble, blackout)
+
+  stretches = tasks.isolated(limits: tasks.Limits { cpu: :total(1s) }, () => {
+    history.statements([0])[0].stretches
+  })
+
+  expect stretches == [statement.Stretch { span: blackout, causes: [0, 1], treatment: :unplanned }]
 }
