@@ -141,6 +141,28 @@ pub spec fn Snapshot.blames(self, served_by: [Device], device: Device) -> Bool {
   }
 }
 
+// Whether `other` has the same network, in which each of `devices` is as it is here.
+pub spec fn Snapshot.agrees_on(self, other: Snapshot, devices: Set<Device>) -> Bool {
+  identical(other.cores, @cores) and identical(other.links, @links) and every device: Device {
+    if devices.has(device) { other.down.has(device) == @down.has(device) }
+  }
+}
+
+// Whether the customer's downtime and its causes depend on `devices` alone, and are among them.
+pub spec fn Snapshot.is_decided_by(self, devices: Set<Device>, served_by: [Device]) -> Bool {
+  opaque
+  (every device: Device {
+    if @blames(served_by, device) { devices.has(device) }
+  })
+    and every other: Snapshot {
+      if @agrees_on(other, devices) {
+        other.is_offline(served_by) == @is_offline(served_by) and every device: Device {
+          other.blames(served_by, device) == @blames(served_by, device)
+        }
+      }
+    }
+}
+
 // Whether `devices` are in order of id, with none listed twice.
 pub spec fn is_ascending(devices: [Device]) -> Bool {
   every j in 0..devices.size {
@@ -157,7 +179,7 @@ pub spec fn Network.snapshot(self, down: Set<Device>) -> Snapshot {
 // The devices that still have a path from the core, whether or not they're down themselves.
 fn Network.fed_devices(self, down: Set<Device>) -> Set<Device> {
   spec now = @snapshot(down)
-  claim now.is_closed(result)
+  claim now.is_closed(result) and now.is_feeding_order(result.keys())
   claim every device: Device { result.has(device) == now.is_fed(device) }
 
   fed = graph.reachable(@cores, device => {
@@ -174,9 +196,10 @@ fn Network.fed_devices(self, down: Set<Device>) -> Set<Device> {
 pub type Instant {
   pub readonly network: read Network,
   pub readonly down: read Set<Device>,
-  fed: Set<Device>,
+  fed: Set<Device>,  // nearest to the core first
 }
   claim @network.snapshot(@down).is_closed(@fed)
+  claim @network.snapshot(@down).is_feeding_order(@fed.keys())
   claim every device: Device { @fed.has(device) == @network.snapshot(@down).is_fed(device) }
 
 pub fn Network.with_down(self, down: Set<Device>) -> Instant {
@@ -187,8 +210,15 @@ pub fn Network.with_down(self, down: Set<Device>) -> Instant {
 
 pub spec fn Instant.snapshot(self) -> Snapshot { @network.snapshot(@down) }
 
-// Goes upstream from `starts` along every path, and returns the first device on each that the core
+// Goes upstream from `starts` along every path, as far as the first device on each that the core
 // still feeds. Whatever has failed beyond such a device makes no difference to it.
+fn Instant.walk_up(self, starts: [Device]) -> Set<Device> {
+  graph.reachable(starts, device => {
+    if @fed.has(device) { [] } else { neighbors_of(@network.upstreams, device) }
+  })
+}
+
+// The devices at which that walk ends.
 fn Instant.nearest_fed(self, starts: [Device]) -> List<Device> {
   spec now = @snapshot()
   claim every device in result { @fed.has(device) }
@@ -202,10 +232,7 @@ fn Instant.nearest_fed(self, starts: [Device]) -> List<Device> {
     every device: Device { result.has(device) == now.is_nearest_failure(starts, device) }
   }
 
-  behind = graph.reachable(starts, device => {
-    if @fed.has(device) { [] } else { neighbors_of(@network.upstreams, device) }
-  })
-
+  behind = @walk_up(starts)
   nearest = behind.keys().filter(device => @fed.has(device))
   prove @is_walk_up(starts, behind.keys())
   prove every at in 0..behind.size {
@@ -275,4 +302,69 @@ fn ascending(devices: [Device]) -> List<Device> {
   var sorted = devices.sorted()
   sorted.dedup()
   sorted
+}
+
+// ## Finding what the causes depend on
+
+// Returns devices that settle some customers' causes: as long as none of these goes down or comes
+// up, it doesn't matter what the rest of the network does. They're the customers' own devices, the
+// failures that cut those off, and one surviving path to each that has any.
+pub fn Instant.deciding_devices(self, customers: [List<Device>]) -> Set<Device> {
+  spec now = @snapshot()
+  claim every served_by in customers { now.is_decided_by(result, served_by) }
+
+  starts = customers.flat_map(served_by => served_by)
+  behind = @walk_up(starts)
+  nearest = behind.keys().filter(device => @fed.has(device))
+  paths = @paths_to(nearest)
+  deciding = Set.of(starts).union(paths)
+  prove @stops_only_at(behind, nearest)
+  prove every served_by in customers {
+    every device in served_by { starts.has(device) }
+  }
+
+  prove every served_by in customers { now.is_decided_by(deciding, served_by) } by {
+    @walk_decides(behind, nearest, paths, deciding, served_by)
+  }
+
+  deciding
+}
+
+// The devices on one surviving path to each of `ends`.
+fn Instant.paths_to(self, ends: [Device]) -> Set<Device> {
+  proved require every end in ends { @fed.has(end) }
+  claim (every end in ends { result.has(end) }) and @has_feeders(result)
+
+  paths = graph.reachable(ends, device => {
+    if @feeder_of(device) is some(feeder) { [feeder] } else { [] }
+  })
+
+  prove every at in 0..paths.size { @fed.has(paths.keys()[at]) }
+  prove every device in paths {
+    if @feeder_of(device) is some(feeder) { paths.has(feeder) }
+  }
+
+  paths
+}
+
+// The device before this one on a shortest surviving path, unless it's in the core or has none.
+fn Instant.feeder_of(self, device: Device) -> Device? {
+  claim if @fed.has(device) and not @network.cores.has(device) {
+    result is some(feeder) and @is_feeder(feeder, device)
+  }
+
+  claim if result is some(feeder) { @fed.has(feeder) }
+
+  if @network.cores.has(device) { return none }
+  upstreams = neighbors_of(@network.upstreams, device)
+  feeders = upstreams.filter(upstream => @fed.has(upstream) and not @down.has(upstream))
+  prove if @fed.has(device) {
+    any feeder in feeders { @is_feeder(feeder, device) }
+  } by {
+    spec feeder = @earlier_feeder(device)
+    prove upstreams.has(feeder)
+    prove feeders.has(feeder)
+  }
+
+  feeders.min_by(feeder => @fed.position(feeder) else panic("each of them is fed"))
 }

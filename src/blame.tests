@@ -1,9 +1,12 @@
 // Device 1 is the core. It feeds 2 and 3, which both feed 4, which feeds 5.
 const diamond = [(1, 2), (1, 3), (2, 4), (3, 4), (4, 5)]
 
+fn network_of(links: [(Int, Int)]) -> Network {
+  Network([1], links.map(((upstream, downstream)) => Link { upstream, downstream }))
+}
+
 fn causes_in(links: [(Int, Int)], down: [Int], served_by: [Int]) -> List<Device> {
-  network = Network([1], links.map(((upstream, downstream)) => Link { upstream, downstream }))
-  network.with_down(Set.of(down)).causes(served_by)
+  network_of(links).with_down(Set.of(down)).causes(served_by)
 }
 
 test causes_in {
@@ -29,4 +32,16 @@ test "a device with no recorded path has only its own downtime" {
   expect causes_in([(2, 3)], [2], [3]) == []
   expect causes_in([(2, 3)], [2, 3], [3]) == [3]
   expect causes_in([(2, 3)], [2, 3], [3, 2, 3]) == [2, 3]
+}
+
+fn deciding_in_diamond(down: [Int], served_by: List<Int>) -> List<Device> {
+  network_of(diamond).with_down(Set.of(down)).deciding_devices([served_by]).keys().sorted()
+}
+
+test deciding_in_diamond {
+  [], [5]     => [1, 2, 4, 5]  // One path is enough.
+  [2], [5]    => [1, 3, 4, 5]  // It makes no difference when 2 comes back.
+  [2, 3], [5] => [1, 2, 3, 5]  // Nor what 4 does, while it's cut off.
+  [1], [5]    => [1, 5]
+  [1], []     => []
 }

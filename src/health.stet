@@ -116,6 +116,14 @@ pub fn Outages.has(self, minute: Minute) -> Bool {
   @spans.get(next) is some(span) and span.has(minute)
 }
 
+// The part of `span` before the device next goes down or comes up.
+pub fn Outages.until_change(self, span: Span) -> Span {
+  claim result.start == span.start and result.end <= span.end and result.is_uncut_by(@spans)
+
+  next = @spans.partition_point(outage => outage.end <= span.start)
+  span.first_piece(@spans[next..].first_items(1))
+}
+
 data Vote { report: Report, minute: Minute }
 
 // Follows one device through a period. It takes reports one by one, since a month can have more of

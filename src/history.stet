@@ -85,9 +85,6 @@ pub fn History.statements(self, customers: [Int]) -> List<Statement> {
 
   var statements = customers.map(_ => Statement(@period, @schedule, @cap))
   rewirings = @links.map(dated => dated.span) + @lines.map(line => line.span)
-  events = @outages.values().flat_map(outages => outages.spans)
-    + @schedule.by_device.values().flat_map(spans => spans)
-
   eras = @period.cut_by(rewirings)
   for e, era in eras {
     invariant @are_made_until(
@@ -98,25 +95,19 @@ pub fn History.statements(self, customers: [Int]) -> List<Statement> {
 
     network = @network_at(era.start)
     served_by = customers.map(customer => @devices_serving(customer, era.start))
-    spans = era.cut_by(events)
-    for s, span in spans {
-      invariant @are_made_until(
-        if s == 0 { era.start } else { spans[s - 1].end },
-        customers,
-        statements,
-      )
+    var start = era.start
+    while start < era.end {
+      invariant era.start <= start <= era.end and @are_made_until(start, customers, statements)
 
-      prove @is_steady_in(span)
-      proof @nothing_changes(era, span, customers)
-      down = @down_at(span.start)
-      if down.is_empty() {
-        proof @nothing_down(span, customers, statements)
-        continue
-      }
-
-      // Nothing changes within the span, so its first minute stands for all of it.
+      down = @down_at(start)
       instant = network.with_down(down)
-      prove identical(instant.snapshot(), @snapshot(span.start))  // So `causes` speaks of that.
+      proof @same_wiring(era, 0, start)
+      prove identical(instant.snapshot(), @snapshot(start))  // So `causes` speaks of that.
+
+      // This minute stands for the later ones, until something happens that could matter. Most of
+      // what happens in a large network can't, and it's too slow to search it again for each.
+      deciding = instant.deciding_devices(served_by)
+      span = @until_change(Span { start, end: era.end }, deciding)
       for index, devices in served_by {
         invariant every i in 0..customers.size {
           @is_statement_until(
@@ -127,20 +118,38 @@ pub fn History.statements(self, customers: [Int]) -> List<Statement> {
         }
 
         causes = instant.causes(devices)
+        proof @nothing_changes(era, span, customers[index], deciding)
         prove every minute in span.start..span.end {
           every device: Device {
             causes.has(device) == @blames(customers[index], minute, device)
           }
         }
 
+        prove every cause in causes { deciding.has(cause) }
+        prove @schedule.is_steady_in(span, causes)
         proof @count_span(customers[index], span, not causes.is_empty())
         if not causes.is_empty() { statements[index].add(span, causes) }
         prove @is_statement_until(span.end, customers[index], statements[index])
       }
+
+      start = span.end
     }
   }
 
   statements
+}
+
+// The part of `span` before any of `devices` goes down, comes up, or begins or ends maintenance.
+fn History.until_change(self, span: Span, devices: Set<Device>) -> Span {
+  claim result.start == span.start and result.end <= span.end and @is_steady_in(result, devices)
+
+  var steady = span
+  for device in devices {
+    if @outages.get(device) is some(outages) { steady = outages.until_change(steady) }
+    if @schedule.by_device.get(device) is some(windows) { steady = steady.first_piece(windows) }
+  }
+
+  steady
 }
 
 fn History.network_at(self, minute: Minute) -> Network {

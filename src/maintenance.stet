@@ -85,15 +85,17 @@ pub spec fn Schedule.is_unplanned(self, span: Span, devices: [Device]) -> Bool {
   every minute in span.start..span.end { not @is_planned_at(minute, devices) }
 }
 
-// Whether no window begins or ends partway through `span`.
-pub spec fn Schedule.is_steady_in(self, span: Span) -> Bool {
-  every _, spans in @by_device { span.is_uncut_by(spans) }
+// Whether no window of `devices` begins or ends partway through `span`.
+pub spec fn Schedule.is_steady_in(self, span: Span, devices: [Device]) -> Bool {
+  every device in devices {
+    if @by_device.get(device) is some(spans) { span.is_uncut_by(spans) }
+  }
 }
 
 // Whether each of `devices` has a window that holds all of `span`.
 pub fn Schedule.covers(self, span: Span, devices: [Device]) -> Bool {
   claim if result { @is_planned(span, devices) }
-  claim if not result and @is_steady_in(span) { @is_unplanned(span, devices) }
+  claim if not result and @is_steady_in(span, devices) { @is_unplanned(span, devices) }
 
   devices.all(device => {
     @by_device.get(device) is some(spans)

@@ -98,3 +98,16 @@ pub fn Span.cut_by(self, others: [Span]) -> List<Span> {
   cuts.dedup()
   List.filled_by(cuts.size - 1, i => Span { start: cuts[i], end: cuts[i + 1] })
 }
+
+// The first of the pieces that `cut_by` would make.
+pub fn Span.first_piece(self, others: [Span]) -> Span {
+  claim result.start == @start and result.end <= @end and result.is_uncut_by(others)
+
+  var end = @end
+  for other in others {
+    if @start < other.start { end = min(end, other.start) }
+    if @start < other.end { end = min(end, other.end) }
+  }
+
+  Span { start: @start, end }
+}

@@ -139,7 +139,7 @@ pub fn Statement.new(period: Span, schedule: Schedule, cap: Size) -> Statement {
 // use up the cap.
 pub fn Statement.add(edit self, span: Span, causes: [Device]) {
   proved require not causes.is_empty(), @period.start <= span.start, span.end <= @period.end
-  proved require is_ascending(causes), @ends_by(span.start), @schedule.is_steady_in(span)
+  proved require is_ascending(causes), @ends_by(span.start), @schedule.is_steady_in(span, causes)
 
   claim @ends_by(span.end)
   claim every minute: Minute {

@@ -162,3 +162,256 @@ proof fn Instant.nearest_is_found(
     @walk_reaches(behind, stops, path.devices, start, at, at)
   }
 }
+
+// ## What the causes depend on
+
+spec fn Instant.is_feeder(self, feeder: Device, device: Device) -> Bool {
+  @snapshot().feeds(feeder, device)
+    and not @down.has(feeder)
+    and @fed.position(feeder) is some(earlier)
+    and @fed.position(device) is some(later)
+    and earlier < later
+}
+
+spec fn Instant.earlier_feeder(self, device: Device) -> Device {
+  require @fed.has(device), not @network.cores.has(device)
+  claim @is_feeder(result, device) and @fed.has(result)
+
+  at = @fed.position(device) else return device
+  @fed.keys()[..at].first_where(other => not @down.has(other) and @snapshot().feeds(other, device))
+    else device
+}
+
+spec fn Instant.has_feeders(self, paths: Set<Device>) -> Bool {
+  every device in paths {
+    @fed.has(device)
+      and (@network.cores.has(device) or any feeder in paths { @is_feeder(feeder, device) })
+  }
+}
+
+proof fn Snapshot.core_is_fed(self, core: Device) {
+  require @cores.has(core)
+  claim @is_fed(core)
+
+  path = Path { devices: [core] }
+  prove @survives(path.devices, core)
+}
+
+proof fn Snapshot.feeding_goes_on(self, feeder: Device, device: Device) {
+  require @is_fed(feeder), not @down.has(feeder), @feeds(feeder, device)
+  claim @is_fed(device)
+
+  prove every path: Path {
+    if @survives(path.devices, feeder) { @is_fed(device) }
+  } by {
+    longer = Path { devices: path.devices + [device] }
+    prove @survives(longer.devices, device)
+  }
+}
+
+// A device stays fed as long as its feeders, back to the core, stay up.
+proof fn Instant.stays_fed(self, other: Snapshot, paths: Set<Device>, device: Device) {
+  require @has_feeders(paths), @snapshot().agrees_on(other, paths), paths.has(device)
+  claim other.is_fed(device)
+  decreases @fed.position(device) else 0
+
+  if paths.keys().first_where(upstream => @is_feeder(upstream, device)) is some(feeder) {
+    @stays_fed(other, paths, feeder)
+    other.feeding_goes_on(feeder, device)
+  } else {
+    other.core_is_fed(device)
+  }
+}
+
+// A device stays cut off as long as the failures at which the walk stopped stay down.
+proof fn Instant.stays_cut_off(
+  self,
+  other: Snapshot,
+  behind: Set<Device>,
+  stops: [Device],
+  path: [Device],
+  device: Device,
+  at: Int,
+) {
+  require @stops_only_at(behind, stops), other.survives(path, device), 0 <= at < path.size
+  require identical(other.cores, @network.cores), identical(other.links, @network.links)
+  require every stop in stops { other.down.has(stop) == @down.has(stop) }
+  require behind.has(path[at])
+  claim @fed.has(path[at])
+  decreases at
+
+  if at > 0 and not @fed.has(path[at]) {
+    prove @network.links.has(Link { upstream: path[at - 1], downstream: path[at] })
+    @stays_cut_off(other, behind, stops, path, device, at - 1)
+    prove stops.has(path[at - 1]) and not other.down.has(path[at - 1])
+    prove not @down.has(path[at - 1])
+  }
+}
+
+// Whether a walk up from the customer meets the same things here as in `other`.
+spec fn Snapshot.looks_like(
+  self,
+  other: Snapshot,
+  behind: Set<Device>,
+  served_by: [Device],
+) -> Bool {
+  identical(other.cores, @cores)
+    and identical(other.links, @links)
+    and (every device in served_by {
+      behind.has(device) and other.down.has(device) == @down.has(device)
+    })
+    and (every device in behind {
+      other.is_fed(device) == @is_fed(device)
+        and if @is_fed(device) { other.down.has(device) == @down.has(device) }
+    })
+    and every link in @links {
+      if behind.has(link.downstream) and not @is_fed(link.downstream) { behind.has(link.upstream) }
+    }
+}
+
+proof fn Snapshot.failure_is_behind(
+  self,
+  other: Snapshot,
+  behind: Set<Device>,
+  served_by: [Device],
+  path: [Device],
+  device: Device,
+  last: Int,
+  at: Int,
+) {
+  require @looks_like(other, behind, served_by), not @is_online(served_by), served_by.has(device)
+  require @is_path(path, device), @is_last_failure(path, last), last <= at < path.size
+  claim behind.has(path[at]) and (at == last or not @is_fed(path[at]))
+  claim every later in at + 1..path.size { not other.is_fed(path[later]) }
+  decreases path.size - at
+
+  if at + 1 < path.size {
+    @failure_is_behind(other, behind, served_by, path, device, last, at + 1)
+    if @is_fed(path[at]) and not @down.has(path[at]) { @feeding_goes_on(path[at], path[at + 1]) }
+  }
+}
+
+proof fn Snapshot.blame_carries_over(
+  self,
+  other: Snapshot,
+  behind: Set<Device>,
+  served_by: [Device],
+  cause: Device,
+) {
+  require @looks_like(other, behind, served_by), not @is_online(served_by)
+  require @is_nearest_failure(served_by, cause)
+  claim other.is_nearest_failure(served_by, cause) and behind.has(cause) and @is_fed(cause)
+
+  prove every device in served_by {
+    every path: Path {
+      every at in 0..path.devices.size {
+        if @is_path(path.devices, device) and @is_last_failure(path.devices, at) {
+          behind.has(path.devices[at])
+            and other.is_path(path.devices, device)
+            and other.is_last_failure(path.devices, at)
+        }
+      }
+    }
+  } by {
+    @failure_is_behind(other, behind, served_by, path.devices, device, at, at)
+  }
+}
+
+proof fn Snapshot.same_blame(self, other: Snapshot, behind: Set<Device>, served_by: [Device]) {
+  require @looks_like(other, behind, served_by)
+  claim other.is_offline(served_by) == @is_offline(served_by)
+  claim every device: Device {
+    other.blames(served_by, device) == @blames(served_by, device)
+  }
+
+  claim every device: Device {
+    if @blames(served_by, device) {
+      served_by.has(device) or (behind.has(device) and @is_fed(device))
+    }
+  }
+
+  prove other.is_online(served_by) == @is_online(served_by)
+  prove other.is_connected(served_by) == @is_connected(served_by)
+
+  if @is_online(served_by) { return }
+
+  prove every cause: Device {
+    if @is_nearest_failure(served_by, cause) {
+      other.is_nearest_failure(served_by, cause) and behind.has(cause) and @is_fed(cause)
+    }
+  } by {
+    @blame_carries_over(other, behind, served_by, cause)
+  }
+
+  prove every cause: Device {
+    if other.is_nearest_failure(served_by, cause) { @is_nearest_failure(served_by, cause) }
+  } by {
+    other.blame_carries_over(self, behind, served_by, cause)
+  }
+}
+
+proof fn Instant.walk_is_the_same(
+  self,
+  other: Snapshot,
+  behind: Set<Device>,
+  stops: [Device],
+  paths: Set<Device>,
+  served_by: [Device],
+) {
+  require @stops_only_at(behind, stops), @has_feeders(paths), @snapshot().agrees_on(other, paths)
+  require every stop in stops { paths.has(stop) }
+  require every device in served_by {
+    behind.has(device) and other.down.has(device) == @down.has(device)
+  }
+
+  claim @snapshot().looks_like(other, behind, served_by)
+
+  prove every device in behind {
+    if @fed.has(device) { other.is_fed(device) }
+  } by {
+    @stays_fed(other, paths, device)
+  }
+
+  prove every device in behind {
+    every path: Path {
+      if other.survives(path.devices, device) { @fed.has(device) }
+    }
+  } by {
+    @stays_cut_off(other, behind, stops, path.devices, device, path.devices.size - 1)
+  }
+}
+
+proof fn Instant.walk_decides(
+  self,
+  behind: Set<Device>,
+  stops: [Device],
+  paths: Set<Device>,
+  deciding: Set<Device>,
+  served_by: [Device],
+) {
+  require @stops_only_at(behind, stops), @has_feeders(paths)
+  require every stop in stops { paths.has(stop) }
+  require every device in paths { deciding.has(device) }
+  require every device in served_by { behind.has(device) and deciding.has(device) }
+  claim @snapshot().is_decided_by(deciding, served_by)
+
+  now = @snapshot()
+  prove every device: Device {
+    if now.blames(served_by, device) { deciding.has(device) }
+  } by {
+    now.same_blame(now, behind, served_by)
+    prove served_by.has(device) or stops.has(device)
+  }
+
+  prove every other: Snapshot {
+    if now.agrees_on(other, deciding) {
+      other.is_offline(served_by) == now.is_offline(served_by) and every device: Device {
+        other.blames(served_by, device) == now.blames(served_by, device)
+      }
+    }
+  } by {
+    prove now.agrees_on(other, paths)
+    @walk_is_the_same(other, behind, stops, paths, served_by)
+    now.same_blame(other, behind, served_by)
+  }
+}

@@ -16,8 +16,10 @@ spec fn History.is_wired_alike_in(self, era: Span) -> Bool {
     and era.is_uncut_by(@lines.map(line => line.span))
 }
 
-spec fn History.is_steady_in(self, span: Span) -> Bool {
-  @schedule.is_steady_in(span) and every _, outages in @outages { span.is_uncut_by(outages.spans) }
+spec fn History.is_steady_in(self, span: Span, devices: Set<Device>) -> Bool {
+  @schedule.is_steady_in(span, devices.keys()) and every device in devices {
+    if @outages.get(device) is some(outages) { span.is_uncut_by(outages.spans) }
+  }
 }
 
 proof fn History.same_wiring(self, era: Span, customer: Int, minute: Minute) {
@@ -26,44 +28,41 @@ proof fn History.same_wiring(self, era: Span, customer: Int, minute: Minute) {
   claim identical(@served_by(customer, minute), @served_by(customer, era.start))
 }
 
-proof fn History.same_down(self, span: Span, minute: Minute) {
-  require @is_steady_in(span), span.start <= minute < span.end
-  claim identical(@snapshot(minute).down, @snapshot(span.start).down)
+proof fn History.same_down(self, span: Span, devices: Set<Device>, minute: Minute) {
+  require @is_steady_in(span, devices), span.start <= minute < span.end
+  claim every device in devices {
+    @snapshot(minute).down.has(device) == @snapshot(span.start).down.has(device)
+  }
 }
 
-proof fn History.nothing_changes(self, era: Span, span: Span, customers: [Int]) {
-  require @is_wired_alike_in(era), @is_steady_in(span), era.start <= span.start, span.end <= era.end
-  claim identical(@snapshot(span.start).links, @snapshot(era.start).links)
-  claim every customer in customers {
-    every minute in span.start..span.end {
-      @is_offline(customer, minute)
-          == @snapshot(span.start).is_offline(@served_by(customer, era.start))
-        and every device: Device {
-          @blames(customer, minute, device)
-            == @snapshot(span.start).blames(@served_by(customer, era.start), device)
-        }
+proof fn History.nothing_changes(
+  self,
+  era: Span,
+  span: Span,
+  customer: Int,
+  deciding: Set<Device>,
+) {
+  require @is_wired_alike_in(era), era.start <= span.start, span.end <= era.end
+  require @is_steady_in(span, deciding)
+  require @snapshot(span.start).is_decided_by(deciding, @served_by(customer, era.start))
+  claim every device: Device {
+    if @snapshot(span.start).blames(@served_by(customer, era.start), device) {
+      deciding.has(device)
     }
-  } by {
-    @same_wiring(era, customer, minute)
-    @same_down(span, minute)
   }
 
-  @same_wiring(era, 0, span.start)
-}
-
-proof fn History.nothing_down(self, span: Span, customers: [Int], statements: [Statement]) {
-  require @is_steady_in(span),
-    @snapshot(span.start).down.is_empty(),
-    @are_made_until(span.start, customers, statements)
-  claim @are_made_until(span.end, customers, statements)
-
-  prove every customer in customers {
-    every minute in span.start..span.end {
-      not @is_offline(customer, minute)
-        and every device: Device { not @blames(customer, minute, device) }
-    }
+  claim every minute in span.start..span.end {
+    @is_offline(customer, minute)
+        == @snapshot(span.start).is_offline(@served_by(customer, era.start))
+      and every device: Device {
+        @blames(customer, minute, device)
+          == @snapshot(span.start).blames(@served_by(customer, era.start), device)
+      }
   } by {
-    @same_down(span, minute)
+    @same_wiring(era, customer, span.start)
+    @same_wiring(era, customer, minute)
+    @same_down(span, deciding, minute)
+    prove @snapshot(span.start).agrees_on(@snapshot(minute), deciding)
   }
 }
 
