@@ -30,6 +30,20 @@ test "a token works until it's replaced or revoked" {
   })
 }
 
+test "a repeated request for a token neither cancels that token nor undoes its revocation" {
+  with_server(() => {
+    _ = signed_in("ann", :admin)
+    keyed = admin().with_header("idempotency-key", "k")
+    ann = with_token("ann", keyed.post("/accounts/2/token", "").text_at("token"))
+    repeat = keyed.post("/accounts/2/token", "")
+    expect ann.get("/accounts").status() == 200
+    expect repeat.text_at("code") == "already_done"
+
+    expect admin().delete("/accounts/2/token").status() == 204
+    expect keyed.post("/accounts/2/token", "").text_at("code") == "already_done"
+  })
+}
+
 test "the list of accounts shows nothing of their tokens" {
   with_server(() => {
     expect signed_in("ann", :admin).get("/accounts").json_at("items")
