@@ -1,5 +1,6 @@
 import server/access_test { Customer }
 import server/scenarios { anonymous }
+import server/test_db
 import server/two_worlds
 import ./scene { admin, signed_in, with_server }
 
@@ -24,7 +25,12 @@ const requests: List<(Text, Text, Text, List<Role>)> = [
   ("GET", "/links", "", readers),
   ("PUT", "/caps/2027-03", `{"minutes":5}`, [:admin]),
   ("GET", "/caps", "", readers),
-  ("POST", "/reports", `{"reports":[]}`, [:probe]),
+  (
+    "POST",
+    "/reports",
+    `{"reports":[{"device_id":1,"status":"up","at":"2027-03-01T08:00:00Z"}]}`,
+    [:probe],
+  ),
   ("GET", "/devices/1/reports", "", readers),
   ("POST", "/windows", "\{\"device_id\":1,{times}}", [:operator]),
   ("PUT", "/windows/1", "\{{times}}", [:operator]),
@@ -45,6 +51,34 @@ test "each route is for its own roles alone" {
         status = clients[Int(role)].call(method, path, body).status()
         expect if roles.has(role) { 200 <= status < 300 } else { status == 403 }
       }
+    }
+  })
+}
+
+// Every row of every table, apart from the library's.
+fn all_rows() -> List<List<Text?>> {
+  test_db.rows("""
+    select query_to_xml(format('select * from %I as t order by t', tablename), true, false, '')::text
+    from pg_tables
+    where schemaname = 'public' and tablename <> 'acted_once' and not starts_with(tablename, 'st_')
+    order by tablename
+    """)
+}
+
+test "each write that's repeated under its idempotency key is done once" {
+  with_server(() => {
+    scene.add_diamond()
+    clients = [signed_in("pip", :probe), signed_in("olga", :operator), admin()]
+    for index, (method, path, body, roles) in requests {
+      if method == "GET" { continue }
+      client = clients[Int(roles[0])].with_header("idempotency-key", "key-{index}")
+      before = all_rows()
+      expect client.call(method, path, body).status() < 300
+      once = all_rows()
+      expect once != before
+
+      _ = client.call(method, path, body)
+      expect all_rows() == once
     }
   })
 }
