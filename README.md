@@ -47,7 +47,9 @@ the last 20 minutes of it both paths are down too.
 ## Routes
 Send a token as `Authorization: Bearer …`. Times are RFC 3339, and months are like `2026-12`. A list
 has up to 100 `items`, and a `next` to pass as `?after=`. A write that's repeated with the same
-`Idempotency-Key` header is done once. `GET /healthz` needs no token.
+`Idempotency-Key` header within a day is done once. A token is only shown once, so a repeat of that
+request gets 409 `already_done`: if you lost the reply, ask again under a new key. `GET /healthz`
+needs no token.
 
 | Who | Route | Input, where `?` marks what's optional |
 |-|-|-|

@@ -15,8 +15,8 @@ pub fn add_routes(edit router: http.Router<Text>) {
   router.change("POST /accounts", add_account)
   router.read("GET /accounts", list_accounts)
 
-  // A token is never stored, so a retry can't be sent the same one. It gets a new one.
-  router.change("POST /accounts/:id/token", replace_token, key: :ignored)
+  // A token is never stored, so a repeat under the same key can't be sent it. That gets 409.
+  router.change("POST /accounts/:id/token", replace_token)
   router.change("DELETE /accounts/:id/token", revoke_token)
 }
 
