@@ -1,4 +1,4 @@
-// Why the two searches in blame.stet find what its claims say about paths.
+// Why the searches in blame.stet find what its claims say about paths.
 part of blame
 
 // ## The search down from the core
@@ -269,6 +269,7 @@ spec fn Snapshot.looks_like(
     }
 }
 
+// Going back along a lost path, nothing is fed in either until the last failure.
 proof fn Snapshot.failure_is_behind(
   self,
   other: Snapshot,
@@ -335,6 +336,7 @@ proof fn Snapshot.same_blame(self, other: Snapshot, behind: Set<Device>, served_
 
   if @is_online(served_by) { return }
 
+  // Each looks like the other, so blame carries over both ways.
   prove every cause: Device {
     if @is_nearest_failure(served_by, cause) {
       other.is_nearest_failure(served_by, cause) and behind.has(cause) and @is_fed(cause)

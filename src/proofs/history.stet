@@ -62,7 +62,6 @@ proof fn History.nothing_changes(
     @same_wiring(era, customer, span.start)
     @same_wiring(era, customer, minute)
     @same_down(span, deciding, minute)
-    prove @snapshot(span.start).agrees_on(@snapshot(minute), deciding)
   }
 }
 
