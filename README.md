@@ -59,7 +59,7 @@ needs no token.
 | admin | `POST /customers` | `name` |
 | admin | `POST /links` | `upstream_id`, the `device_id` or `customer_id` that it feeds, and `since?`, **which is now by default** |
 | admin | `DELETE /links/:id` | Ends the link now, or at `?at=` |
-| admin | `PUT /caps/:month` | `minutes`, for that month and later ones |
+| admin | `PUT /caps/:month` | `minutes`, from that month until the next that has its own cap |
 | probe | `POST /reports` | Up to 1,000 `reports`, each with `device_id`, `at`, and a `status` of `up` or `down` |
 | operator | `POST /windows` | `device_id`, `start`, `end` |
 | operator | `PUT`, `DELETE /windows/:id` | A new `start` and `end`, or cancels the window |
@@ -73,11 +73,15 @@ needs no token.
   things stood at its first instant, with the links that were in use then.
 - **Probes.** A probe's latest report on a device is its vote for ten minutes. The majority decides,
   and a tie counts as down. If every probe is silent for longer, the newest minute's reports stand,
-  so a probe may report only changes. A device that was never reported is up.
+  even if they were outvoted. So a device's only probe may report just changes, but **probes that
+  share a device each have to report at least every ten minutes**. A device that was never reported
+  is up.
 - **Downtime.** A customer is down while no path of working devices leads to them from a core device.
+  If no such path is recorded at all, they're down only while all of their own devices are.
 - **Blame.** A device that's down while a path to it survives is a failure of its own. On each lost
   path, the one of those that's nearest the customer is blamed. If that makes several, they take the
-  minutes in turn, so their shares of a stretch are equal to within a minute.
+  minutes in turn, so their shares of a stretch are equal to within a minute. The odd minutes of
+  different stretches may all fall on one device.
 - **Maintenance.** A minute is `exempt` if every device blamed for it had a window that covered it,
   as that window stood when the minute began. A customer's first 240 such minutes in a month are
   exempt, unless another cap is set, and the rest are `over_cap`. Other downtime is `unplanned`.
@@ -98,8 +102,8 @@ every input. They don't say that an answer comes within a request's time and mem
   month in which its customer was offline, with that minute's causes, and no other minute. Its
   stretches never overlap, and they add up to its totals.
 - **Shares.** Each device's share is the minutes that were its turn, and the shares add up to the
-  totals. Those of one stretch are equal to within a minute. No device is listed that caused nothing,
-  or has more minutes exempt than it was charged.
+  totals. Those of one stretch are equal to within a minute, but those of a month needn't be. No
+  device is listed that caused nothing, or has more minutes exempt than it was charged.
 - **The cap.** Given what each device's windows excuse, a minute is `unplanned` exactly when one of
   its causes wasn't under maintenance. Of the other minutes, the earliest are exempt, up to the cap and
   never beyond it, and the rest are `over_cap`.
@@ -122,6 +126,18 @@ The rest is only tested:
   stretches are joined.
 - **Who may do what,** on every route, and that a probe can't tell what another has reported.
 - **Writing:** refusals, retries, simultaneous writes, and that a slow request can't backdate a window.
+- **Speed:** that failures and maintenance off a customer's path don't slow the search for causes.
 
-Each answer is worked out afresh from the reports. On four cores, with 5.4 million reports from 121
-devices in the month, one customer took 0.3 s and a page of 100 took 2 s.
+## How long it takes
+Each answer is worked out afresh, from the month's reports of every device that's upstream of its
+customers. Where links run both ways, that's the whole network. A request gets 504 after two minutes.
+These times are from four cores, with the database on the same machine.
+
+| The month | One customer | A page of 100 |
+|-|-|-|
+| 121 devices, 5.4 million reports | 0.3 s | 2 s |
+| 10,000 devices in two-way rings, 30,000 outages | 4 s | 7 s |
+| The same, with links added in 500 different minutes | 7 s | 16 s |
+| The same, in about 5,000 | 19 s | 75 s |
+
+Many large requests at once use up the database's connections, and then probes wait too.

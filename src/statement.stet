@@ -207,7 +207,7 @@ fn Statement.append(edit self, span: Span, causes: [Device], treatment: Treatmen
 }
 
 // Simultaneous failures take the minutes in turn. Whose turn it is goes by the minute's number, so
-// that it doesn't depend on where a span was cut, and odd minutes don't all fall on one device.
+// that it doesn't depend on where a span was cut.
 fn share_out(edit shares: Map<Device, Int>, span: Span, causes: [Device]) {
   require not causes.is_empty()
   claim shares.values().sum() == (old shares).values().sum() + span.end - span.start
