@@ -133,6 +133,70 @@ test "each customer has their own figures, in whichever batch or page they're li
   })
 }
 
+// The core (1) feeds one device (2), which serves customer 1. Three probes report on that device.
+fn with_one_path(then: fn(TestClient, TestClient, TestClient)) {
+  with_server(() => {
+    core = scene.add_device("core", is_core: true)
+    edge = scene.add_device("edge")
+    _ = scene.add_link(core, "device_id", edge)
+    _ = scene.add_link(edge, "customer_id", scene.add_customer("Acme"))
+    then(signed_in("a", :probe), signed_in("b", :probe), signed_in("c", :probe))
+  })
+}
+
+// Each probe sends a batch of its own. The time is like "12-10T10:00:20", in 2026.
+fn say(probes: [TestClient], status: Str, at: Str) {
+  for probe in probes {
+    expect report(probe, [(2, status, "2026-{at}Z")]).int_at("added") == 1
+  }
+}
+
+// December's downtime, and its stretches, as in "12-10T10:00 to 12-10T16:00".
+fn december() -> (Int, List<Text>) {
+  reply = downtime_in("2026-12")
+  spans = List.filled_by(reply.int_at("stretches.size"), i => {
+    (start, end) = (reply.text_at("stretches.{i}.start"), reply.text_at("stretches.{i}.end"))
+    "{start[5..16]} to {end[5..16]}"
+  })
+
+  (reply.int_at("downtime_minutes"), spans)
+}
+
+test "an outvoted probe doesn't begin an outage when all fall silent" {
+  with_one_path((a, b, c) => {
+    say([a, b], "up", "12-10T10:00:00")
+    say([c], "down", "12-10T10:00:20")
+    expect december() == (0, [])
+  })
+}
+
+test "an outvoted probe doesn't end an outage when all fall silent" {
+  with_one_path((a, b, c) => {
+    say([a, b], "down", "12-10T10:00:00")
+    say([c], "up", "12-10T10:00:20")
+    say([a, b], "up", "12-10T16:00:00")
+    expect december() == (360, ["12-10T10:00 to 12-10T16:00"])
+  })
+}
+
+test "a tie stands until the next report, though one of its votes runs out" {
+  with_one_path((a, b, _) => {
+    say([a], "down", "12-10T10:00:00")
+    say([b], "up", "12-10T10:05:00")
+    say([b], "up", "12-10T10:15:00")
+    expect december() == (15, ["12-10T10:00 to 12-10T10:15"])
+  })
+}
+
+test "a verdict stands into the next month" {
+  with_one_path((a, b, c) => {
+    say([a, b], "down", "11-30T20:00:00")
+    say([c], "up", "11-30T20:09:00")
+    say([a], "up", "12-01T01:00:00")
+    expect december() == (60, ["12-01T00:00 to 12-01T01:00"])
+  })
+}
+
 test "an unknown customer or month isn't found" {
   with_diamond(_ => {
     expect admin().get("/customers/2/downtime/2027-02").status() == 404
