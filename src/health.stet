@@ -176,6 +176,13 @@ pub fn Watch.finish(take self) -> Outages {
       == ((old @period).start <= minute < (old @period).end and is_down(old @heard, minute))
   }
 
+  // Silence changes nothing: a device only goes down or comes up when a report begins to count.
+  claim every minute in (old @period).start + 1..(old @period).end {
+    if is_among(minute, result.spans) != is_among(minute - 1, result.spans) {
+      any report in old @heard { report.minute() == minute }
+    }
+  }
+
   if @newest is some(newest) {
     decide(edit @outages, edit @votes, @period, newest.minute, @period.end, @heard)
   }

@@ -40,8 +40,24 @@ test "a probe that falls silent loses its vote to one that speaks later" {
 type Probe = Int where 1 <= it <= 4
 type HalfMinute = Int where 0 <= it <= 130
 
+fn in_seconds(drawn: [(Probe, HalfMinute, Bool)]) -> List<(Int, Int, Bool)> {
+  drawn.map(((probe, half, is_down)) => (Int(probe), 30 * half, is_down))
+}
+
+test "a device only goes down or comes up when a report begins to count" (
+  drawn: List<(Probe, HalfMinute, Bool)>,
+) {
+  reports = in_seconds(drawn)
+  outages = outages_of(reports)
+  for minute in period.start + 1..period.end {
+    if outages.has(minute) != outages.has(minute - 1) {
+      expect reports.any(((_, at, _)) => 60 * (minute - 1) < at <= 60 * minute)
+    }
+  }
+}
+
 test "a watch agrees with the model" (drawn: List<(Probe, HalfMinute, Bool)>) {
-  reports = drawn.map(((probe, half, is_down)) => (Int(probe), 30 * half, is_down))
+  reports = in_seconds(drawn)
   said = reports.map(((probe, at, is_down)) => model.Said { device: 1, probe, at, is_down })
   outages = outages_of(reports)
   for minute in 0..70 {
