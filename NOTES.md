@@ -1,10 +1,6 @@
 # Notes
 
 ## Open questions
-- **Should one probe's word outlast the majority's?** It does, if it's the newest and all then fall
-  silent. Two probes say "up" at 10:00 and a third says "down" at 10:00:20: the device is down from
-  10:10 until the next report, even if that's weeks away. The other way round, a six-hour outage
-  counts as ten minutes. Instead, the last verdict could stand, or each probe's last vote.
 - **What if a probe says "down" and "up" of the same instant?** "Down" wins. So if a probe that
   reports only changes stamps a blip's two ends with the same second, the device stays down until its
   next change. Instead, "up" could win, or the second report could be refused.
@@ -26,14 +22,15 @@
 6. Only probes report, only operators declare maintenance, and only administrators change the
    network, the cap and the accounts. A probe's token can read no one else's reports.
 7. A write that's repeated under its idempotency key changes nothing more.
+8. A device goes down or comes up only when a report on it begins to count.
 
 ## Other rules
 - A late report, or a link that's added or ended with a past date, changes a past month's statements.
   No month is ever closed, and no report can be withdrawn.
 - A report may be up to five minutes ahead of the database's clock. One that's further ahead, or that
   names no device, refuses its whole batch.
-- Revoking a probe's token leaves its reports. If its last word was "down", the device stays down
-  until some probe reports on it again.
+- Revoking a probe's token leaves its reports. If they left a device down, it stays down until some
+  probe reports on it again.
 - A customer whose paths are all lost is down, whatever is said of their own device.
 - A customer with no link has no downtime. One with no recorded path from the core isn't flagged, and
   if they're down, their own devices get the blame.

@@ -71,11 +71,13 @@ needs no token.
 ## How downtime is worked out
 - **Minutes.** Time is counted in whole minutes of UTC, up to the last that's over. Each minute is as
   things stood at its first instant, with the links that were in use then.
-- **Probes.** A probe's latest report on a device is its vote for ten minutes. The majority decides,
-  and a tie counts as down. If every probe is silent for longer, the newest minute's reports stand,
-  even if they were outvoted. So a device's only probe may report just changes, but **probes that
-  share a device each have to report at least every ten minutes**. A device that was never reported
-  is up.
+- **Probes.** A report begins to count in the first minute that starts at or after its time. A
+  device's votes are counted only in such a minute, and that verdict stands until the next one, in
+  later months too. In a count, each probe's latest report votes if it's under ten minutes old. The
+  majority decides, and a tie is down, so **a tie that's followed by silence stays down until the
+  next report**. A device's only probe may report just changes, but probes that share a device each
+  have to report at least every ten minutes to have a vote in every count. A device that was never
+  reported is up.
 - **Downtime.** A customer is down while no path of working devices leads to them from a core device.
   If no such path is recorded at all, they're down only while all of their own devices are.
 - **Blame.** A device that's down while a path to it survives is a failure of its own. On each lost
@@ -92,8 +94,9 @@ needs no token.
 The proofs start from what was read out of the database, and end at a reply's fields. These hold for
 every input. They don't say that an answer comes within a request's time and memory.
 - **Probes.** A device is found down in exactly the minutes that the rule above says, and never
-  before some probe has said so. That depends only on which reports there are, and not on their order
-  or on repeats. The reports that are too old or too new to be read couldn't change it.
+  before some probe has said so. It only goes down or comes up when a report begins to count. That
+  depends only on which reports there are, and not on their order or on repeats. The reports that are
+  too old or too new to be read couldn't change it.
 - **Blame.** Given the links and which devices are down, exactly the devices that the rule above
   names are blamed. A customer with a working path has no downtime. If a path survives to each of
   their devices, no other device is blamed. No working device is blamed, nor one upstream that has no

@@ -43,7 +43,11 @@ test "an outage is split between its months, and counted up to the present" {
 test "votes from the end of one month count in the next" {
   with_diamond(first => {
     _ = report(first, [(4, "down", "2027-01-31T23:55:00Z")])
-    _ = report(signed_in("pam", :probe), [(4, "up", "2027-01-31T23:59:00Z")])
+    second = signed_in("pam", :probe)
+    for at in ["01-31T23:59", "02-01T00:04", "02-01T00:05"] {
+      _ = report(second, [(4, "up", "2027-{at}:00Z")])
+    }
+
     expect downtime_in("2027-02").int_at("downtime_minutes") == 5
   })
 }

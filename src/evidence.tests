@@ -23,7 +23,7 @@ fn minutes_down_in_february(customer: Int) -> Int {
 
 const february = 28 * 24 * 60
 
-test "a month begins with the last word before it, however old, and the votes beside that" {
+test "a month begins with the last verdict before it, however old" {
   with_server(() => {
     probes = add_probes(2)
 
@@ -31,9 +31,11 @@ test "a month begins with the last word before it, however old, and the votes be
     cases: List<(Str, Str, Int)> = [
       ("1970-01-01T00:00:00Z", "1970-01-01T00:00:00Z", february),
       ("2026-06-01T10:00:01Z", "2026-06-01T10:00:59Z", february),  // a tie in the newest minute
-      ("2026-06-01T10:00:00Z", "2026-06-01T10:00:01Z", 0),
+      ("2026-06-01T10:00:00Z", "2026-06-01T10:00:01Z", february),
+      ("2026-06-01T10:00:00Z", "2026-06-01T10:09:00Z", february),
+      ("2026-06-01T10:00:00Z", "2026-06-01T10:09:01Z", 0),
       ("2027-01-31T23:50:00Z", "2027-02-01T00:00:00Z", 0),
-      ("2027-01-31T23:50:00.001Z", "2027-02-01T00:00:00Z", 1),
+      ("2027-01-31T23:50:00.001Z", "2027-02-01T00:00:00Z", february),
       ("2027-01-01T00:00:00Z", "2027-02-01T00:00:00.001Z", 1),
       ("2027-02-28T23:59:00Z", "2027-02-01T00:00:00Z", 1),
       ("2027-02-28T23:59:00.001Z", "2027-02-01T00:00:00Z", 0),

@@ -1,8 +1,8 @@
 // When a device was down, going by what its probes reported.
 //
 // Each probe's latest report is a vote for ten minutes. The majority decides, and a tie counts as
-// down. The reports of the newest minute never expire, so when every probe falls silent, the last
-// word stands. A device that was never reported is up.
+// down. Votes are only counted in a minute in which a report begins to count, and that verdict
+// stands until the next such minute. A device that was never reported is up.
 import sql { Row }
 import ./minutes { Minute, Span, is_among, is_from }
 
@@ -23,10 +23,11 @@ pub spec fn Report.is_after(self, other: Report) -> Bool {
   @at > other.at or (@at == other.at and @is_down and not other.is_down)
 }
 
+// Whether `report` had a vote in the last count up to `minute`. Each report sets off a count.
 pub spec fn is_vote(reports: [Report], report: Report, minute: Int) -> Bool {
   reports.has(report) and report.minute() <= minute and every other in reports {
     is_replaced = other.probe_id == report.probe_id and other.is_after(report)
-    has_expired = minute >= report.minute() + 10 and other.minute() > report.minute()
+    has_expired = other.minute() >= report.minute() + 10
     if other.minute() <= minute { not is_replaced and not has_expired }
   }
 }
@@ -140,7 +141,7 @@ pub type Watch {
   }
   claim if @newest is some(newest) {
     is_newest(newest, @heard)
-      and has_votes(@votes, @heard, newest.minute, newest.minute)
+      and has_votes(@votes, @heard, newest.minute)
       and is_decided(@outages, @heard, @period, newest.minute)
   }
 
@@ -190,7 +191,7 @@ pub fn Watch.finish(take self) -> Outages {
   take @outages
 }
 
-// Decides the minutes from `newest`, which is the last that has a report, up to `end`.
+// Counts the votes in `newest`, the last minute that has a report. The verdict stands up to `end`.
 fn decide(
   edit outages: Outages,
   edit votes: Map<Int, Vote>,
@@ -201,35 +202,18 @@ fn decide(
 ) {
   proved require every report in heard { report.minute() <= newest }
   proved require any report in heard { report.minute() == newest }
-  proved require has_votes(votes, heard, newest, newest), is_decided(outages, heard, period, newest)
-  claim has_votes(votes, heard, newest, max(newest, end))
+  proved require has_votes(votes, heard, newest), is_decided(outages, heard, period, newest)
+  claim has_votes(votes, heard, newest)
   claim is_decided(outages, heard, period, max(newest, end))
 
-  var minute = newest
-  while minute < end {
-    invariant newest <= minute <= max(newest, end)
-    invariant has_votes(votes, heard, newest, minute)
-    invariant is_decided(outages, heard, period, minute)  // The earlier minutes are done.
+  span = Span.of(newest, end) else return
+  votes.retain((_, vote) => newest < vote.minute + vote_minutes)
+  prove has_votes(votes, heard, newest)
 
-    votes.retain((_, vote) => vote.minute == newest or minute < vote.minute + vote_minutes)
-    prove has_votes(votes, heard, newest, minute)
-
-    var next_change = end
-    for _, vote in votes {
-      if vote.minute < newest { next_change = min(next_change, vote.minute + vote_minutes) }
-    }
-
-    prove minute < next_change <= end
-    prove every _, vote in votes { vote.minute == newest or next_change <= vote.minute + 10 }
-    is_outage = 2 * votes.count((_, vote) => vote.report.is_down) >= votes.size
-    prove every later in minute..next_change { is_down(heard, later) == is_outage } by {
-      votes_decide(votes, heard, newest, later)
-    }
-
-    if is_outage and period.overlap(Span { start: minute, end: next_change }) is some(span) {
-      outages.add(span)
-    }
-
-    minute = next_change
+  is_outage = 2 * votes.count((_, vote) => vote.report.is_down) >= votes.size
+  prove every minute in newest..end { is_down(heard, minute) == is_outage } by {
+    votes_decide(votes, heard, newest, minute)
   }
+
+  if is_outage and period.overlap(span) is some(outage) { outages.add(outage) }
 }

@@ -33,8 +33,10 @@ test "the majority decides, and a tie counts as down" {
   expect down_minutes([(1, 600, true), (1, 600, false)]) == [(10, 60)]
 }
 
-test "a probe that falls silent loses its vote to one that speaks later" {
-  expect down_minutes([(1, 600, true), (2, 720, false)]) == [(10, 20)]
+test "a probe that falls silent loses its vote to one that speaks ten minutes later" {
+  expect down_minutes([(1, 600, true), (2, 720, false)]) == [(10, 60)]
+  expect down_minutes([(1, 600, true), (2, 1140, false)]) == [(10, 60)]
+  expect down_minutes([(1, 600, true), (2, 1141, false)]) == [(10, 20)]
 }
 
 type Probe = Int where 1 <= it <= 4

@@ -14,14 +14,9 @@ pub fn is_down(reports: [Said], device: Int, minute: Int) -> Bool {
     })
   })
 
-  newest = latest.map(first_minute_of).max() else return false
-  recent = latest.filter(report => 60 * minute - report.at < 600)
-  votes = if recent.is_empty() {
-    latest.filter(report => first_minute_of(report) == newest)
-  } else {
-    recent
-  }
-
+  // The verdict is that of the last minute in which a report began to count.
+  counted_in = heard.map(first_minute_of).max() else return false
+  votes = latest.filter(report => 60 * counted_in - report.at < 600)
   probes_down = Set.of(votes.filter(vote => vote.is_down).map(vote => vote.probe))
   probes_up = Set.of(votes.filter(vote => not vote.is_down).map(vote => vote.probe))
   probes_down.size >= probes_up.size

@@ -9,8 +9,8 @@ spec fn is_newest(newest: Vote, heard: [Report]) -> Bool {
     and every report in heard { not report.is_after(newest.report) }
 }
 
-// Whether `votes` has only probes' latest reports, and lacks none that still counts in `minute`.
-spec fn has_votes(votes: Map<Int, Vote>, heard: [Report], newest: Int, minute: Int) -> Bool {
+// Whether `votes` has only probes' latest reports, and lacks none that still counts in `newest`.
+spec fn has_votes(votes: Map<Int, Vote>, heard: [Report], newest: Int) -> Bool {
   (every probe, vote in votes {
     vote.report.probe_id == probe
       and vote.minute == vote.report.minute()
@@ -18,7 +18,7 @@ spec fn has_votes(votes: Map<Int, Vote>, heard: [Report], newest: Int, minute: I
       and every other in heard { other.probe_id != probe or not other.is_after(vote.report) }
   })
     and every report in heard {
-      if report.minute() == newest or minute < report.minute() + 10 { votes.has(report.probe_id) }
+      if newest < report.minute() + 10 { votes.has(report.probe_id) }
     }
 }
 
@@ -51,10 +51,10 @@ proof fn same_votes(a: [Report], b: [Report]) {
 }
 
 proof fn votes_decide(votes: Map<Int, Vote>, heard: [Report], newest: Int, minute: Int) {
-  require has_votes(votes, heard, newest, minute), newest <= minute
+  require has_votes(votes, heard, newest), newest <= minute
   require every report in heard { report.minute() <= newest }
   require any report in heard { report.minute() == newest }
-  require every _, vote in votes { vote.minute == newest or minute < vote.minute + 10 }
+  require every _, vote in votes { newest < vote.minute + 10 }
   claim is_down(heard, minute) == (2 * votes.count((_, vote) => vote.report.is_down) >= votes.size)
 
   ballot = votes.entry_list().map(entry => entry.value.report)
