@@ -201,6 +201,27 @@ test "a verdict stands into the next month" {
   })
 }
 
+test "a blip within one second is listed, and isn't downtime" {
+  statuses = each(["down", "up"], ["up", "down"])
+  with_one_path((a, _, _) => {
+    for status in statuses { say([a], status, "12-10T10:00:05") }
+    expect december() == (0, [])
+
+    listed = admin().get("/devices/2/reports")
+    expect listed.int_at("items.size") == 2
+    expect [0, 1].map(i => listed.text_at("items.{i}.status")) == ["up", "down"]
+  })
+}
+
+test "a blip doesn't hide the report before it from the next month" {
+  with_one_path((a, _, _) => {
+    say([a], "down", "11-30T22:00:00")
+    for status in ["up", "down"] { say([a], status, "11-30T23:00:00") }
+    say([a], "up", "12-01T00:30:00")
+    expect december() == (30, ["12-01T00:00 to 12-01T00:30"])
+  })
+}
+
 test "an unknown customer or month isn't found" {
   with_diamond(_ => {
     expect admin().get("/customers/2/downtime/2027-02").status() == 404
