@@ -1,4 +1,6 @@
 import keys
+import random
+import time
 import server/scenarios { TestClient }
 import server/test_db
 import ./scene { admin, report, signed_in, with_server }
@@ -72,6 +74,45 @@ test "no vote is lost when a read ends among the reports of one instant" {
           """)
         expect [tied, outvoted].map(minutes_down_in_february) == [60, 0]
       }
+    }
+  })
+}
+
+// 2027-02-01T00:00Z, in seconds.
+const february_start = 1_801_440_000
+
+// Two sites get the same reports, from around the start of a month. One of them also gets blips,
+// which are a probe's "up" and "down" of one instant, and gets everything in any order.
+test "blips change no answer, wherever they fall among the other reports" (seed: u64) {
+  set_time_limit(120s)
+  with_server(() => {
+    var rng = random.new(seed), plain = List<(Int, Text, Text)>(), blips = List<(Int, Text, Text)>()
+    probes = add_probes(3)
+    for second in february_start - 1800..february_start + 900 by 150 {
+      at = time.format(Moment.from_seconds(second))
+      for probe in 0..probes.size {
+        match rng.below(12) {
+          0 => plain.push((probe, "up", at))
+          1 => plain.push((probe, "down", at))
+          2 | 3 => blips.extend([(probe, "up", at), (probe, "down", at)])
+          else => {}
+        }
+      }
+    }
+
+    var noisy = plain + blips
+    rng.shuffle(edit noisy)
+    for name, sent in Map.of_pairs([("plain", plain), ("noisy", noisy)]) {
+      site = add_site(name)
+      for (probe, status, at) in sent {
+        expect report(probes[probe], [(site, status, at)]).int_at("added") == 1
+      }
+    }
+
+    for month in ["2027-01", "2027-02"] {
+      answers = [1, 2].map(site => admin().get("/customers/{site}/downtime/{month}"))
+      stretches = answers.map(answer => answer.json_at("stretches"))
+      expect stretches[1] == stretches[0].replace("[1]", "[2]")
     }
   })
 }

@@ -59,6 +59,21 @@ pub proof fn only_the_set_matters(a: [Report], b: [Report], minute: Minute) {
   same_votes_agree(a, b, minute)
 }
 
+// If a probe says both "up" and "down" of one instant, it's as if it had said neither.
+pub proof fn both_is_neither(both: [Report], neither: [Report], at: Moment, probe_id: Int, minute: Minute) {
+  require every report: Report {
+    if report.at == at and report.probe_id == probe_id {
+      both.has(report) and not neither.has(report)
+    } else {
+      both.has(report) == neither.has(report)
+    }
+  }
+
+  claim is_down(both, minute) == is_down(neither, minute)
+
+  same_votes_agree(both, neither, minute)
+}
+
 // A device is never down unless a probe has said so, by then.
 pub proof fn down_was_reported(reports: [Report], minute: Minute) {
   require is_down(reports, minute)
