@@ -1,9 +1,6 @@
 # Notes
 
 ## Open questions
-- **What if a probe says "down" and "up" of the same instant?** "Down" wins. So if a probe that
-  reports only changes stamps a blip's two ends with the same second, the device stays down until its
-  next change. Instead, "up" could win, or the second report could be refused.
 - **Should simultaneous failures' shares even out over a month?** They needn't. Whose turn it is goes
   by the clock, so if two devices fail together for a minute at 02:00 each night, one is charged all
   31 minutes and the other isn't listed in `devices`. Instead, each odd minute could go to the one
@@ -23,10 +20,14 @@
    network, the cap and the accounts. A probe's token can read no one else's reports.
 7. A write that's repeated under its idempotency key changes nothing more.
 8. A device goes down or comes up only when a report on it begins to count.
+9. If one probe says both "up" and "down" of a device at one instant, every answer is as if it had
+   said neither.
 
 ## Other rules
 - A late report, or a link that's added or ended with a past date, changes a past month's statements.
-  No month is ever closed, and no report can be withdrawn.
+  No month is ever closed, and no report can be withdrawn, though its own probe can still cancel it
+  by sending the opposite.
+- Times are kept to the microsecond, so reports that differ only by less are of the same instant.
 - A report may be up to five minutes ahead of the database's clock. One that's further ahead, or that
   names no device, refuses its whole batch.
 - Revoking a probe's token leaves its reports. If they left a device down, it stays down until some

@@ -78,6 +78,8 @@ needs no token.
   next report**. A device's only probe may report just changes, but probes that share a device each
   have to report at least every ten minutes to have a vote in every count. A device that was never
   reported is up.
+- **Blips.** If one probe says both "up" and "down" of a device at exactly the same instant, the two
+  cancel out, whenever they arrive. Both are still listed. Different probes' reports never cancel.
 - **Downtime.** A customer is down while no path of working devices leads to them from a core device.
   If no such path is recorded at all, they're down only while all of their own devices are.
 - **Blame.** A device that's down while a path to it survives is a failure of its own. On each lost
@@ -93,10 +95,11 @@ needs no token.
 ## What's proved, and what's tested
 The proofs start from what was read out of the database, and end at a reply's fields. These hold for
 every input. They don't say that an answer comes within a request's time and memory.
-- **Probes.** A device is found down in exactly the minutes that the rule above says, and never
-  before some probe has said so. It only goes down or comes up when a report begins to count. That
-  depends only on which reports there are, and not on their order or on repeats. The reports that are
-  too old or too new to be read couldn't change it.
+- **Probes.** A device is found down in exactly the minutes that the rules above say, and never
+  before some probe has said so. It only goes down or comes up when a report begins to count, and a
+  blip changes nothing. That depends only on which reports there are, and not on their order or on
+  repeats. Given the last uncanceled report before a month, the reports that are too old or too new to
+  be read couldn't change it. Finding that report is only tested.
 - **Blame.** Given the links and which devices are down, exactly the devices that the rule above
   names are blamed. A customer with a working path has no downtime. If a path survives to each of
   their devices, no other device is blamed. No working device is blamed, nor one upstream that has no
@@ -123,8 +126,8 @@ The rest is only tested:
 - **Reading the database,** and handing its rows to the proved parts: that no report, link, window or
   customer is missed, the month's bounds, which cap applies, and that counting stops at the present.
   The whole server is compared with a minute-by-minute model, on random histories of three customers
-  and two core devices across the end of a month. Other tests walk 103 customers through pages, and
-  end a read among the reports of one instant.
+  and two core devices across the end of a month. Other tests walk 103 customers through pages, end
+  a read among the reports of one instant, and scatter blips around the start of a month.
 - **How a reply looks:** its JSON, its month, the devices' names and order, and that touching
   stretches are joined.
 - **Who may do what,** on every route, and that a probe can't tell what another has reported.

@@ -74,7 +74,12 @@ const reports_per_read = 10_000
 fn outages_of(reader: Reader, edit tx: Tx, device: Device, period: Span) -> Outages {
   (start, end) = (minutes.start_of(period.start), minutes.start_of(period.end))
   reports = access.reports(reader).where("device_id = {device}")
-  latest = tx.one<Moment>("select at from {reports} where at <= {start} order by at desc limit 1")
+
+  // A probe's two reports of one instant cancel out, so this looks for a probe that has only one.
+  latest = tx.one<Moment>("""
+    select at from {reports} where at <= {start}
+    group by at having count(*) < 2 * count(distinct probe_id) order by at desc limit 1
+    """)
   first_at = health.first_to_read(latest else start)
 
   var watch = Watch(period), last = Report { at: first_at, is_down: false, probe_id: 0 }

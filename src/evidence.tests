@@ -78,6 +78,35 @@ test "no vote is lost when a read ends among the reports of one instant" {
   })
 }
 
+test "a blip cancels out when a read ends between its two reports" {
+  with_server(() => {
+    (probes, site) = (add_probes(1), add_site("site"))
+    _ = report(probes[0], ["up", "down"].map(status => (site, status, "2027-02-28T23:00:00Z")))
+    with db.Pool = db.new_pool(), db.Db = test_db.of_scene() {
+      _ = db.execute("""
+        insert into report (device_id, at, is_down, probe_id)
+        select {site}, timestamptz '2027-02-02T00:00:00Z' + n * interval '1s', false, 2
+        from generate_series(1, {reports_per_read - 1}::bigint) as n
+        """)
+    }
+
+    expect minutes_down_in_february(site) == 0
+  })
+}
+
+test "reports that are a microsecond apart don't cancel out" {
+  with_server(() => {
+    (probes, site) = (add_probes(1), add_site("site"))
+    (up_at, down_at) = ("2027-01-10T10:00:05.000001Z", "2027-01-10T10:00:05.000002Z")
+    _ = report(probes[0], [(site, "up", up_at), (site, "down", down_at)])
+    expect minutes_down_in_february(site) == february
+
+    // This is the same instant as `down_at`, however it's written.
+    _ = report(probes[0], [(site, "up", "2027-01-10T12:00:05.000002+02:00")])
+    expect minutes_down_in_february(site) == 0
+  })
+}
+
 // 2027-02-01T00:00Z, in seconds.
 const february_start = 1_801_440_000
 

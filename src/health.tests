@@ -5,7 +5,7 @@ const period = Span { start: 5, end: 60 }
 // Each report is a probe, a time in seconds, and whether the device was down.
 fn outages_of(reports: [(Int, Int, Bool)]) -> Outages {
   var watch = Watch(period)
-  for (probe_id, second, is_down) in reports.sorted_by(report => (report.1, report.2)) {
+  for (probe_id, second, is_down) in reports.sorted_by(report => report.1) {
     watch.hear(Report { at: Moment.from_seconds(second), probe_id, is_down })
   }
 
@@ -30,7 +30,18 @@ test "an outage that's over before a minute begins isn't counted" {
 test "the majority decides, and a tie counts as down" {
   expect down_minutes([(1, 600, true), (2, 600, false), (3, 600, false)]) == []
   expect down_minutes([(1, 600, true), (2, 600, false)]) == [(10, 60)]
-  expect down_minutes([(1, 600, true), (1, 600, false)]) == [(10, 60)]
+}
+
+test "a probe's up and down of one instant cancel out, and no other reports do" {
+  blip: List<(Int, Int, Bool)> = [(1, 600, true), (1, 600, false)]
+  expect down_minutes(blip) == []
+  expect down_minutes(blip + [(1, 600, true)]) == []
+  expect down_minutes(blip + [(2, 600, true)]) == [(10, 60)]
+  expect down_minutes([(1, 600, false), (1, 601, true)]) == [(11, 60)]
+
+  // A blip doesn't replace or renew its probe's vote, or set off a count.
+  expect down_minutes(blip + [(1, 300, true), (2, 720, false), (2, 900, false)]) == [(5, 15)]
+  expect down_minutes(blip + [(2, 0, true), (3, 60, false)]) == [(5, 60)]
 }
 
 test "a probe that falls silent loses its vote to one that speaks ten minutes later" {

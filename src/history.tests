@@ -8,7 +8,7 @@ fn span_of(wire: Wire) -> Span { Span { start: wire.since / 60, end: wire.until 
 
 fn outages_of(world: World, device: Device) -> Outages {
   var watch = health.Watch(period)
-  for said in world.reports.sorted_by(said => (said.at, said.is_down)) {
+  for said in world.reports.sorted_by(said => said.at) {
     if said.device != device { continue }
     at = Moment.from_seconds(said.at)
     watch.hear(health.Report { at, probe_id: said.probe, is_down: said.is_down })

@@ -7,11 +7,13 @@ fn first_minute_of(report: Said) -> Int { (report.at + 59) / 60 }
 
 // The reports may be in any order.
 pub fn is_down(reports: [Said], device: Int, minute: Int) -> Bool {
-  heard = reports.filter(report => report.device == device and report.at <= 60 * minute)
+  heard = reports.filter(report => {
+    is_canceled = reports.has(Said { ..report, is_down: not report.is_down })
+    report.device == device and report.at <= 60 * minute and not is_canceled
+  })
+
   latest = heard.filter(report => {
-    not heard.any(other => {
-      other.probe == report.probe and (other.at, other.is_down) > (report.at, report.is_down)
-    })
+    not heard.any(other => other.probe == report.probe and other.at > report.at)
   })
 
   // The verdict is that of the last minute in which a report began to count.
