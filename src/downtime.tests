@@ -222,6 +222,44 @@ test "a blip doesn't hide the report before it from the next month" {
   })
 }
 
+// Each device in a customer's December, with its minutes. The month's list has to say the same.
+fn december_shares() -> List<(Text, Int)> {
+  reply = downtime_in("2026-12")
+  item = admin().get("/downtime/2026-12")
+  expect item.json_at("items.0.devices") == reply.json_at("devices")
+  expect item.int_at("items.0.downtime_minutes") == reply.int_at("downtime_minutes")
+  List.filled_by(reply.int_at("devices.size"), i => {
+    (reply.text_at("devices.{i}.name"), reply.int_at("devices.{i}.minutes"))
+  })
+}
+
+fn fail_together(probe: TestClient, devices: [Int], day: Int) {
+  (down_at, up_at) = ("2026-12-{day.zero_pad(2)}T02:00:00Z", "2026-12-{day.zero_pad(2)}T02:01:00Z")
+  for device in devices {
+    expect report(probe, [(device, "down", down_at), (device, "up", up_at)]).status() == 200
+  }
+}
+
+test "devices that fail together each night are charged alike" {
+  with_server(() => {
+    probe = signed_in("pip", :probe)
+    (core, customer) = (scene.add_device("core", is_core: true), scene.add_customer("Acme"))
+    devices = ["X", "Y"].map(name => scene.add_device(name))
+    for device in devices {
+      _ = (
+        scene.add_link(core, "device_id", device),
+        scene.add_link(device, "customer_id", customer),
+      )
+    }
+
+    fail_together(probe, devices, 1)
+    expect december().0 == 1 and december_shares() == [("X", 1), ("Y", 0)]
+
+    for day in 2..=31 { fail_together(probe, devices, day) }
+    expect december().0 == 31 and december_shares() == [("X", 16), ("Y", 15)]
+  })
+}
+
 test "an unknown customer or month isn't found" {
   with_diamond(_ => {
     expect admin().get("/customers/2/downtime/2027-02").status() == 404
