@@ -84,11 +84,10 @@ pub type Statement {
     (@exempt_shares.get(device) else 0) == exempt_share_of(@stretches, device)
   }
 
-  // No device is listed that caused nothing, or has more minutes exempt than it was charged.
+  // Just the devices that caused something are listed, and none has more minutes exempt than it was
+  // charged.
   claim every device: Device {
-    if @shares.get(device) is some(share) {
-      share > 0 and any stretch in @stretches { stretch.causes.has(device) }
-    }
+    @shares.has(device) == any stretch in @stretches { stretch.causes.has(device) }
   }
   claim every device: Device {
     0 <= (@exempt_shares.get(device) else 0) <= (@shares.get(device) else 0)
@@ -236,4 +235,15 @@ pub proof fn shares_are_equal(span: Span, causes: [Device], i: Int, j: Int) {
   claim turns(span, causes, causes[i]) <= turns(span, causes, causes[j]) + 1
 
   turns_go_round(span.start, span.end, causes, i, j)
+}
+
+// The minutes that are blamed on the same devices are shared equally too, to within one in all,
+// however they're scattered, and whatever else those devices are charged.
+pub proof fn joint_shares_are_equal(stretches: [Stretch], causes: [Device], i: Int, j: Int) {
+  require is_ascending(causes), 0 <= i < causes.size, 0 <= j < causes.size
+
+  spec joint = stretches.filter(stretch => stretch.causes == causes)
+  spec others = stretches.filter(stretch => stretch.causes != causes)
+  claim share_of(joint, causes[i]) <= share_of(joint, causes[j]) + 1
+  claim share_of(stretches, causes[i]) == share_of(joint, causes[i]) + share_of(others, causes[i])
 }

@@ -29,6 +29,36 @@ test "simultaneous failures get equal shares, to within a minute" (
   }
 }
 
+type Minutes = Int where 1 <= it <= 5
+type Subset = Int where 1 <= it <= 7
+
+// Each failure is a gap, a length, and which of three devices are blamed. Two are under
+// maintenance.
+test "devices that are blamed together are listed, and stay within a minute of each other" (
+  failures: List<(Minutes, Minutes, Subset)>,
+  cap: Minutes,
+) {
+  whole = Span { start: 0, end: 10 * failures.size + 1 }
+  schedule = Schedule { by_device: Map.of([0, 1], device => (device, [whole])) }
+  var statement = Statement(whole, schedule, cap), charged = Map<(Subset, Device), Int>(), end = 0
+  for (gap, length, subset) in failures {
+    causes = [0, 1, 2].filter(device => ((subset >> device) & 1) == 1)
+    start = end + gap - 1
+    end = start + length
+    before = copy statement.shares
+    statement.add(Span { start, end }, causes)
+
+    for device in causes {
+      expect statement.shares.has(device)
+      added = statement.shares[device] - (before.get(device) else 0)
+      charged.get_or_insert((subset, device), 0) += added
+    }
+
+    joint = causes.map(device => charged[(subset, device)])
+    expect joint.all(one => joint.all(other => one <= other + 1))
+  }
+}
+
 fn treatments(statement: Statement) -> List<(Int, Int, Treatment)> {
   statement.stretches.map(stretch => (stretch.span.start, stretch.span.end, stretch.treatment))
 }
