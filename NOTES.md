@@ -1,10 +1,7 @@
 # Notes
 
 ## Open questions
-- **Should simultaneous failures' shares even out over a month?** They needn't. Whose turn it is goes
-  by the clock, so if two devices fail together for a minute at 02:00 each night, one is charged all
-  31 minutes and the other isn't listed in `devices`. Instead, each odd minute could go to the one
-  that's been charged least, or minutes could be split.
+None.
 
 ## Rules that must always hold
 1. Upstream failures are blamed only while every path from the core is lost. If one path survives,
@@ -22,6 +19,8 @@
 8. A device goes down or comes up only when a report on it begins to count.
 9. If one probe says both "up" and "down" of a device at one instant, every answer is as if it had
    said neither.
+10. Devices that are blamed together share those minutes to within one a month, and every device
+    that's blamed in a stretch is in `devices`.
 
 ## Other rules
 - A late report, or a link that's added or ended with a past date, changes a past month's statements.

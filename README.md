@@ -83,9 +83,11 @@ needs no token.
 - **Downtime.** A customer is down while no path of working devices leads to them from a core device.
   If no such path is recorded at all, they're down only while all of their own devices are.
 - **Blame.** A device that's down while a path to it survives is a failure of its own. On each lost
-  path, the one of those that's nearest the customer is blamed. If that makes several, they take the
-  minutes in turn, so their shares of a stretch are equal to within a minute. The odd minutes of
-  different stretches may all fall on one device.
+  path, the one of those that's nearest the customer is blamed.
+- **Shares.** The minutes of a customer's month that have exactly the same blamed devices go to those
+  devices in turn, from the lowest id, whatever their treatment. Each set of devices has its own round,
+  which starts afresh for each customer and month. An exempt minute is exempt for the device that it
+  went to. Every device that's blamed in some stretch is in `devices`, even with 0 minutes.
 - **Maintenance.** A minute is `exempt` if every device blamed for it had a window that covered it,
   as that window stood when the minute began. A customer's first 240 such minutes in a month are
   exempt, unless another cap is set, and the rest are `over_cap`. Other downtime is `unplanned`.
@@ -108,8 +110,9 @@ every input. They don't say that an answer comes within a request's time and mem
   month in which its customer was offline, with that minute's causes, and no other minute. Its
   stretches never overlap, and they add up to its totals.
 - **Shares.** Each device's share is the minutes that were its turn, and the shares add up to the
-  totals. Those of one stretch are equal to within a minute, but those of a month needn't be. No
-  device is listed that caused nothing, or has more minutes exempt than it was charged.
+  totals. The minutes that have the same blamed devices are shared equally to within one, both in a
+  stretch and over the month. Exactly the devices that were blamed are listed, and none has more
+  minutes exempt than it was charged.
 - **The cap.** Given what each device's windows excuse, a minute is `unplanned` exactly when one of
   its causes wasn't under maintenance. Of the other minutes, the earliest are exempt, up to the cap and
   never beyond it, and the rest are `over_cap`.

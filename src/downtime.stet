@@ -13,7 +13,7 @@ import ./evidence { Evidence }
 import ./history { History }
 import ./inputs { Month, Paging }
 import ./minutes
-import ./statement { Statement, Stretch, Treatment }
+import ./statement { Statement, Stretch, Treatment, exempt_share_of, is_cause, share_of }
 
 pub fn add_routes(edit router: http.Router<Text>) {
   // A month of a large network has millions of reports.
@@ -73,20 +73,22 @@ fn list_customers(
 
 // ## The replies
 
-// Whether this has the totals of `made`, and each of its shares once.
+// Whether this has the totals of `made`, and the share of each of its causes once.
 spec fn Downtime.sums_up(self, made: Statement) -> Bool {
   @downtime_minutes == made.downtime
     and @exempt_minutes == made.exempt
     and @unexcused_minutes == made.downtime - made.exempt
     and @cap_minutes == made.cap
-    and @devices.size == made.shares.size
     and @devices.all_distinct(share => share.device_id)
-    and every share in @devices { share.is_in(made) }
+    and (every share in @devices { share.is_in(made) })
+    and every device: Device {
+      is_cause(made.stretches, device) == any share in @devices { share.device_id == device }
+    }
 }
 
 spec fn ShareView.is_in(self, made: Statement) -> Bool {
-  made.shares.get(@device_id) == @minutes
-    and (made.exempt_shares.get(@device_id) else 0) == @exempt_minutes
+  share_of(made.stretches, @device_id) == @minutes
+    and exempt_share_of(made.stretches, @device_id) == @exempt_minutes
 }
 
 spec fn StretchView.shows(self, stretch: Stretch) -> Bool {
@@ -155,10 +157,11 @@ fn summary(
   claim result.customer_id == customer.id and result.name == customer.name
   claim result.sums_up(statement)
 
+  shares = statement.shares()
   var devices = List<ShareView>()
-  for device_id, share in statement.shares {
+  for device_id, share in shares.downtime {
     name = names.get(device_id) else panic("every device that's upstream was read")
-    exempt_minutes = statement.exempt_shares.get(device_id) else 0
+    exempt_minutes = shares.exempt.get(device_id) else 0
     devices.push(ShareView { device_id, name, minutes: share, exempt_minutes })
   }
 

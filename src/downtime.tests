@@ -257,6 +257,10 @@ test "devices that fail together each night are charged alike" {
 
     for day in 2..=31 { fail_together(probe, devices, day) }
     expect december().0 == 31 and december_shares() == [("X", 16), ("Y", 15)]
+
+    // It would be Y's turn, but January has a round of its own.
+    for device in devices { report_outage(probe, device, "01-01T02:00", "01-01T02:01") }
+    expect downtime_in("2027-01").text_at("devices.0.name") == "X"
   })
 }
 

@@ -131,7 +131,8 @@ test "statements agree with the model" (seed: u64) {
 
     expected = world.outcome(customer, period.start, period.end)
     expect down == expected.minutes
-    expect statement.shares == expected.shares and statement.exempt_shares == expected.exempt_shares
+    expect statement.shares().downtime == expected.shares
+      and statement.shares().exempt == expected.exempt_shares
   }
 }
 

@@ -115,9 +115,10 @@ pub fn World.outcome(self, customer: Int, start: Int, end: Int) -> Outcome {
       "over_cap"
     }
 
+    // Each set of devices has its own round, from the lowest id. All of them are listed.
+    charged = causes[outcome.minutes.count(earlier => earlier.causes == causes) % causes.size]
     outcome.minutes.push(DownMinute { minute, causes, treatment })
-
-    charged = causes[minute % causes.size]
+    for device in causes { _ = outcome.shares.get_or_insert(device, 0) }
     outcome.shares.increment(charged)
     if treatment == "exempt" {
       outcome.exempt_shares.increment(charged)

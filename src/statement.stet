@@ -25,42 +25,13 @@ pub spec fn exempt_minutes(stretches: [Stretch]) -> Int {
   })
 }
 
-// How many minutes of `span` fall to `device`, when `causes` take them in turn.
-pub spec fn turns(span: Span, causes: [Device], device: Device) -> Int {
-  turns_between(span.start, span.end, causes, device)
-}
-
-pub spec fn turns_between(start: Int, end: Int, causes: [Device], device: Device) -> Int {
-  claim 0 <= result <= max(end - start, 0)
-  claim if result > 0 { causes.has(device) }
-  decreases end - start
-
-  if end <= start or causes.size == 0 { return 0 }
-  is_its_turn = causes[(end - 1).floor_mod(causes.size)] == device
-  turns_between(start, end - 1, causes, device) + if is_its_turn { 1 } else { 0 }
-}
-
-pub spec fn share_of(stretches: [Stretch], device: Device) -> Int {
-  stretches.sum(stretch => turns(stretch.span, stretch.causes, device))
-}
-
-pub spec fn exempt_share_of(stretches: [Stretch], device: Device) -> Int {
-  stretches.sum(stretch => if stretch.treatment == :exempt {
-    turns(stretch.span, stretch.causes, device)
-  } else {
-    0
-  })
-}
-
 pub type Statement {
   pub readonly period: Span,
   pub readonly schedule: read Schedule,
   pub readonly cap: Size,
   pub readonly stretches: List<Stretch> = [],
   pub readonly downtime: Int = 0,
-  pub readonly exempt: Int = 0,                   // This is part of the downtime.
-  pub readonly shares: Map<Device, Int> = Map(),  // of the downtime
-  pub readonly exempt_shares: Map<Device, Int> = Map(),
+  pub readonly exempt: Int = 0,  // This is part of the downtime.
 }
   // No minute is counted twice, or in another period.
   claim every i in 0..@stretches.size {
@@ -74,24 +45,8 @@ pub type Statement {
   // Each stretch has a cause, and names none twice.
   claim every stretch in @stretches { stretch.causes.size > 0 and is_ascending(stretch.causes) }
 
-  // The stretches add up to the totals, and so do the shares.
-  claim @downtime == total_minutes(@stretches) and @downtime == @shares.values().sum()
-  claim @exempt == exempt_minutes(@stretches) and @exempt == @exempt_shares.values().sum()
-
-  // Each device's share is the minutes that were its turn.
-  claim every device: Device { (@shares.get(device) else 0) == share_of(@stretches, device) }
-  claim every device: Device {
-    (@exempt_shares.get(device) else 0) == exempt_share_of(@stretches, device)
-  }
-
-  // Just the devices that caused something are listed, and none has more minutes exempt than it was
-  // charged.
-  claim every device: Device {
-    @shares.has(device) == any stretch in @stretches { stretch.causes.has(device) }
-  }
-  claim every device: Device {
-    0 <= (@exempt_shares.get(device) else 0) <= (@shares.get(device) else 0)
-  }
+  // The stretches add up to the totals.
+  claim @downtime == total_minutes(@stretches) and @exempt == exempt_minutes(@stretches)
 
   // The cap is never exceeded, and planned work is only charged once the cap is used up.
   claim 0 <= @exempt <= @cap and @exempt <= @downtime
@@ -182,59 +137,163 @@ fn Statement.append(edit self, span: Span, causes: [Device], treatment: Treatmen
   }
 
   @downtime += span.size()
-  share_out(edit @shares, span, causes)
-  if treatment == :exempt {
-    @exempt += span.size()
-    share_out(edit @exempt_shares, span, causes)
-  }
+  if treatment == :exempt { @exempt += span.size() }
 
   if edit @stretches.last() is some(last)
       and last.span.end == span.start
       and last.causes == causes
       and last.treatment == treatment {
-    prove every device: Device {
-      turns_between(last.span.start, span.end, causes, device)
-        == turns(last.span, causes, device) + turns(span, causes, device)
-    } by {
-      turns_add_up(last.span.start, span.start, span.end, causes, device)
-    }
-
     last.span.end = span.end
   } else {
     @stretches.push(Stretch { span, causes, treatment })
   }
 }
 
-// Simultaneous failures take the minutes in turn. Whose turn it is goes by the minute's number, so
-// that it doesn't depend on where a span was cut.
-fn share_out(edit shares: Map<Device, Int>, span: Span, causes: [Device]) {
-  require not causes.is_empty()
-  claim shares.values().sum() == (old shares).values().sum() + span.end - span.start
+// ## Shares
+
+// How many minutes have exactly these causes.
+pub spec fn minutes_caused_by(stretches: [Stretch], causes: [Device]) -> Int {
+  stretches.sum(stretch => if stretch.causes == causes {
+    stretch.span.end - stretch.span.start
+  } else {
+    0
+  })
+}
+
+// How many minutes of `stretch` fall to `device`. Its causes take them in turn, going on from where
+// they left off in the `earlier` stretches.
+pub spec fn turns(earlier: [Stretch], stretch: Stretch, device: Device) -> Int {
+  first = minutes_caused_by(earlier, stretch.causes)
+  turns_between(first, first + stretch.span.end - stretch.span.start, stretch.causes, device)
+}
+
+// Turns are numbered from 0, which falls to the first of `causes`.
+pub spec fn turns_between(start: Int, end: Int, causes: [Device], device: Device) -> Int {
+  claim 0 <= result <= max(end - start, 0)
+  claim if result > 0 { causes.has(device) }
+  decreases end - start
+
+  if end <= start or causes.size == 0 { return 0 }
+  is_its_turn = causes[(end - 1).floor_mod(causes.size)] == device
+  turns_between(start, end - 1, causes, device) + if is_its_turn { 1 } else { 0 }
+}
+
+pub spec fn share_of(stretches: [Stretch], device: Device) -> Int {
+  last = stretches.last() else return 0
+  earlier = stretches[..stretches.size - 1]
+  share_of(earlier, device) + turns(earlier, last, device)
+}
+
+pub spec fn exempt_share_of(stretches: [Stretch], device: Device) -> Int {
+  last = stretches.last() else return 0
+  earlier = stretches[..stretches.size - 1]
+  exempt_share_of(earlier, device)
+    + if last.treatment == :exempt { turns(earlier, last, device) } else { 0 }
+}
+
+pub spec fn is_cause(stretches: [Stretch], device: Device) -> Bool {
+  any stretch in stretches { stretch.causes.has(device) }
+}
+
+pub data Shares { downtime: Map<Device, Int> = Map(), exempt: Map<Device, Int> = Map() }
+
+// Each set of simultaneous failures takes its minutes in turn, in one round for the whole period.
+// There can be a set for every minute, so a statement doesn't keep the rounds.
+pub fn Statement.shares(self) -> Shares {
+  claim result.downtime.values().sum() == @downtime and result.exempt.values().sum() == @exempt
+
+  // Each device's share is the minutes that were its turn.
   claim every device: Device {
-    (shares.get(device) else 0) == ((old shares).get(device) else 0) + turns(span, causes, device)
+    (result.downtime.get(device) else 0) == share_of(@stretches, device)
+      and (result.exempt.get(device) else 0) == exempt_share_of(@stretches, device)
   }
 
+  // Just the devices that caused something are listed, and none has more minutes exempt than it was
+  // charged.
+  claim every device: Device { result.downtime.has(device) == is_cause(@stretches, device) }
   claim every device: Device {
-    shares.has(device) == ((old shares).has(device) or turns(span, causes, device) > 0)
+    0 <= (result.exempt.get(device) else 0) <= (result.downtime.get(device) else 0)
   }
 
-  for minute in span.start..span.end {
+  var shares = Shares {}, turns_taken = Map<List<Device>, Int>()
+  for at, stretch in @stretches {
+    invariant shares.downtime.values().sum() == total_minutes(@stretches[..at])
+    invariant shares.exempt.values().sum() == exempt_minutes(@stretches[..at])
+    invariant every causes: List<Device> {
+      (turns_taken.get(causes) else 0) == minutes_caused_by(@stretches[..at], causes)
+    }
+
     invariant every device: Device {
-      so_far = turns_between(span.start, minute, causes, device)
+      (shares.downtime.get(device) else 0) == share_of(@stretches[..at], device)
+        and (shares.exempt.get(device) else 0) == exempt_share_of(@stretches[..at], device)
+    }
+
+    invariant every device: Device {
+      shares.downtime.has(device) == is_cause(@stretches[..at], device)
+    }
+
+    invariant every device: Device {
+      0 <= (shares.exempt.get(device) else 0) <= (shares.downtime.get(device) else 0)
+    }
+
+    first_turn = turns_taken.get(stretch.causes) else 0
+    count = stretch.span.size()
+    turns_taken[stretch.causes] = first_turn + count
+
+    list_all(edit shares.downtime, stretch.causes)
+    share_out(edit shares.downtime, first_turn, count, stretch.causes)
+    if stretch.treatment == :exempt {
+      share_out(edit shares.exempt, first_turn, count, stretch.causes)
+    }
+  }
+
+  shares
+}
+
+// A device is listed even if its turn never comes.
+fn list_all(edit shares: Map<Device, Int>, causes: [Device]) {
+  claim shares.values().sum() == (old shares).values().sum()
+  claim every device: Device {
+    (shares.get(device) else 0) == ((old shares).get(device) else 0)
+      and shares.has(device) == ((old shares).has(device) or causes.has(device))
+  }
+
+  for device in causes {
+    if not shares.has(device) { shares[device] = 0 }
+  }
+}
+
+// Gives `causes` the next `count` minutes, one each in turn.
+fn share_out(edit shares: Map<Device, Int>, first_turn: Int, count: Int, causes: [Device]) {
+  require not causes.is_empty(), count >= 0
+  claim shares.values().sum() == (old shares).values().sum() + count
+  claim every device: Device {
+    added = turns_between(first_turn, first_turn + count, causes, device)
+    (shares.get(device) else 0) == ((old shares).get(device) else 0) + added
+      and shares.has(device) == ((old shares).has(device) or added > 0)
+  }
+
+  for turn in first_turn..first_turn + count {
+    invariant every device: Device {
+      so_far = turns_between(first_turn, turn, causes, device)
       (shares.get(device) else 0) == ((old shares).get(device) else 0) + so_far
         and shares.has(device) == ((old shares).has(device) or so_far > 0)
     }
 
-    shares.get_or_insert(causes[minute.floor_mod(causes.size)], 0) += 1
+    shares.get_or_insert(causes[turn.floor_mod(causes.size)], 0) += 1
   }
 }
 
 // Simultaneous failures share a stretch equally, to within a minute.
-pub proof fn shares_are_equal(span: Span, causes: [Device], i: Int, j: Int) {
-  require is_ascending(causes), 0 <= i < causes.size, 0 <= j < causes.size
-  claim turns(span, causes, causes[i]) <= turns(span, causes, causes[j]) + 1
+pub proof fn shares_are_equal(earlier: [Stretch], stretch: Stretch, i: Int, j: Int) {
+  spec causes = stretch.causes
 
-  turns_go_round(span.start, span.end, causes, i, j)
+  require is_ascending(causes), 0 <= i < causes.size, 0 <= j < causes.size
+
+  claim turns(earlier, stretch, causes[i]) <= turns(earlier, stretch, causes[j]) + 1
+
+  first = minutes_caused_by(earlier, causes)
+  turns_go_round(first, first + stretch.span.end - stretch.span.start, causes, i, j)
 }
 
 // The minutes that are blamed on the same devices are shared equally too, to within one in all,
@@ -246,4 +305,9 @@ pub proof fn joint_shares_are_equal(stretches: [Stretch], causes: [Device], i: I
   spec others = stretches.filter(stretch => stretch.causes != causes)
   claim share_of(joint, causes[i]) <= share_of(joint, causes[j]) + 1
   claim share_of(stretches, causes[i]) == share_of(joint, causes[i]) + share_of(others, causes[i])
+
+  one_round(stretches, causes, causes[i])
+  one_round(stretches, causes, causes[j])
+  turns_go_round(0, minutes_caused_by(stretches, causes), causes, i, j)
+  rounds_are_apart(stretches, causes, causes[i])
 }

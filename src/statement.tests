@@ -10,7 +10,7 @@ test "touching spans with the same causes are one stretch" {
 
   expect statement.stretches.map(stretch => (stretch.span.start, stretch.span.end))
     == [(10, 25), (25, 35), (36, 38)]
-  expect statement.downtime == 27 and statement.shares == Map.of_pairs([(1, 21), (2, 6)])
+  expect statement.downtime == 27 and statement.shares().downtime == Map.of_pairs([(1, 21), (2, 6)])
 }
 
 type Length = Int where 1 <= it <= 100
@@ -25,7 +25,9 @@ test "simultaneous failures get equal shares, to within a minute" (
   var statement = Statement(period, no_windows, 60)
   statement.add(Span { start, end: start + length }, causes)
   for cause in causes {
-    expect length / count <= (statement.shares.get(cause) else 0) <= length.ceil_div(count)
+    expect length / count
+      <= (statement.shares().downtime.get(cause) else 0)
+      <= length.ceil_div(count)
   }
 }
 
@@ -45,12 +47,12 @@ test "devices that are blamed together are listed, and stay within a minute of e
     causes = [0, 1, 2].filter(device => ((subset >> device) & 1) == 1)
     start = end + gap - 1
     end = start + length
-    before = copy statement.shares
+    before = statement.shares().downtime
     statement.add(Span { start, end }, causes)
 
     for device in causes {
-      expect statement.shares.has(device)
-      added = statement.shares[device] - (before.get(device) else 0)
+      expect statement.shares().downtime.has(device)
+      added = statement.shares().downtime[device] - (before.get(device) else 0)
       charged.get_or_insert((subset, device), 0) += added
     }
 
@@ -75,5 +77,18 @@ test "the earliest planned minutes are exempt, up to the cap" {
 
   expect treatments(statement)
     == [(0, 40, :exempt), (40, 50, :unplanned), (100, 120, :exempt), (120, 150, :over_cap)]
-  expect statement.exempt_shares == Map.of_pairs([(1, 60)])
+  expect statement.shares().exempt == Map.of_pairs([(1, 60)])
+}
+
+test "each set of devices has one round, whatever its minutes' treatment" {
+  planned = Span { start: 10, end: 1000 }
+  schedule = Schedule { by_device: Map.of([1, 2, 3], device => (device, [planned])) }
+  var statement = Statement(period, schedule, 2)
+  statement.add(Span { start: 1, end: 2 }, [1, 2])       // 1, unplanned
+  statement.add(Span { start: 11, end: 12 }, [1, 2])     // 2, exempt
+  statement.add(Span { start: 13, end: 15 }, [1, 2, 3])  // 1, exempt, and then 2, over the cap
+  statement.add(Span { start: 15, end: 16 }, [1, 2])     // 1, over the cap
+
+  expect statement.shares().downtime == Map.of_pairs([(1, 3), (2, 2), (3, 0)])
+  expect statement.shares().exempt == Map.of_pairs([(1, 1), (2, 1)])
 }
