@@ -51,6 +51,23 @@ test "a link's end can be brought forward, as far as its start" {
   })
 }
 
+test "a link's time is refused if it's given the wrong way" {
+  with_two_devices(() => {
+    id = scene.add_link(1, "device_id", 2)
+    before = admin().get("/links").body
+    expect admin().delete("/links/{id}?until=2026-12-01T00:00:00Z").status() == 400
+    expect admin().call("DELETE", "/links/{id}", `{"at":"2026-12-01T00:00:00Z"}`).status() == 400
+    expect admin().get("/links").body == before
+
+    ended = admin().delete("/links/{id}?at=2026-12-01T00:00:00Z")
+    expect ended.text_at("until") == "2026-12-01T00:00:00.000Z"
+
+    pair = `{"upstream_id":2,"customer_id":1}`
+    expect admin().post("/links?since=2026-01-01T00:00:00Z", pair).status() == 400
+    expect admin().get("/links").int_at("items.size") == 1
+  })
+}
+
 test "a link that's added twice at once is only kept once" {
   with_two_devices(() => {
     statuses =
