@@ -68,6 +68,44 @@ test "a link's time is refused if it's given the wrong way" {
   })
 }
 
+// Each is a query and a body that give a time under `name`. `pair` is JSON's other fields, if any.
+fn ways_to_give(name: Str, time: Str, pair: Str) -> List<(Text, Text)> {
+  usual = if pair.is_empty() { "" } else { "\{{pair}}" }
+  member = "\"{name}\":\"{time}\""
+  [
+    ("?{name}={time}", usual),
+    ("?{name}={time}&{name}={time}", usual),
+    ("?at=&{name}={time}", usual),
+    ("?{time}", usual),
+    ("", if pair.is_empty() { "\{{member}}" } else { "\{{pair},{member}}" }),
+    ("", "{name}={time}"),
+    ("", "\"{time}\""),
+    ("", "[\"{time}\"]"),
+  ]
+}
+
+test "however a link's time is given, it's either used or refused" {
+  (method, path, pair, field) = each(
+    ("POST", "/links", `"upstream_id":2,"customer_id":1`, "since"),
+    ("DELETE", "/links/1", "", "until"),
+  )
+
+  name = each("at", "since", "until", "AT", "at%20", "")
+  time = "2026-12-01T00:00:00.000Z"
+  with_two_devices(() => {
+    _ = scene.add_link(1, "device_id", 2)
+    for (query, body) in ways_to_give(name, time, pair) {
+      before = admin().get("/links").body
+      reply = admin().call(method, "{path}{query}", body)
+      if reply.status() < 300 {
+        expect reply.text_at(field) == time
+      } else {
+        expect reply.status() == 400 and admin().get("/links").body == before
+      }
+    }
+  })
+}
+
 test "a link that's added twice at once is only kept once" {
   with_two_devices(() => {
     statuses =
