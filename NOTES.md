@@ -1,7 +1,9 @@
 # Notes
 
 ## Open questions
-None.
+- **Should the other writes refuse a query or a body that they don't read?** Only the links' two do.
+  So `POST /devices?is_core=true` adds a device that isn't in the core, which can't be changed, and
+  `DELETE /windows/:id?at=…` cancels the window now. Instead, each could get 400.
 
 ## Rules that must always hold
 1. Upstream failures are blamed only while every path from the core is lost. If one path survives,
@@ -21,6 +23,7 @@ None.
    said neither.
 10. Devices that are blamed together share those minutes to within one a month, and every device
     that's blamed in a stretch is in `devices`.
+11. A link's time is either used or refused. It's never taken to be now because it was misplaced.
 
 ## Other rules
 - A late report, or a link that's added or ended with a past date, changes a past month's statements.
@@ -36,8 +39,6 @@ None.
   if they're down, their own devices get the blame.
 - A link's end can be moved earlier but not later. Ending it before it began means that it never
   counted. The same pair can't be linked again while their link has no end.
-- `DELETE /links/:id` reads only `?at=`. With the time under another name, or in a body, the link
-  ends now.
 - Links have a direction, so a ring that works both ways needs a link each way.
 - Any operator may edit or cancel any window, or give a canceled one new times. A window keeps its
   device, and what it has already excused.

@@ -57,8 +57,8 @@ needs no token.
 | admin | `POST`, `DELETE /accounts/:id/token` | Replaces or revokes the account's token |
 | admin | `POST /devices` | `name`, `is_core?` |
 | admin | `POST /customers` | `name` |
-| admin | `POST /links` | `upstream_id`, the `device_id` or `customer_id` that it feeds, and `since?`, **which is now by default** |
-| admin | `DELETE /links/:id` | Ends the link now, or at `?at=` |
+| admin | `POST /links` | `upstream_id`, the `device_id` or `customer_id` that it feeds, and `since?`, **which is now by default**. Any query parameter gets 400 |
+| admin | `DELETE /links/:id` | Ends the link now, or at `?at=`. Any other query parameter gets 400, and so does any body but `{}` or an empty one |
 | admin | `PUT /caps/:month` | `minutes`, from that month until the next that has its own cap |
 | probe | `POST /reports` | Up to 1,000 `reports`, each with `device_id`, `at`, and a `status` of `up` or `down` |
 | operator | `POST /windows` | `device_id`, `start`, `end` |

@@ -121,8 +121,10 @@ test "a probe can't tell what another has reported, even by sending the same" {
     )
     expect scene.report(pip, reports).int_at("added") == 1
 
-    // The search doesn't make up these batches, or a month.
+    // The search doesn't make up these batches, a month, or the body for ending a link.
     _ = (scene.report(pip, []), scene.report(pip, [(1, "up", "2027-02-10T10:00:00Z")]))
-    for outsider in [pip, anonymous()] { _ = outsider.put("/caps/2027-03", `{"minutes":5}`) }
+    for outsider in [pip, anonymous()] {
+      _ = (outsider.put("/caps/2027-03", `{"minutes":5}`), outsider.delete("/links/1"))
+    }
   })
 }

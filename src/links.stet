@@ -3,6 +3,7 @@
 import error
 import json { Json }
 import sql { Row }
+import url
 import server/db { Page, Tx }
 import server/http { Created }
 import server/verbs { Verbs }
@@ -31,7 +32,23 @@ data Link is Json, Row {
   until: Moment?,
 }
 
-fn add_link(admin: Admin, edit tx: Tx, new: NewLink) -> Created<Link> {
+// A link's time is now by default, so one that's given the wrong way has to be refused. The library
+// would ignore it, if it's under an unknown name in the query, or in a body that nothing reads.
+fn query_names(request: http.Request) -> List<Text> {
+  (_, query) = request.target().cut('?')
+  url.parse_query(query else "").map(param => param.name)
+}
+
+data NoFields is Json {}
+
+fn is_empty(body: http.Body) -> Bool {
+  if body.bytes.is_empty() { return true }
+  _ = json.decode_strict<NoFields>(body.bytes) catch _ { return false }
+  true
+}
+
+fn add_link(admin: Admin, edit tx: Tx, request: http.Request, new: NewLink) -> Created<Link> {
+  error.check(query_names(request).is_empty(), "this takes no query, so give since in the body")
   error.check(
     (new.device_id is none) != (new.customer_id is none),
     "give either a device_id or a customer_id",
@@ -64,7 +81,16 @@ data Ending { at: Time? = none }
 Ending is http.Query { null_is_none = false }
 
 // An end can only be brought forward. Ending a link before it began means that it never counted.
-fn end_link(admin: Admin, edit tx: Tx, id: Int, ending: Ending) -> Link {
+fn end_link(
+  admin: Admin,
+  edit tx: Tx,
+  request: http.Request,
+  id: Int,
+  ending: Ending,
+  body: http.Body,
+) -> Link {
+  error.check(query_names(request).all(name => name == "at"), "the only query parameter is at")
+  error.check(is_empty(body), "this takes no body, so give the time as ?at=")
   error.found(tx.execute_one<Link>("""
     update {access.links_to_edit(admin)}
     set until = greatest(since, least(until, coalesce({ending.at}, now())))

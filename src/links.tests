@@ -106,6 +106,26 @@ test "however a link's time is given, it's either used or refused" {
   })
 }
 
+test "ending a link takes no query but `at`, and no body but an empty one" {
+  with_two_devices(() => {
+    _ = scene.add_link(1, "device_id", 2)
+    path = "/links/1?at=2026-12-01T00:00:00Z"
+    for extra in ["&force", "&until=", "&=1"] {
+      expect admin().delete("{path}{extra}").status() == 400
+    }
+
+    for body in [`{"at":null}`, "null", "[]", `{}{}`, " "] {
+      expect admin().call("DELETE", path, body).status() == 400
+    }
+
+    expect not admin().get("/links").contains("until")
+
+    expect admin().call("DELETE", "/links/1?", `{}`).text_at("until").starts_with("2027-03-01T09:0")
+    ended = admin().call("DELETE", "/links/1?%61t=2026-12-01T00:00:00Z", "\{ }\n")
+    expect ended.text_at("until") == "2026-12-01T00:00:00.000Z"
+  })
+}
+
 test "a link that's added twice at once is only kept once" {
   with_two_devices(() => {
     statuses =
