@@ -96,8 +96,6 @@ pub proof fn both_is_neither(
 pub proof fn down_was_reported(reports: [Report], minute: Minute) {
   require is_down(reports, minute)
   claim any report in uncanceled(reports) { report.is_down and is_from(minute, report.at) }
-
-  down_was_voted(uncanceled(reports), minute)
 }
 
 // ## Counting the votes

@@ -77,18 +77,9 @@ proof fn same_reports_agree(a: [Report], b: [Report], minute: Int) {
   same_votes_agree(a, b, minute)
 }
 
-proof fn down_was_voted(reports: [Report], minute: Minute) {
-  require is_voted_down(reports, minute)
-  claim any report in reports { report.is_down and is_from(minute, report.at) }
-}
-
 proof fn silence_changes_nothing(reports: [Report], minute: Int) {
   require every report in reports { report.minute() != minute }
   claim is_voted_down(reports, minute) == is_voted_down(reports, minute - 1)
-
-  prove every report: Report {
-    is_vote(reports, report, minute) == is_vote(reports, report, minute - 1)
-  }
 }
 
 proof fn past_is_kept(outages: Outages, heard: [Report], report: Report, period: Span) {
