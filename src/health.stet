@@ -92,6 +92,12 @@ pub proof fn both_is_neither(
   same_reports_agree(uncanceled(both), uncanceled(neither), minute)
 }
 
+// A verdict stands until a report begins to count, even across the end of a month.
+pub proof fn silence_changes_nothing(reports: [Report], minute: Int) {
+  require every report in uncanceled(reports) { report.minute() != minute }
+  claim is_down(reports, minute) == is_down(reports, minute - 1)
+}
+
 // A device is never down unless a probe has said so, by then.
 pub proof fn down_was_reported(reports: [Report], minute: Minute) {
   require is_down(reports, minute)
@@ -207,7 +213,7 @@ pub fn Watch.finish(take self) -> Outages {
       == (period.start <= minute < period.end and is_down(old @heard, minute))
   }
 
-  // Silence changes nothing: a device only goes down or comes up when a report begins to count.
+  // A device only goes down or comes up when a report begins to count.
   claim every minute in period.start + 1..period.end {
     if is_among(minute, result.spans) != is_among(minute - 1, result.spans) {
       any report in uncanceled(old @heard) { report.minute() == minute }
@@ -226,7 +232,7 @@ pub fn Watch.finish(take self) -> Outages {
       is_down(@heard, minute) == is_down(@heard, minute - 1)
     }
   } by {
-    silence_changes_nothing(uncanceled(@heard), minute)
+    silence_changes_nothing(@heard, minute)
   }
 
   (take @tally).finish()

@@ -77,11 +77,6 @@ proof fn same_reports_agree(a: [Report], b: [Report], minute: Int) {
   same_votes_agree(a, b, minute)
 }
 
-proof fn silence_changes_nothing(reports: [Report], minute: Int) {
-  require every report in reports { report.minute() != minute }
-  claim is_voted_down(reports, minute) == is_voted_down(reports, minute - 1)
-}
-
 proof fn past_is_kept(outages: Outages, heard: [Report], report: Report, period: Span) {
   require is_decided(outages, heard, period, report.minute())
   claim is_decided(outages, heard + [report], period, report.minute())
