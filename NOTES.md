@@ -1,9 +1,7 @@
 # Notes
 
 ## Open questions
-- **Should the other writes refuse a query or a body that they don't read?** Only the links' two do.
-  So `POST /devices?is_core=true` adds a device that isn't in the core, which can't be changed, and
-  `DELETE /windows/:id?at=…` cancels the window now. Instead, each could get 400.
+None.
 
 ## Rules that must always hold
 1. Upstream failures are blamed only while every path from the core is lost. If one path survives,
@@ -14,9 +12,10 @@
 3. Maintenance excuses only time after it was declared, and editing a window never changes what it
    excused in the past.
 4. No customer has more time excused in a month than the cap.
-5. The same reports give the same answer, however late, out of order or often they arrive.
+5. The same reports give the same live figures, however late, out of order or often they arrive.
 6. Only probes report, only operators declare maintenance, and only administrators change the
-   network, the cap and the accounts. A probe's token can read no one else's reports.
+   network, the cap and the accounts, or close and correct a month. A probe's token can read no one
+   else's reports, and no figures.
 7. A write that's repeated under its idempotency key changes nothing more.
 8. A device goes down or comes up only when a report on it begins to count.
 9. If one probe says both "up" and "down" of a device at one instant, every answer is as if it had
@@ -24,11 +23,25 @@
 10. Devices that are blamed together share those minutes to within one a month, and every device
     that's blamed in a stretch is in `devices`.
 11. A link's time is either used or refused. It's never taken to be now because it was misplaced.
+12. Every write refuses a query parameter that it doesn't read, with 400 and no change. One that takes
+    no body likewise refuses any but an empty one or `{}`.
+13. A customer's statement in an issued version never changes, whatever arrives later. A closed month
+    never reopens.
+14. For each customer, and each of their devices, the changes of versions 1 to N add up to version N.
+    The latest version plus the changes not yet issued gives the live figures.
+15. A version is issued whole or not at all. The statements that it issues are whole, and all as of one
+    instant, so every version keeps rules 2 and 4.
+16. Simultaneous requests never issue the same change twice, and a version never puts older figures in
+    place of newer ones.
 
 ## Other rules
-- A late report, or a link that's added or ended with a past date, changes a past month's statements.
-  No month is ever closed, and no report can be withdrawn, though its own probe can still cancel it
-  by sending the opposite.
+- A late report, or a link that's added or ended with a past date, changes a past month's live figures,
+  even if it's closed. No report can be withdrawn, though its own probe can still cancel it by sending
+  the opposite.
+- A month is over at midnight UTC, by the database's clock. Months close in any order.
+- A correction's `customer_ids` may be left out or null, which names everyone. An empty list gets 400,
+  and so does one of over 1,000 entries, even if some are repeats.
+- A negative `version` is one that hasn't been issued, and an empty one is the default.
 - Times are kept to the microsecond, so reports that differ only by less are of the same instant.
 - A report may be up to five minutes ahead of the database's clock. One that's further ahead, or that
   names no device, refuses its whole batch.
