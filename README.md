@@ -49,7 +49,8 @@ Send a token as `Authorization: Bearer …`. Times are RFC 3339, and months are 
 has up to 100 `items`, and a `next` to pass as `?after=`. A write that's repeated with the same
 `Idempotency-Key` header within a day is done once. A token is only shown once, so a repeat of that
 request gets 409 `already_done`: if you lost the reply, ask again under a new key. `GET /healthz`
-needs no token.
+needs no token. A write gets 400 for a query parameter that isn't listed here, and one that takes no
+body gets 400 for any but `{}` or an empty one.
 
 | Who | Route | Input, where `?` marks what's optional |
 |-|-|-|
@@ -57,8 +58,8 @@ needs no token.
 | admin | `POST`, `DELETE /accounts/:id/token` | Replaces or revokes the account's token |
 | admin | `POST /devices` | `name`, `is_core?` |
 | admin | `POST /customers` | `name` |
-| admin | `POST /links` | `upstream_id`, the `device_id` or `customer_id` that it feeds, and `since?`, **which is now by default**. Any query parameter gets 400 |
-| admin | `DELETE /links/:id` | Ends the link now, or at `?at=`. Any other query parameter gets 400, and so does any body but `{}` or an empty one |
+| admin | `POST /links` | `upstream_id`, the `device_id` or `customer_id` that it feeds, and `since?`, **which is now by default** |
+| admin | `DELETE /links/:id` | Ends the link now, or at `?at=` |
 | admin | `PUT /caps/:month` | `minutes`, from that month until the next that has its own cap |
 | probe | `POST /reports` | Up to 1,000 `reports`, each with `device_id`, `at`, and a `status` of `up` or `down` |
 | operator | `POST /windows` | `device_id`, `start`, `end` |

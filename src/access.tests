@@ -83,6 +83,31 @@ test "each write that's repeated under its idempotency key is done once" {
   })
 }
 
+test "each write refuses a query or a body that it doesn't read, and changes nothing" {
+  with_server(() => {
+    scene.add_diamond()
+    clients = [signed_in("pip", :probe), signed_in("olga", :operator), admin()]
+    for (method, path, body, roles) in requests {
+      if method == "GET" { continue }
+      client = clients[Int(roles[0])]
+      before = all_rows()
+      for query in ["is_core=true", "until=2030-01-01T00:00:00Z", "dry_run", "limit=", "=1"] {
+        expect client.call(method, "{path}?{query}", body).status() == 400
+      }
+
+      if body.is_empty() {
+        for stray in [`{"at":"2030-01-01T00:00:00Z"}`, `{"at":null}`, "null", "[]", "at=1", " "] {
+          expect client.call(method, path, stray).status() == 400
+        }
+      }
+
+      expect all_rows() == before
+      expect client.call(method, "{path}?", if body.is_empty() { `{}` } else { body }).status()
+        < 300
+    }
+  })
+}
+
 fn set_up_team(name: Str) -> Customer {
   (probe, operator) = (signed_in("{name} probe", :probe), signed_in("{name} operator", :operator))
   device = scene.add_device(name, is_core: true)
@@ -121,10 +146,12 @@ test "a probe can't tell what another has reported, even by sending the same" {
     )
     expect scene.report(pip, reports).int_at("added") == 1
 
-    // The search doesn't make up these batches, a month, or the body for ending a link.
+    // The search doesn't make up these batches, a month, or an empty body.
     _ = (scene.report(pip, []), scene.report(pip, [(1, "up", "2027-02-10T10:00:00Z")]))
     for outsider in [pip, anonymous()] {
       _ = (outsider.put("/caps/2027-03", `{"minutes":5}`), outsider.delete("/links/1"))
+      _ = (outsider.delete("/accounts/3/token"), outsider.post("/accounts/3/token", ""))
+      _ = outsider.delete("/windows/1")
     }
   })
 }

@@ -9,7 +9,7 @@ import server/http { Created }
 import server/row_ids { Id }
 import server/verbs { Verbs }
 import ./access { Accounts, Admin, Role }
-import ./inputs { Name, Paging }
+import ./inputs { Name, NoQuery, Paging }
 
 pub fn add_routes(edit router: http.Router<Text>) {
   router.change("POST /accounts", add_account)
@@ -23,7 +23,7 @@ pub fn add_routes(edit router: http.Router<Text>) {
 data NewAccount is Json { name: Name, role: Role }
 data Account is Json, Row { id: Id<Accounts>, name: Text, role: Role }
 
-fn add_account(admin: Admin, edit tx: Tx, new: NewAccount) -> Created<Account> {
+fn add_account(admin: Admin, edit tx: Tx, _: NoQuery, new: NewAccount) -> Created<Account> {
   added = tx.execute_one<Account>("""
     insert into {access.accounts(admin)} (name, role) values ({new.name}, {new.role})
     on conflict (name) do nothing returning id, name, role
@@ -35,14 +35,16 @@ fn list_accounts(admin: Admin, paging: Paging) -> Page<Account> {
   db.page<Account>(access.accounts(admin), "id", paging.page())
 }
 
-fn replace_token(admin: Admin, edit tx: Tx, id: Int) -> http.Response {
+fn replace_token(admin: Admin, edit tx: Tx, id: Int, _: NoQuery, body: http.Body) -> http.Response {
+  inputs.check_is_empty(body)
   check_token_is_stored(id)
   token = auth.new_token()
   tx.must_change("update {access.accounts(admin)} set token_hash = {token.hash} where id = {id}")
   http.json_with_token(201, "token", token)
 }
 
-fn revoke_token(admin: Admin, edit tx: Tx, id: Int) {
+fn revoke_token(admin: Admin, edit tx: Tx, id: Int, _: NoQuery, body: http.Body) {
+  inputs.check_is_empty(body)
   check_token_is_stored(id)
   tx.must_change("update {access.accounts(admin)} set token_hash = null where id = {id}")
 }

@@ -10,7 +10,7 @@ import server/row
 import server/verbs { Verbs }
 import ./access { Admin, Reader }
 import ./database
-import ./inputs { Month, Paging }
+import ./inputs { Month, NoQuery, Paging }
 
 pub fn add_routes(edit router: http.Router<Text>) {
   router.change("PUT /caps/:month", set_cap)
@@ -23,7 +23,7 @@ type Minutes = Int where 0 <= it <= 31 * 24 * 60
 data NewCap is Json { minutes: Minutes }
 data Cap is Json, Row { month: YearMonth, minutes: Int }
 
-fn set_cap(admin: Admin, edit tx: Tx, month: Month, new: NewCap) -> Cap {
+fn set_cap(admin: Admin, edit tx: Tx, month: Month, _: NoQuery, new: NewCap) -> Cap {
   this_month = time.date(database.now(edit tx)).year_month()
   if this_month.months_until(month) < 0 {
     fail error.conflict("a month that's over keeps its cap", code: "month_is_over")

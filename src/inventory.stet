@@ -7,7 +7,7 @@ import server/http { Created }
 import server/row_ids { Id }
 import server/verbs { Verbs }
 import ./access { Admin, Customers, Devices, Reader }
-import ./inputs { Name, Paging }
+import ./inputs { Name, NoQuery, Paging }
 
 pub fn add_routes(edit router: http.Router<Text>) {
   router.change("POST /devices", add_device)
@@ -19,7 +19,7 @@ pub fn add_routes(edit router: http.Router<Text>) {
 data NewDevice is Json { name: Name, is_core: Bool = false }
 data Device is Json, Row { id: Id<Devices>, name: Text, is_core: Bool }
 
-fn add_device(admin: Admin, edit tx: Tx, new: NewDevice) -> Created<Device> {
+fn add_device(admin: Admin, edit tx: Tx, _: NoQuery, new: NewDevice) -> Created<Device> {
   added = tx.execute_one<Device>("""
     insert into {access.devices_to_edit(admin)} (name, is_core) values ({new.name}, {new.is_core})
     on conflict (name) do nothing returning *
@@ -34,7 +34,7 @@ fn list_devices(reader: Reader, paging: Paging) -> Page<Device> {
 data NewCustomer is Json { name: Name }
 data Customer is Json, Row { id: Id<Customers>, name: Text }
 
-fn add_customer(admin: Admin, edit tx: Tx, new: NewCustomer) -> Created<Customer> {
+fn add_customer(admin: Admin, edit tx: Tx, _: NoQuery, new: NewCustomer) -> Created<Customer> {
   added = tx.execute_one<Customer>("""
     insert into {access.customers_to_edit(admin)} (name) values ({new.name})
     on conflict (name) do nothing returning *

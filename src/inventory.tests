@@ -24,3 +24,10 @@ test "devices and customers are added under free names, and listed in pages" {
     expect operator.get("/customers").json_at("items") == `[{"id":1,"name":"Acme"}]`
   })
 }
+
+test "a device isn't added if its `is_core` is given in the query" {
+  with_server(() => {
+    expect admin().post("/devices?is_core=true", `{"name":"core"}`).status() == 400
+    expect admin().get("/devices").int_at("items.size") == 0
+  })
+}

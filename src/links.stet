@@ -3,12 +3,11 @@
 import error
 import json { Json }
 import sql { Row }
-import url
 import server/db { Page, Tx }
 import server/http { Created }
 import server/verbs { Verbs }
 import ./access { Admin, Reader }
-import ./inputs { Paging, Time }
+import ./inputs { NoQuery, Paging, Time }
 
 pub fn add_routes(edit router: http.Router<Text>) {
   router.change("POST /links", add_link)
@@ -32,23 +31,7 @@ data Link is Json, Row {
   until: Moment?,
 }
 
-// A link's time is now by default, so one that's given the wrong way has to be refused. The library
-// would ignore it, if it's under an unknown name in the query, or in a body that nothing reads.
-fn query_names(request: http.Request) -> List<Text> {
-  (_, query) = request.target().cut('?')
-  url.parse_query(query else "").map(param => param.name)
-}
-
-data NoFields is Json {}
-
-fn is_empty(body: http.Body) -> Bool {
-  if body.bytes.is_empty() { return true }
-  _ = json.decode_strict<NoFields>(body.bytes) catch _ { return false }
-  true
-}
-
-fn add_link(admin: Admin, edit tx: Tx, request: http.Request, new: NewLink) -> Created<Link> {
-  error.check(query_names(request).is_empty(), "this takes no query, so give since in the body")
+fn add_link(admin: Admin, edit tx: Tx, _: NoQuery, new: NewLink) -> Created<Link> {
   error.check(
     (new.device_id is none) != (new.customer_id is none),
     "give either a device_id or a customer_id",
@@ -89,8 +72,11 @@ fn end_link(
   ending: Ending,
   body: http.Body,
 ) -> Link {
-  error.check(query_names(request).all(name => name == "at"), "the only query parameter is at")
-  error.check(is_empty(body), "this takes no body, so give the time as ?at=")
+  error.check(
+    inputs.query_names(request).all(name => name == "at"),
+    "the only query parameter is at",
+  )
+  inputs.check_is_empty(body)
   error.found(tx.execute_one<Link>("""
     update {access.links_to_edit(admin)}
     set until = greatest(since, least(until, coalesce({ending.at}, now())))

@@ -8,7 +8,7 @@ import server/http
 import server/verbs { Verbs }
 import ./access { Probe, Reader }
 import ./database
-import ./inputs { Paging, Time }
+import ./inputs { NoQuery, Paging, Time }
 
 pub fn add_routes(edit router: http.Router<Text>) {
   router.with(http.Options { max_body: 256 << 10 }, group => {
@@ -32,7 +32,7 @@ data Receipt is Json { added: Int }
 
 data Stored is Row { device_id: Int, at: Moment, is_down: Bool, probe_id: Int }
 
-fn add_reports(probe: Probe, edit tx: Tx, batch: Batch) -> Receipt {
+fn add_reports(probe: Probe, edit tx: Tx, _: NoQuery, batch: Batch) -> Receipt {
   now = database.now(edit tx)
   named = batch.reports.map(report => report.device_id)
   known =

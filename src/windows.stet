@@ -8,7 +8,7 @@ import server/http { Created }
 import server/row
 import server/verbs { Verbs }
 import ./access { Operator, Reader }
-import ./inputs { Paging, Time }
+import ./inputs { NoQuery, Paging, Time }
 import ./maintenance { Plan, Revision, Schedule }
 import ./minutes { Span }
 
@@ -25,7 +25,12 @@ pub fn add_routes(edit router: http.Router<Text>) {
 data NewWindow is Json { device_id: Int, start: Time, end: Time }
 data NewTimes is Json { start: Time, end: Time }
 
-fn declare_window(operator: Operator, edit tx: Tx, new: NewWindow) -> Created<WindowView> {
+fn declare_window(
+  operator: Operator,
+  edit tx: Tx,
+  _: NoQuery,
+  new: NewWindow,
+) -> Created<WindowView> {
   plan = plan_of(new.start, new.end)
   devices = access.devices(operator.as_reader())
   device = tx.one<Int>("select id from {devices} where id = {new.device_id}")
@@ -38,12 +43,19 @@ fn declare_window(operator: Operator, edit tx: Tx, new: NewWindow) -> Created<Wi
   Created(revise(operator, edit tx, window, plan))
 }
 
-fn edit_window(operator: Operator, edit tx: Tx, id: Int, new: NewTimes) -> WindowView {
+fn edit_window(operator: Operator, edit tx: Tx, id: Int, _: NoQuery, new: NewTimes) -> WindowView {
   window = error.found(tx.find<Window>(access.windows_to_edit(operator), id))
   revise(operator, edit tx, window, plan_of(new.start, new.end))
 }
 
-fn cancel_window(operator: Operator, edit tx: Tx, id: Int) -> WindowView {
+fn cancel_window(
+  operator: Operator,
+  edit tx: Tx,
+  id: Int,
+  _: NoQuery,
+  body: http.Body,
+) -> WindowView {
+  inputs.check_is_empty(body)
   window = error.found(tx.find<Window>(access.windows_to_edit(operator), id))
   revise(operator, edit tx, window, none)
 }

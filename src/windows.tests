@@ -118,3 +118,12 @@ test "the database refuses to backdate, alter, delete or move a revision" {
     }
   })
 }
+
+test "a window isn't canceled now when a time is given" {
+  with_server(() => {
+    operator = signed_in("olga", :operator)
+    _ = scene.declare(operator, scene.add_device("edge"), "03-02T08:00", "03-02T09:00")
+    expect operator.delete("/windows/1?at=2030-01-01T00:00:00Z").status() == 400
+    expect operator.get("/windows/1").int_at("revisions.size") == 1
+  })
+}
