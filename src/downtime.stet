@@ -1,6 +1,7 @@
 // Each customer's downtime in a month. It's worked out afresh from one snapshot of the database, so
 // a late report corrects a month that has already been asked about.
 import error
+import format
 import json { Json }
 import sql { Row }
 import time { YearMonth }
@@ -8,12 +9,12 @@ import server/db { Page }
 import server/http
 import server/verbs { Verbs }
 import ./access { Reader }
-import ./blame { Device }
 import ./evidence { Evidence }
+import ./figures { Totals }
 import ./history { History }
 import ./inputs { Month, Paging }
 import ./minutes
-import ./statement { Statement, Stretch, Treatment, exempt_share_of, is_cause, share_of }
+import ./statement { Statement, Stretch, Treatment }
 
 pub fn add_routes(edit router: http.Router<Text>) {
   // A month of a large network has millions of reports.
@@ -29,15 +30,9 @@ data Downtime is Json {
   customer_id: Int,
   name: Text,
   month: YearMonth,
-  downtime_minutes: Int,
-  exempt_minutes: Int,
-  unexcused_minutes: Int,
-  cap_minutes: Int,
-  devices: List<ShareView>,
+  totals: format.Flat<Totals>,
   stretches: List<StretchView>? = none,  // A list of customers leaves these out.
 }
-
-data ShareView is Json { device_id: Int, name: Text, minutes: Int, exempt_minutes: Int }
 
 data StretchView is Json {
   start: Moment,
@@ -73,24 +68,6 @@ fn list_customers(
 
 // ## The replies
 
-// Whether this has the totals of `made`, and the share of each of its causes once.
-spec fn Downtime.sums_up(self, made: Statement) -> Bool {
-  @downtime_minutes == made.downtime
-    and @exempt_minutes == made.exempt
-    and @unexcused_minutes == made.downtime - made.exempt
-    and @cap_minutes == made.cap
-    and @devices.all_distinct(share => share.device_id)
-    and (every share in @devices { share.is_in(made) })
-    and every device: Device {
-      is_cause(made.stretches, device) == any share in @devices { share.device_id == device }
-    }
-}
-
-spec fn ShareView.is_in(self, made: Statement) -> Bool {
-  share_of(made.stretches, @device_id) == @minutes
-    and exempt_share_of(made.stretches, @device_id) == @exempt_minutes
-}
-
 spec fn StretchView.shows(self, stretch: Stretch) -> Bool {
   @start.micros() == stretch.span.start * 60_000_000
     and @end.micros() == stretch.span.end * 60_000_000
@@ -107,7 +84,7 @@ spec fn Downtime.has_stretches_of(self, made: Statement) -> Bool {
 
 spec fn Downtime.is_about(self, customer: Customer, history: History) -> Bool {
   @customer_id == customer.id and @name == customer.name and any made: Statement {
-    history.is_statement_of(customer.id, made) and @sums_up(made)
+    history.is_statement_of(customer.id, made) and @totals.value.sums_up(made)
   }
 }
 
@@ -115,13 +92,13 @@ fn detail(found: Evidence, customer: Customer, month: YearMonth) -> Downtime {
   claim result.customer_id == customer.id and result.name == customer.name
   claim any made: Statement {
     found.history.is_statement_of(customer.id, made)
-      and result.sums_up(made)
+      and result.totals.value.sums_up(made)
       and result.has_stretches_of(made)
   }
 
   statements = found.history.statements([customer.id])
   stretches = statements[0].stretches.map(view_of)
-  Downtime { ..summary(customer, month, statements[0], found.device_names), stretches }
+  Downtime { ..summary(customer, month, Totals.of(statements[0], found.device_names)), stretches }
 }
 
 // A statement can have a stretch for every minute, and a whole page of those is more than a
@@ -141,41 +118,15 @@ fn summaries(found: Evidence, customers: [Customer], month: YearMonth) -> List<D
     for at, customer in batch {
       invariant items.size == first + at
 
-      items.push(summary(customer, month, statements[at], found.device_names))
+      items.push(summary(customer, month, Totals.of(statements[at], found.device_names)))
     }
   }
 
   items
 }
 
-fn summary(
-  customer: Customer,
-  month: YearMonth,
-  statement: Statement,
-  names: Map<Device, Text>,
-) -> Downtime {
-  claim result.customer_id == customer.id and result.name == customer.name
-  claim result.sums_up(statement)
-
-  shares = statement.shares()
-  var devices = List<ShareView>()
-  for device_id, share in shares.downtime {
-    name = names.get(device_id) else panic("every device that's upstream was read")
-    exempt_minutes = shares.exempt.get(device_id) else 0
-    devices.push(ShareView { device_id, name, minutes: share, exempt_minutes })
-  }
-
-  devices.sort_by(device => (-device.minutes, device.device_id))
-  Downtime {
-    customer_id: customer.id,
-    name: customer.name,
-    month,
-    downtime_minutes: statement.downtime,
-    exempt_minutes: statement.exempt,
-    unexcused_minutes: statement.downtime - statement.exempt,
-    cap_minutes: statement.cap,
-    devices,
-  }
+fn summary(customer: Customer, month: YearMonth, take totals: Totals) -> Downtime {
+  Downtime { customer_id: customer.id, name: customer.name, month, totals: format.Flat(totals) }
 }
 
 fn view_of(stretch: Stretch) -> StretchView {
