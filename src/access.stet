@@ -49,6 +49,11 @@ pub Reader is verbs.Caller<Text> {
 }
 
 pub fn Operator.as_reader(self) -> Reader { Reader {} }
+pub fn admin_as_reader(_: Admin) -> Reader { Reader {} }
+
+pub fn account_id(admin: Admin) -> Int {
+  admin.id.to_int() else panic("sign_in gives an account's id")
+}
 
 fn account_with_role(caller: SignedIn<Text>, role: Role) -> Int {
   if caller.role != Int(role) { fail error.forbidden() }
@@ -150,3 +155,15 @@ Caps is tables.Shared { name = "cap" }
 
 pub fn caps(_: Reader) -> sql.Rows<Caps> { Caps.rows().read_only() }
 pub fn caps_to_edit(_: Admin) -> sql.Writable<Caps, sql.Everyone> { Caps.rows() }
+
+pub type Versions {}
+Versions is tables.Shared { name = "month_version" }
+
+pub fn versions(_: Reader) -> sql.Rows<Versions> { Versions.rows().read_only() }
+pub fn versions_to_issue(_: Admin) -> sql.Writable<Versions, sql.Everyone> { Versions.rows() }
+
+pub type Statements {}
+Statements is tables.Shared { name = "issued_statement" }
+
+pub fn statements(_: Reader) -> sql.Rows<Statements> { Statements.rows().read_only() }
+pub fn statements_to_issue(_: Admin) -> sql.Writable<Statements, sql.Everyone> { Statements.rows() }

@@ -39,6 +39,8 @@ const requests: List<(Text, Text, Text, List<Role>)> = [
   ("GET", "/windows", "", readers),
   ("GET", "/customers/1/downtime/2027-03", "", readers),
   ("GET", "/downtime/2027-03", "", readers),
+  ("POST", "/months/2027-02/close", "", [:admin]),
+  ("GET", "/months/2027-02/versions", "", readers),
 ]
 
 test "each route is for its own roles alone" {
@@ -151,7 +153,7 @@ test "a probe can't tell what another has reported, even by sending the same" {
     for outsider in [pip, anonymous()] {
       _ = (outsider.put("/caps/2027-03", `{"minutes":5}`), outsider.delete("/links/1"))
       _ = (outsider.delete("/accounts/3/token"), outsider.post("/accounts/3/token", ""))
-      _ = outsider.delete("/windows/1")
+      _ = (outsider.delete("/windows/1"), outsider.post("/months/2027-02/close", ""))
     }
   })
 }

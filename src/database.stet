@@ -96,6 +96,45 @@ pub Migrations is db.Schema {
         insert into cap (month, minutes) values ('1970-01', 240)
         """,
     ),
+    // A version has a statement for just the customers that it changed. `stretches` is in Stet's
+    // binary format.
+    db.step(
+      "create_month_version",
+      """
+        create table month_version (
+          month text collate "C" not null,
+          version bigint not null check (version >= 1),
+          issued_at timestamptz not null default now(),
+          account_id bigint not null references account,
+          changed_customers bigint not null,
+          reason text check ((reason is null) = (version = 1)),
+          cap_minutes integer not null,
+          primary key (month, version));
+        create table issued_statement (
+          month text collate "C" not null,
+          version bigint not null,
+          customer_id bigint not null references customer,
+          totals jsonb not null,
+          stretches bytea not null,
+          primary key (month, customer_id, version),
+          foreign key (month, version) references month_version);
+        create index statement_by_version on issued_statement (month, version, customer_id)
+        """,
+    ),
+    // Customers are credited from a version, so no route may alter it, add to it or take from it.
+    db_rules.on_update("version_is_final", "month_version", "false"),
+    db_rules.on_delete("version_is_kept", "month_version", "false"),
+    db_rules.on_update("statement_is_final", "issued_statement", "false"),
+    db_rules.on_delete("statement_is_kept", "issued_statement", "false"),
+    db_rules.always(
+      "version_is_whole",
+      "month_version",
+      """
+        changed_customers = (
+          select count(*) from issued_statement
+          where month = month_version.month and version = month_version.version)
+        """,
+    ),
   ]
 }
 

@@ -10,7 +10,7 @@ import server/http
 import server/verbs { Verbs }
 import ./access { Reader }
 import ./evidence { Evidence }
-import ./figures { Totals }
+import ./figures { Totals, statements_at_once }
 import ./history { History }
 import ./inputs { Month, Paging }
 import ./minutes
@@ -100,10 +100,6 @@ fn detail(found: Evidence, customer: Customer, month: YearMonth) -> Downtime {
   stretches = statements[0].stretches.map(view_of)
   Downtime { ..summary(customer, month, Totals.of(statements[0], found.device_names)), stretches }
 }
-
-// A statement can have a stretch for every minute, and a whole page of those is more than a
-// request's memory.
-const statements_at_once = 20
 
 fn summaries(found: Evidence, customers: [Customer], month: YearMonth) -> List<Downtime> {
   // Whichever batch a customer is in, they get their own figures, in their own place.

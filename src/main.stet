@@ -17,6 +17,8 @@ import ./downtime
 import ./reports
 import ./links
 import ./inventory
+import ./closing
+import ./versions
 
 fn add_routes(edit router: http.Router<Text>) {
   accounts.add_routes(edit router)
@@ -26,6 +28,8 @@ fn add_routes(edit router: http.Router<Text>) {
   downtime.add_routes(edit router)
   windows.add_routes(edit router)
   caps.add_routes(edit router)
+  closing.add_routes(edit router)
+  versions.add_routes(edit router)
   router.health("/healthz", () => true)
 }
 

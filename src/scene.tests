@@ -85,3 +85,32 @@ pub fn declare(operator: TestClient, device_id: Int, start: Str, end: Str) -> Re
 pub fn reschedule(operator: TestClient, window_id: Int, start: Str, end: Str) -> Reply {
   operator.put("/windows/{window_id}", times(start, end).finish())
 }
+
+// ## Closing months
+
+// The core K (1) feeds X (2) and Y (3), which feed the customers A (1) and B (2). The probe that's
+// passed on has reported X down from 10:00 to 11:00 on 10 December 2026.
+pub fn with_december(then: fn(TestClient)) {
+  with_server(() => {
+    core = add_device("K", is_core: true)
+    for (device, customer) in [("X", "A"), ("Y", "B")] {
+      id = add_device(device)
+      _ = (add_link(core, "device_id", id), add_link(id, "customer_id", add_customer(customer)))
+    }
+
+    probe = signed_in("pip", :probe)
+    say(probe, 2, [("down", "12-10T10:00"), ("up", "12-10T11:00")])
+    then(probe)
+  })
+}
+
+// Each report is "up" or "down", and a time like "12-10T10:00", in 2026.
+pub fn say(probe: TestClient, device_id: Int, reports: [(Str, Str)]) {
+  for (status, at) in reports {
+    expect report(probe, [(device_id, status, "2026-{at}:00Z")]).status() == 200
+  }
+}
+
+pub fn close(month: Str = "2026-12") -> Reply { admin().post("/months/{month}/close", "") }
+
+pub fn refusal(reply: Reply) -> (Int, Text) { (reply.status(), reply.text_at("code")) }
