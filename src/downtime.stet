@@ -1,11 +1,11 @@
-// Each customer's downtime in a month. It's worked out afresh from one snapshot of the database, so
-// a late report corrects a month that has already been asked about.
+// Each customer's downtime in a month, as it was issued in some version, or else live. The live
+// figures are worked out afresh from one snapshot of the database, so a late report counts in them.
 import error
 import format
 import json { Json }
 import sql { Row }
 import time { YearMonth }
-import server/db { Page }
+import server/db { Page, Tx }
 import server/http
 import server/verbs { Verbs }
 import ./access { Reader }
@@ -15,6 +15,7 @@ import ./history { History }
 import ./inputs { Month, Paging }
 import ./minutes
 import ./statement { Statement, Stretch, Treatment }
+import ./versions { Record, Wanted }
 
 pub fn add_routes(edit router: http.Router<Text>) {
   // A month of a large network has millions of reports.
@@ -30,6 +31,7 @@ data Downtime is Json {
   customer_id: Int,
   name: Text,
   month: YearMonth,
+  version: Int,
   totals: format.Flat<Totals>,
   stretches: List<StretchView>? = none,  // A list of customers leaves these out.
 }
@@ -42,28 +44,67 @@ data StretchView is Json {
   treatment: Treatment,
 }
 
-fn show_customer(reader: Reader, request: http.Request, id: Int, month: Month) -> Downtime {
-  (customer, found) = db.snapshot(tx => {
+// Where a reply's figures come from.
+type Source = live(Evidence) | issued(Record)
+
+fn source_of(
+  reader: Reader,
+  edit tx: Tx,
+  customer_ids: [Int],
+  month: Month,
+  wanted: Wanted,
+) -> Source {
+  if versions.find(reader, edit tx, month, wanted) is some(version) {
+    return :issued(version.record())
+  }
+
+  :live(evidence.gather(reader, edit tx, customer_ids, month))
+}
+
+fn show_customer(
+  reader: Reader,
+  request: http.Request,
+  id: Int,
+  month: Month,
+  wanted: Wanted,
+) -> Downtime {
+  (customer, source) = db.snapshot(tx => {
     row = error.found(tx.find<Customer>(access.customers(reader), id))
-    (row, evidence.gather(reader, edit tx, [id], month))
+    (row, source_of(reader, edit tx, [id], month, wanted))
   })
 
-  request.compute(() => detail(found, customer, month))
+  match source {
+    :live(found) => request.compute(() => detail(found, customer, month))
+    :issued(record) => {
+      issued = record.figures(reader, [id])[0]
+      stretches = issued.stretches().map(view_of)
+      Downtime { ..summary(customer, month, record.last, issued.totals), stretches }
+    }
+  }
 }
 
 fn list_customers(
   reader: Reader,
   request: http.Request,
   month: Month,
+  wanted: Wanted,
   paging: Paging,
 ) -> Page<Downtime> {
-  (page, found) = db.snapshot(tx => {
+  (page, source) = db.snapshot(tx => {
     rows = tx.page<Customer>(access.customers(reader), "id", paging.page())
     ids = rows.items.map(customer => customer.id)
-    (rows, evidence.gather(reader, edit tx, ids, month))
+    (rows, source_of(reader, edit tx, ids, month, wanted))
   })
 
-  Page { items: request.compute(() => summaries(found, page.items, month)), next: page.next }
+  items = match source {
+    :live(found) => request.compute(() => summaries(found, page.items, month))
+    :issued(record) => {
+      totals = record.totals(reader, page.items.map(customer => customer.id))
+      List.filled_by(totals.size, at => summary(page.items[at], month, record.last, totals[at]))
+    }
+  }
+
+  Page { items, next: page.next }
 }
 
 // ## The replies
@@ -98,7 +139,10 @@ fn detail(found: Evidence, customer: Customer, month: YearMonth) -> Downtime {
 
   statements = found.history.statements([customer.id])
   stretches = statements[0].stretches.map(view_of)
-  Downtime { ..summary(customer, month, Totals.of(statements[0], found.device_names)), stretches }
+  Downtime {
+    ..summary(customer, month, 0, Totals.of(statements[0], found.device_names)),
+    stretches,
+  }
 }
 
 fn summaries(found: Evidence, customers: [Customer], month: YearMonth) -> List<Downtime> {
@@ -114,15 +158,21 @@ fn summaries(found: Evidence, customers: [Customer], month: YearMonth) -> List<D
     for at, customer in batch {
       invariant items.size == first + at
 
-      items.push(summary(customer, month, Totals.of(statements[at], found.device_names)))
+      items.push(summary(customer, month, 0, Totals.of(statements[at], found.device_names)))
     }
   }
 
   items
 }
 
-fn summary(customer: Customer, month: YearMonth, take totals: Totals) -> Downtime {
-  Downtime { customer_id: customer.id, name: customer.name, month, totals: format.Flat(totals) }
+fn summary(customer: Customer, month: YearMonth, version: Int, take totals: Totals) -> Downtime {
+  Downtime {
+    customer_id: customer.id,
+    name: customer.name,
+    month,
+    version,
+    totals: format.Flat(totals),
+  }
 }
 
 fn view_of(stretch: Stretch) -> StretchView {

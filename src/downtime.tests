@@ -124,6 +124,7 @@ test "each customer has their own figures, in whichever batch or page they're li
         .put("customer_id", n)
         .put("name", "customer {n}")
         .put("month", "2027-02")
+        .put("version", 0)
         .put("downtime_minutes", n)
         .put("exempt_minutes", 0)
         .put("unexcused_minutes", n)
@@ -134,6 +135,9 @@ test "each customer has their own figures, in whichever batch or page they're li
     for limit in [100, statements_at_once - 1, statements_at_once, statements_at_once + 1] {
       expect listed_by(limit) == expected
     }
+
+    expect scene.close("2027-02").int_at("changed_customers") == 103
+    expect listed_by(100) == expected.map(item => item.replace(`"version":0`, `"version":1`))
   })
 }
 

@@ -114,3 +114,11 @@ pub fn say(probe: TestClient, device_id: Int, reports: [(Str, Str)]) {
 pub fn close(month: Str = "2026-12") -> Reply { admin().post("/months/{month}/close", "") }
 
 pub fn refusal(reply: Reply) -> (Int, Text) { (reply.status(), reply.text_at("code")) }
+
+// A customer's downtime and the version that was read, on which both routes have to agree.
+pub fn downtime(customer: Int, query: Str = "", month: Str = "2026-12") -> (Int, Int) {
+  reply = admin().get("/customers/{customer}/downtime/{month}{query}")
+  listed = admin().get("/downtime/{month}{query}")
+  expect reply.body.starts_with(listed.json_at("items.{customer - 1}").trim_suffix("}"))
+  (reply.int_at("downtime_minutes"), reply.int_at("version"))
+}

@@ -1,6 +1,7 @@
 // The record of each closed month. A version has a row for each customer that it changed, and the
 // rest have what they had in the one before. No row is ever altered, so a version can be read
 // piecemeal, outside any transaction.
+import error
 import json { Json }
 import sql { Row }
 import time { YearMonth }
@@ -37,6 +38,58 @@ pub fn latest(reader: Reader, edit tx: Tx, month: Month) -> Version? {
   tx.one<Version>(
     "select * from {access.versions(reader)} where month = {month} order by version desc limit 1"
   )
+}
+
+// A query's choice of version, where 0 stands for the live figures.
+pub data Wanted is http.Query { version: Int? = none }
+
+// Returns the version that's wanted, or else the latest. It's none for the live figures.
+pub fn find(reader: Reader, edit tx: Tx, month: Month, wanted: Wanted) -> Version? {
+  number = wanted.version else return latest(reader, edit tx, month)
+  if number == 0 { return none }
+  error.found(
+    tx.one<Version>(
+      "select * from {access.versions(reader)} where month = {month} and version = {number}"
+    )
+  )
+}
+
+// ## Reading statements
+
+// Versions 1 to `last` of a month. With none of them, nobody has any downtime.
+pub data Record { month: YearMonth, last: Int, cap_minutes: Int }
+
+pub fn Version.record(self) -> Record {
+  Record { month: @month, last: @version, cap_minutes: @cap_minutes }
+}
+
+data Stored is Row { customer_id: Int, totals: json.AsText<Totals>, stretches: List<u8> }
+data StoredTotals is Row { customer_id: Int, totals: json.AsText<Totals> }
+
+// The newest row of each of `customers` who has any.
+fn Record.rows(self, reader: Reader, customers: [Int]) -> sql.Rows<Stored> {
+  """
+    select distinct on (customer_id) customer_id, totals, stretches from {access.statements(reader)}
+    where month = {@month} and customer_id = any({customers}) and version <= {@last}
+    order by customer_id, version desc
+    """
+}
+
+// Returns what each of `customers` has in the last of these versions, in that order.
+pub fn Record.figures(self, reader: Reader, customers: [Int]) -> List<Figures> {
+  rows = db.all<Stored>("select * from {@rows(reader, customers)}")
+  found = Map.of(rows, row => {
+    (row.customer_id, Figures { totals: row.totals.value, packed: row.stretches })
+  })
+
+  customers.map(id => found.get(id) else Figures.without_downtime(@cap_minutes))
+}
+
+// Like `figures`, but it doesn't read the stretches.
+pub fn Record.totals(self, reader: Reader, customers: [Int]) -> List<Totals> {
+  rows = db.all<StoredTotals>("select customer_id, totals from {@rows(reader, customers)}")
+  found = Map.of(rows, row => (row.customer_id, row.totals.value))
+  customers.map(id => found.get(id) else Totals { cap_minutes: @cap_minutes })
 }
 
 // ## Issuing
