@@ -41,6 +41,7 @@ const requests: List<(Text, Text, Text, List<Role>)> = [
   ("GET", "/downtime/2027-03", "", readers),
   ("POST", "/months/2027-02/close", "", [:admin]),
   ("GET", "/months/2027-02/versions", "", readers),
+  ("GET", "/months/2027-02/changes", "", readers),
 ]
 
 test "each route is for its own roles alone" {

@@ -19,6 +19,7 @@ import ./links
 import ./inventory
 import ./closing
 import ./versions
+import ./changes
 
 fn add_routes(edit router: http.Router<Text>) {
   accounts.add_routes(edit router)
@@ -30,6 +31,7 @@ fn add_routes(edit router: http.Router<Text>) {
   caps.add_routes(edit router)
   closing.add_routes(edit router)
   versions.add_routes(edit router)
+  changes.add_routes(edit router)
   router.health("/healthz", () => true)
 }
 

@@ -122,3 +122,23 @@ pub fn downtime(customer: Int, query: Str = "", month: Str = "2026-12") -> (Int,
   expect reply.body.starts_with(listed.json_at("items.{customer - 1}").trim_suffix("}"))
   (reply.int_at("downtime_minutes"), reply.int_at("version"))
 }
+
+// A page of changes, as in "A (-40, 0, -40) X (-40, 0)". A customer has their downtime, exempt and
+// unexcused minutes, and a device has its minutes and exempt minutes.
+pub fn changes(query: Str = "", month: Str = "2026-12") -> List<Text> {
+  page = admin().get("/months/{month}/changes{query}")
+  List.filled_by(page.int_at("items.size"), i => {
+    var text =
+      described(page, "items.{i}", ["downtime_minutes", "exempt_minutes", "unexcused_minutes"])
+    for d in 0..page.int_at("items.{i}.devices.size") {
+      text += " " + described(page, "items.{i}.devices.{d}", ["minutes", "exempt_minutes"])
+    }
+
+    text
+  })
+}
+
+fn described(reply: Reply, path: Str, fields: [Str]) -> Text {
+  numbers = fields.map(field => "{reply.int_at("{path}.{field}")}")
+  "{reply.text_at("{path}.name")} ({numbers.join(", ")})"
+}

@@ -8,7 +8,7 @@ import time { YearMonth }
 import server/db { Page, Tx }
 import server/http
 import server/verbs { Verbs }
-import ./access { Admin, Reader }
+import ./access { Admin, Customers, Reader }
 import ./figures { Figures, Totals }
 import ./inputs { Month, Paging }
 
@@ -40,6 +40,12 @@ pub fn latest(reader: Reader, edit tx: Tx, month: Month) -> Version? {
   )
 }
 
+// Returns the latest version, or fails if the month is open.
+pub fn require_closed(reader: Reader, edit tx: Tx, month: Month) -> Version {
+  latest(reader, edit tx, month)
+    else fail error.conflict("that month isn't closed", code: "not_closed")
+}
+
 // A query's choice of version, where 0 stands for the live figures.
 pub data Wanted is http.Query { version: Int? = none }
 
@@ -61,6 +67,15 @@ pub data Record { month: YearMonth, last: Int, cap_minutes: Int }
 
 pub fn Version.record(self) -> Record {
   Record { month: @month, last: @version, cap_minutes: @cap_minutes }
+}
+
+pub fn Version.record_before(self) -> Record { Record { ..@record(), last: @version - 1 } }
+
+pub fn Version.customers_changed(self, reader: Reader) -> sql.Rows<Customers> {
+  access.customers(reader).where("""
+    id in (select issued_statement.customer_id from {access.statements(reader)}
+      where issued_statement.month = {@month} and issued_statement.version = {@version})
+    """)
 }
 
 data Stored is Row { customer_id: Int, totals: json.AsText<Totals>, stretches: List<u8> }
