@@ -1,5 +1,5 @@
 import server/access_test { Customer }
-import server/scenarios { anonymous }
+import server/scenarios { TestClient, anonymous }
 import server/test_db
 import server/two_worlds
 import ./scene { admin, signed_in, with_server }
@@ -42,12 +42,21 @@ const requests: List<(Text, Text, Text, List<Role>)> = [
   ("POST", "/months/2027-02/close", "", [:admin]),
   ("GET", "/months/2027-02/versions", "", readers),
   ("GET", "/months/2027-02/changes", "", readers),
+  ("POST", "/months/2027-01/corrections", `{"reason":"late"}`, [:admin]),
 ]
+
+// Adds what those requests need, and returns a client for each role.
+fn set_up_requests() -> List<TestClient> {
+  scene.add_diamond()
+  clients = [signed_in("pip", :probe), signed_in("olga", :operator), admin()]
+  expect scene.close("2027-01").status() == 201
+  scene.report_outage(clients[0], 4, "01-10T10:00", "01-10T11:00")
+  clients
+}
 
 test "each route is for its own roles alone" {
   with_server(() => {
-    scene.add_diamond()
-    clients = [signed_in("pip", :probe), signed_in("olga", :operator), admin()]
+    clients = set_up_requests()
     for (method, path, body, roles) in requests {
       expect anonymous().call(method, path, body).status() == 401
       for role in Role.all {
@@ -70,8 +79,7 @@ fn all_rows() -> List<List<Text?>> {
 
 test "each write that's repeated under its idempotency key is done once" {
   with_server(() => {
-    scene.add_diamond()
-    clients = [signed_in("pip", :probe), signed_in("olga", :operator), admin()]
+    clients = set_up_requests()
     for index, (method, path, body, roles) in requests {
       if method == "GET" { continue }
       client = clients[Int(roles[0])].with_header("idempotency-key", "key-{index}")
@@ -88,8 +96,7 @@ test "each write that's repeated under its idempotency key is done once" {
 
 test "each write refuses a query or a body that it doesn't read, and changes nothing" {
   with_server(() => {
-    scene.add_diamond()
-    clients = [signed_in("pip", :probe), signed_in("olga", :operator), admin()]
+    clients = set_up_requests()
     for (method, path, body, roles) in requests {
       if method == "GET" { continue }
       client = clients[Int(roles[0])]
@@ -155,6 +162,7 @@ test "a probe can't tell what another has reported, even by sending the same" {
       _ = (outsider.put("/caps/2027-03", `{"minutes":5}`), outsider.delete("/links/1"))
       _ = (outsider.delete("/accounts/3/token"), outsider.post("/accounts/3/token", ""))
       _ = (outsider.delete("/windows/1"), outsider.post("/months/2027-02/close", ""))
+      _ = outsider.post("/months/2027-02/corrections", `{"reason":"late"}`)
     }
   })
 }

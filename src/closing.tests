@@ -1,11 +1,12 @@
 import error
+import json
 import keys
 import sql
 import tasks
 import server/db
-import server/scenarios { wait }
+import server/scenarios { Reply, wait }
 import server/test_db
-import ./scene { admin, close, signed_in, with_december }
+import ./scene { admin, changes, close, correct, downtime, say, signed_in, with_december }
 
 with scenarios
 with Keys, keys.KeyChecks = scene.test_keys()
@@ -88,5 +89,134 @@ test "the database refuses to alter a version, or to keep part of one" {
 
     expect not is_refused("insert into month_version values ('2026-11', 1, now(), 1, 0, null, 240)")
     expect is_refused("delete from month_version where month = '2026-11'")
+  })
+}
+
+// ## Correcting
+
+// The version that was issued, and how many customers it changed.
+fn issued(reply: Reply) -> (Int, Int) {
+  expect reply.status() == 201
+  (reply.int_at("version"), reply.int_at("changed_customers"))
+}
+
+// Each of A's stretches, as in "12-10T10:00 to 12-10T11:00 exempt".
+fn stretches(query: Str = "") -> List<Text> {
+  reply = admin().get("/customers/1/downtime/2026-12{query}")
+  List.filled_by(reply.int_at("stretches.size"), i => {
+    (start, end) = (reply.text_at("stretches.{i}.start"), reply.text_at("stretches.{i}.end"))
+    "{start[5..16]} to {end[5..16]} {reply.text_at("stretches.{i}.treatment")}"
+  })
+}
+
+test "a correction issues the changes, and leaves the earlier version as it was" {
+  with_december(probe => {
+    expect scene.refusal(correct()) == (409, "not_closed")
+    closed = close()
+    say(probe, 2, [("up", "12-10T10:20")])
+    expect changes() == ["A (-40, 0, -40) X (-40, 0)"]
+
+    corrected = correct()
+    expect issued(corrected) == (2, 1) and corrected.text_at("reason") == "late reports"
+    expect downtime(1) == (20, 2) and downtime(1, "?version=1") == (60, 1)
+    expect stretches("?version=1") == ["12-10T10:00 to 12-10T11:00 unplanned"]
+    expect changes() == [] and changes("?version=2") == ["A (-40, 0, -40) X (-40, 0)"]
+
+    expect scene.refusal(correct()) == (409, "no_change")
+    expect admin().get("/months/2026-12/versions").json_at("items")
+      == "[{closed.body},{corrected.body}]"
+  })
+}
+
+test "a correction that names customers leaves the rest as they were" {
+  with_december(probe => {
+    expect issued(close()) == (1, 1)
+    say(probe, 1, [("down", "12-11T12:00"), ("up", "12-11T12:30")])
+    expect changes() == ["A (30, 0, 30) K (30, 0)", "B (30, 0, 30) K (30, 0)"]
+
+    expect issued(correct([2, 2])) == (2, 1)
+    expect downtime(1) == (60, 2) and downtime(2) == (30, 2)
+    expect changes() == ["A (30, 0, 30) K (30, 0)"]
+    expect scene.refusal(correct([2])) == (409, "no_change")
+    expect correct([1, 99]).status() == 400
+
+    expect issued(correct()) == (3, 1) and downtime(1) == (90, 3)
+  })
+}
+
+test "a customer has changed if their stretches have, even with equal totals" {
+  with_december(probe => {
+    expect issued(close()) == (1, 1)
+    say(probe, 1, [("down", "12-10T10:00"), ("up", "12-10T10:30")])
+    expect changes() == ["A (0, 0, 0) K (30, 0) X (-30, 0)", "B (30, 0, 30) K (30, 0)"]
+    expect issued(correct()) == (2, 2)
+
+    say(probe, 2, [("up", "12-10T10:50"), ("down", "12-10T14:00"), ("up", "12-10T14:10")])
+    expect changes() == ["A (0, 0, 0)"]
+    expect issued(correct()) == (3, 1) and changes("?version=3") == ["A (0, 0, 0)"]
+  })
+}
+
+test "a correction applies the cap to the whole month afresh" {
+  with_december(probe => {
+    operator = signed_in("olga", :operator)
+    scenarios.move_clock(-110 * 24h)
+    times = `"start":"2026-12-01T00:00:00Z","end":"2026-12-31T00:00:00Z"`
+    window = operator.post("/windows", "\{\"device_id\":2,{times}}")
+    expect window.text_at("revisions.0.declared_at").starts_with("2026-11")
+    scenarios.move_clock(110 * 24h)
+
+    expect issued(close()) == (1, 1) and changes("?version=1") == ["A (60, 60, 0) X (60, 60)"]
+    say(probe, 2, [("down", "12-05T00:00"), ("up", "12-05T04:00")])
+    expect changes() == ["A (240, 180, 60) X (240, 180)"]
+
+    expect issued(correct()) == (2, 1) and downtime(1) == (300, 2)
+    expect admin().get("/customers/1/downtime/2026-12").int_at("exempt_minutes") == 240
+    expect stretches()
+      == ["12-05T00:00 to 12-05T04:00 exempt", "12-10T10:00 to 12-10T11:00 over_cap"]
+    expect stretches("?version=1") == ["12-10T10:00 to 12-10T11:00 exempt"]
+  })
+}
+
+test "a backdated link is a change, and a new customer has nothing in earlier versions" {
+  with_december(_ => {
+    expect issued(close()) == (1, 1)
+    line = admin().get("/links?customer_id=1").int_at("items.0.id")
+    expect admin().delete("/links/{line}?at=2026-12-01T00:00:00Z").status() == 200
+    _ = scene.add_link(2, "customer_id", scene.add_customer("C"))
+
+    expect downtime(1) == (60, 1) and downtime(3) == (0, 1)
+    newcomer = admin().get("/customers/3/downtime/2026-12")
+    expect newcomer.json_at("devices") == "[]" and newcomer.json_at("stretches") == "[]"
+    expect changes() == ["A (-60, 0, -60) X (-60, 0)", "C (60, 0, 60) X (60, 0)"]
+
+    expect issued(correct()) == (2, 2)
+    expect downtime(1) == (0, 2) and downtime(3) == (60, 2) and downtime(3, "?version=1") == (0, 1)
+  })
+}
+
+test "a correction has a reason of 1 to 500 characters, and names 1 to 1,000 customers or none" {
+  with_december(probe => {
+    expect issued(close()) == (1, 1)
+    say(probe, 1, [("down", "12-31T23:00")])
+    path = "/months/2026-12/corrections"
+    for body in [
+      "",
+      `{}`,
+      `{"reason":""}`,
+      `{"reason":"a\u0000b"}`,
+      json.object().put("reason", "x".repeat(501)).finish(),
+      `{"reason":"late","customer_ids":[]}`,
+      `{"reason":"late","customer_id":1}`,
+    ] {
+      expect admin().post(path, body).status() == 400
+    }
+
+    expect correct(List.filled(1001, 1)).status() == 400
+    expect issued(correct(List.filled(1000, 1))) == (2, 1)
+
+    longest = "é".repeat(500)
+    expect admin().post(path, json.object().put("reason", longest).finish()).text_at("reason")
+      == longest
   })
 }

@@ -142,3 +142,10 @@ fn described(reply: Reply, path: Str, fields: [Str]) -> Text {
   numbers = fields.map(field => "{reply.int_at("{path}.{field}")}")
   "{reply.text_at("{path}.name")} ({numbers.join(", ")})"
 }
+
+// With no `customer_ids`, it's for everyone.
+pub fn correct(customer_ids: [Int] = [], month: Str = "2026-12") -> Reply {
+  var body = json.object().put("reason", "late reports")
+  if not customer_ids.is_empty() { body = body.put("customer_ids", customer_ids) }
+  admin().post("/months/{month}/corrections", body.finish())
+}
