@@ -7,24 +7,25 @@
 import error
 import json { Json }
 import server/db { Tx }
-import server/http { Created }
+import server/http
+import server/repeats
 import server/slots
-import server/verbs { Verbs }
 import ./access { Admin, Reader }
 import ./database
 import ./evidence
 import ./figures { Figures }
 import ./inputs { Month, NoQuery }
+import ./keyed
 import ./minutes
-import ./versions { Draft, Record, Version }
+import ./versions { Draft, Record }
 
 const time_limit = 10m
 
 pub fn add_routes(edit router: http.Router<Text>) {
   // A draft holds every changed customer's stretches.
   router.with(http.Options { time_limit, memory: 1 << 30 }, group => {
-    group.write("POST /months/:month/close", close_month)
-    group.write("POST /months/:month/corrections", correct_month)
+    keyed.add_write(edit group, "POST /months/:month/close", close_month)
+    keyed.add_write(edit group, "POST /months/:month/corrections", correct_month)
   })
 }
 
@@ -36,36 +37,68 @@ type Action = close | correct(Correction)
 
 fn close_month(
   admin: Admin,
+  key: repeats.Key?,
   request: http.Request,
   month: Month,
   _: NoQuery,
   body: http.Body,
-) -> Created<Version> {
+) -> http.Response {
   inputs.check_is_empty(body)
-  Created(issue(admin, request, month, :close))
+  issue(admin, key, request, month, :close)
 }
 
 fn correct_month(
   admin: Admin,
+  key: repeats.Key?,
   request: http.Request,
   month: Month,
   _: NoQuery,
   correction: Correction,
-) -> Created<Version> {
-  Created(issue(admin, request, month, :correct(correction)))
+) -> http.Response {
+  issue(admin, key, request, month, :correct(correction))
 }
 
 // Requests take turns, so that they don't spoil each other's drafts or use up the connections that
-// probes need. Only another copy of the server can then make the loop go round again.
-fn issue(admin: Admin, request: http.Request, month: Month, action: Action) -> Version {
+// probes need. So the loop only drafts twice if another copy of the server gets in first.
+fn issue(
+  admin: Admin,
+  key: repeats.Key?,
+  request: http.Request,
+  month: Month,
+  action: Action,
+) -> http.Response {
+  reader = access.admin_as_reader(admin)
   slots.run_when_free("issuing", () => 1, time_limit, () => {
+    var draft: Draft? = none
     loop {
-      draft = draft_of(access.admin_as_reader(admin), request, month, action)
-      if db.transaction(tx => versions.issue(admin, edit tx, draft)) is some(issued) {
-        return issued
+      if db.transaction(tx => save_or_hold(admin, edit tx, key, draft)) is some(reply) {
+        return reply
       }
+
+      draft = none  // This frees its memory for the next.
+      draft = db.while_holding(key, () => draft_of(reader, request, month, action))
     }
   }) else fail error.new(503, code: "busy")
+}
+
+// Returns the reply, unless a new draft is needed. Then it holds the key, so that a repeat waits.
+fn save_or_hold(admin: Admin, edit tx: Tx, key: repeats.Key?, draft: Draft?) -> http.Response? {
+  match tx.claim_key(key) {
+    :first | :lapsed => {}
+    :same(kept) => return json.decode<repeats.SavedResponse>(kept.text()).replay()
+    :different(refusal) => fail refusal
+    :running => fail repeats.still_running()
+    :unsettled => fail repeats.unsettled()
+  }
+
+  if draft is some(ready) and versions.issue(admin, edit tx, ready) is some(issued) {
+    reply = http.json(201, json.encode(issued))
+    tx.remember(json.encode(repeats.SavedResponse.of(reply)))
+    return reply
+  }
+
+  tx.hold_key(5s)
+  none
 }
 
 // ## Drafting

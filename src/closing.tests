@@ -4,7 +4,7 @@ import keys
 import sql
 import tasks
 import server/db
-import server/scenarios { Reply, wait }
+import server/scenarios { Reply, TestClient, wait }
 import server/test_db
 import ./scene { admin, changes, close, correct, downtime, say, signed_in, with_december }
 
@@ -218,5 +218,78 @@ test "a correction has a reason of 1 to 500 characters, and names 1 to 1,000 cus
     longest = "é".repeat(500)
     expect admin().post(path, json.object().put("reason", longest).finish()).text_at("reason")
       == longest
+  })
+}
+
+// ## Repeats, races and failures
+
+const corrections: Str = "/months/2026-12/corrections"
+
+fn with_key(key: Str) -> TestClient { admin().with_header("idempotency-key", key) }
+
+fn version_count() -> Int { admin().get("/months/2026-12/versions").int_at("items.size") }
+
+test "a repeat gets the first reply, even if there's more to issue by then" {
+  with_december(probe => {
+    for (path, body) in [("/months/2026-12/close", ""), (corrections, `{"reason":"late"}`)] {
+      twins = tasks.map_index(2, _ => with_key(path).post(path, body))
+      expect twins[0].status() == 201 and twins[1].body == twins[0].body
+
+      say(probe, 1, [
+        ("down", "12-2{version_count()}T10:00"),
+        ("up", "12-2{version_count()}T11:00"),
+      ])
+      again = with_key(path).post(path, body)
+      expect again.status() == 201 and again.body == twins[0].body
+    }
+
+    expect version_count() == 2
+  })
+}
+
+test "a key is for one request on any route, and a refusal doesn't use it up" {
+  with_december(probe => {
+    expect with_key("a").post("/customers", `{"name":"C"}`).status() == 201
+    expect scene.refusal(with_key("a").post("/months/2026-12/close", "")) == (409, "key_reused")
+
+    expect issued(close()) == (1, 1)
+    expect scene.refusal(with_key("b").post(corrections, `{"reason":"late"}`)) == (409, "no_change")
+    say(probe, 1, [("down", "12-31T23:00")])
+    expect issued(with_key("b").post(corrections, `{"reason":"late"}`)) == (2, 2)
+    expect scene.refusal(with_key("b").post(corrections, `{"reason":"new"}`)) == (409, "key_reused")
+  })
+}
+
+test "simultaneous corrections issue each change once" {
+  with_december(probe => {
+    expect issued(close()) == (1, 1)
+    say(probe, 1, [("down", "12-31T23:00")])
+    named: List<List<Int>> = [[1], [2], [], [1], [1, 2]]
+    for reply in tasks.map(named, ids => correct(ids)) {
+      expect reply.status() == 201 or scene.refusal(reply) == (409, "no_change")
+    }
+
+    all_issued = List.filled_by(version_count() - 1, i => changes("?version={i + 2}"))
+    expect all_issued.flat_map(items => items).sorted()
+      == ["A (60, 0, 60) K (60, 0)", "B (60, 0, 60) K (60, 0)"]
+  })
+}
+
+test "whatever fails, a version is issued whole or not at all, and once for its key" {
+  set_time_limit(120s)
+  with_december(probe => {
+    expect issued(close()) == (1, 1)
+    say(probe, 1, [("down", "12-31T23:00")])
+    simulate(() => {
+      _ = tasks.all(
+        () => with_key("a").post(corrections, `{"reason":"late"}`),
+        () => scene.report(probe, [(1, "up", "2027-01-01T00:00:00Z")]),
+      )
+    })
+
+    wait(1m)
+    expect [downtime(1), downtime(2)] is [(60, 1), (0, 1)] | [(120, 2), (60, 2)]
+    expect issued(with_key("a").post(corrections, `{"reason":"late"}`)) == (2, 2)
+    expect version_count() == 2 and changes() == []
   })
 }
