@@ -103,6 +103,10 @@ fn save_or_hold(admin: Admin, edit tx: Tx, key: repeats.Key?, draft: Draft?) -> 
 
 // ## Drafting
 
+// The network's history is replayed once for each batch. These routes have the memory for a larger
+// one than a read does.
+const customers_at_once = 100
+
 fn draft_of(reader: Reader, request: http.Request, month: Month, action: Action) -> Draft {
   (last, ids, found) = db.snapshot(tx => {
     version = version_to_follow(reader, edit tx, month, action)
@@ -112,7 +116,7 @@ fn draft_of(reader: Reader, request: http.Request, month: Month, action: Action)
 
   record = Record { month, last, cap_minutes: found.history.cap }
   var changed = List<(Int, Figures)>()
-  for batch in ids.chunks(figures.statements_at_once) {
+  for batch in ids.chunks(customers_at_once) {
     before = record.figures(reader, batch)
     for at, revised in take request.compute(() => figures.revised(found, batch, before)) {
       if take revised is some(live) { changed.push((batch[at], live)) }

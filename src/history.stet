@@ -84,7 +84,8 @@ pub fn History.statements(self, customers: [Int]) -> List<Statement> {
   claim every i, customer in customers { @is_statement_of(customer, result[i]) }
 
   var statements = customers.map(_ => Statement(@period, @schedule, @cap))
-  rewirings = @links.map(dated => dated.span) + @lines.map(line => line.span)
+  own_lines = @lines.filter(line => customers.has(line.customer))
+  rewirings = @links.map(dated => dated.span) + own_lines.map(line => line.span)
   eras = @period.cut_by(rewirings)
   for e, era in eras {
     invariant @are_made_until(
