@@ -84,9 +84,7 @@ pub fn History.statements(self, customers: [Int]) -> List<Statement> {
   claim every i, customer in customers { @is_statement_of(customer, result[i]) }
 
   var statements = customers.map(_ => Statement(@period, @schedule, @cap))
-  own_lines = @lines.filter(line => customers.has(line.customer))
-  rewirings = @links.map(dated => dated.span) + own_lines.map(line => line.span)
-  eras = @period.cut_by(rewirings)
+  eras = @eras_for(customers)
   for e, era in eras {
     invariant @are_made_until(
       if e == 0 { @period.start } else { eras[e - 1].end },
@@ -102,7 +100,7 @@ pub fn History.statements(self, customers: [Int]) -> List<Statement> {
 
       down = @down_at(start)
       instant = network.with_down(down)
-      proof @same_wiring(era, 0, start)
+      proof @same_links(era, start)
       prove identical(instant.snapshot(), @snapshot(start))  // So `causes` speaks of that.
 
       // This minute stands for the later ones, until something happens that could matter. Most of
@@ -138,6 +136,21 @@ pub fn History.statements(self, customers: [Int]) -> List<Statement> {
   }
 
   statements
+}
+
+// Cuts the period wherever a link begins or ends, or a line to one of `customers` does.
+fn History.eras_for(self, customers: [Int]) -> List<Span> {
+  claim result.size > 0 and result[0].start == @period.start
+  claim result[result.size - 1].end == @period.end
+  claim every i in 1..result.size { result[i - 1].end == result[i].start }
+  claim every era in result { @period.start <= era.start and era.end <= @period.end }
+  claim every era in result { era.is_uncut_by(@links.map(dated => dated.span)) }
+  claim every era in result {
+    every customer in customers { @is_wired_alike_in(era, customer) }
+  }
+
+  own_lines = @lines.filter(line => customers.has(line.customer))
+  @period.cut_by(@links.map(dated => dated.span) + own_lines.map(line => line.span))
 }
 
 // The part of `span` before any of `devices` goes down, comes up, or begins or ends maintenance.

@@ -11,9 +11,13 @@ spec fn History.are_made_until(
     and every i, customer in customers { @is_statement_until(end, customer, statements[i]) }
 }
 
-spec fn History.is_wired_alike_in(self, era: Span) -> Bool {
-  era.is_uncut_by(@links.map(dated => dated.span))
-    and era.is_uncut_by(@lines.map(line => line.span))
+// Other customers' lines may begin or end in `era`.
+spec fn History.is_wired_alike_in(self, era: Span, customer: Int) -> Bool {
+  era.is_uncut_by(@links.map(dated => dated.span)) and every line in @lines {
+    if line.customer == customer {
+      not (era.start < line.span.start < era.end) and not (era.start < line.span.end < era.end)
+    }
+  }
 }
 
 spec fn History.is_steady_in(self, span: Span, devices: Set<Device>) -> Bool {
@@ -22,10 +26,17 @@ spec fn History.is_steady_in(self, span: Span, devices: Set<Device>) -> Bool {
   }
 }
 
+proof fn History.same_links(self, era: Span, minute: Minute) {
+  require era.is_uncut_by(@links.map(dated => dated.span)), era.start <= minute < era.end
+  claim identical(@snapshot(minute).links, @snapshot(era.start).links)
+}
+
 proof fn History.same_wiring(self, era: Span, customer: Int, minute: Minute) {
-  require @is_wired_alike_in(era), era.start <= minute < era.end
+  require @is_wired_alike_in(era, customer), era.start <= minute < era.end
   claim identical(@snapshot(minute).links, @snapshot(era.start).links)
   claim identical(@served_by(customer, minute), @served_by(customer, era.start))
+
+  @same_links(era, minute)
 }
 
 proof fn History.same_down(self, span: Span, devices: Set<Device>, minute: Minute) {
@@ -42,7 +53,7 @@ proof fn History.nothing_changes(
   customer: Int,
   deciding: Set<Device>,
 ) {
-  require @is_wired_alike_in(era), era.start <= span.start, span.end <= era.end
+  require @is_wired_alike_in(era, customer), era.start <= span.start, span.end <= era.end
   require @is_steady_in(span, deciding)
   require @snapshot(span.start).is_decided_by(deciding, @served_by(customer, era.start))
   claim every device: Device {
