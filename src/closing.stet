@@ -22,8 +22,9 @@ import ./versions { Draft, Record }
 const time_limit = 10m
 
 pub fn add_routes(edit router: http.Router<Text>) {
-  // A draft holds every changed customer's stretches.
-  router.with(http.Options { time_limit, memory: 1 << 30 }, group => {
+  // A draft holds every changed customer's stretches. A write may only compute for 40 times its
+  // `cpu` between two statements, even off the core, so that's set to fit the time limit.
+  router.with(http.Options { time_limit, cpu: 15s, memory: 1 << 30 }, group => {
     keyed.add_write(edit group, "POST /months/:month/close", close_month)
     keyed.add_write(edit group, "POST /months/:month/corrections", correct_month)
   })

@@ -4,7 +4,7 @@
 That's the most stretches that a statement can have. They're asked for one customer and for a full
 page of customers, behind a ring of routers, after being reported in the largest batches, newest
 first, by two probes at once. Each customer is connected two minutes after the one before, so no
-two have the same answer.
+two have the same answer. Then the month is closed, and corrected.
 """
 import datetime
 import json
@@ -31,9 +31,9 @@ def call(path, body=None, token=ADMIN):
         return json.load(reply)
 
 
-def timed(path):
+def timed(path, body=None):
     began = time.monotonic()
-    reply = call(path)
+    reply = call(path, body)
     print(f"{path}: {time.monotonic() - began:.1f} s")
     return reply
 
@@ -85,9 +85,10 @@ def report_flapping(device, turn):
     for first in range(0, MINUTES, BATCH):
         batch = reports[first : first + BATCH]
         assert call("/reports", {"reports": batch}, token)["added"] == len(batch)
+    return token
 
 
-def check(core, gateway):
+def check(core, gateway, gateway_token):
     def shares(i):
         return [
             {"device_id": device, "name": name, "minutes": MINUTES // 2 - i, "exempt_minutes": 0}
@@ -103,13 +104,26 @@ def check(core, gateway):
         (f"customer {i}", MINUTES - 2 * i, shares(i)) for i in range(CUSTOMERS)
     ]
 
+    assert timed(f"/months/{MONTH}/close", {})["changed_customers"] == CUSTOMERS
+    assert timed(f"/customers/1/downtime/{MONTH}") == one | {"version": 1}
+    assert timed(f"/downtime/{MONTH}")["items"] == [item | {"version": 1} for item in page["items"]]
+
+    # A blip cancels the gateway's last "down", so everyone gets the month's last minute back.
+    last = (START + datetime.timedelta(minutes=MINUTES - 1)).isoformat()
+    call("/reports", {"reports": [{"device_id": gateway, "status": "up", "at": last}]}, gateway_token)
+    changes = timed(f"/months/{MONTH}/changes")
+    assert [item["downtime_minutes"] for item in changes["items"]] == [-1] * CUSTOMERS
+    correction = {"reason": "a blip", "customer_ids": [1, 2]}
+    assert timed(f"/months/{MONTH}/corrections", correction)["version"] == 2
+    assert timed(f"/months/{MONTH}/changes?version=2")["items"] == changes["items"][:2]
+
 
 with subprocess.Popen([os.environ["PROGRAM"]], env={**os.environ, "ADMIN_TOKEN": ADMIN}) as server:
     try:
         wait_until_serving(server)
         core, gateway = build_network()
         with ThreadPoolExecutor() as pool:
-            list(pool.map(report_flapping, [core, gateway], [0, 1]))
-        check(core, gateway)
+            _, gateway_token = pool.map(report_flapping, [core, gateway], [0, 1])
+        check(core, gateway, gateway_token)
     finally:
         server.terminate()
