@@ -4,7 +4,7 @@ import random
 import tasks
 import time
 import server/scenarios { Reply, TestClient, kill, start, wait }
-import ./model { DownMinute, Notice, Outcome, Said, Wire, World }
+import ./model { Difference, DownMinute, Notice, Outcome, Said, Wire, World }
 import ./scene { admin, signed_in, with_server }
 
 with scenarios
@@ -199,13 +199,22 @@ fn repeat_a_report(world: World, edit rng: random.Rng, probes: [TestClient]) {
   expect reply.int_at("added") == 0
 }
 
-// Compares each customer's answer, and their item in the month's list, with the model's.
+fn outcomes(world: World, from: Int, to: Int) -> List<Outcome> {
+  customers.map(customer => world.outcome(customer, from / 60, to / 60))
+}
+
 fn expect_month(world: World, month: Str, from: Int, to: Int) {
+  expect_outcomes(month, outcomes(world, from, to), world.cap)
+}
+
+// Compares each customer's answer, and their item in the month's list, with the model's. The month
+// may have a query after it.
+fn expect_outcomes(month: Str, all_expected: [Outcome], cap: Int) {
   listed = admin().get("/downtime/{month}")
   expect listed.int_at("items.size") == customers.size
   for index, customer in customers {
     reply = admin().get("/customers/{customer}/downtime/{month}")
-    expected = world.outcome(customer, from / 60, to / 60)
+    expected = all_expected[index]
     expect outcome_in(reply) == expected
 
     exempt = expected.exempt_shares.values().sum()
@@ -214,7 +223,7 @@ fn expect_month(world: World, month: Str, from: Int, to: Int) {
       ("downtime_minutes", expected.minutes.size),
       ("exempt_minutes", exempt),
       ("unexcused_minutes", expected.minutes.size - exempt),
-      ("cap_minutes", world.cap),
+      ("cap_minutes", cap),
     ]
 
     for (field, total) in totals {
@@ -258,6 +267,87 @@ test "the server agrees with the model on every customer, in two months" (seed: 
 
       expect_month(World { ..world, cap: march_cap }, "2027-03", began - 600, min(now, april))
       expect_month(World { ..world, cap: april_cap }, "2027-04", april, now)
+    }
+  })
+}
+
+// ## A month that's closed and corrected
+
+fn march_changes(version: Int) -> List<Difference> {
+  page = admin().get("/months/2027-03/changes?version={version}")
+  List.filled_by(page.int_at("items.size"), i => {
+    minutes = page.int_at("items.{i}.downtime_minutes")
+    exempt = page.int_at("items.{i}.exempt_minutes")
+    expect page.int_at("items.{i}.unexcused_minutes") == minutes - exempt
+
+    devices = List.filled_by(page.int_at("items.{i}.devices.size"), d => {
+      at = "items.{i}.devices.{d}"
+      (
+        page.int_at("{at}.device_id"),
+        page.int_at("{at}.minutes"),
+        page.int_at("{at}.exempt_minutes"),
+      )
+    })
+
+    Difference { customer: page.int_at("items.{i}.customer_id"), minutes, exempt, devices }
+  })
+}
+
+test "every version, and its changes, agree with the model" (seed: u64) {
+  set_time_limit(120s)
+  with_server(() => {
+    var rng = random.new(seed), world = add_two_cores()
+    world.cap = rng.below(6)
+    _ = admin().put("/caps/2027-03", json.object().put("minutes", world.cap).finish())
+    probes = ["pip", "pam"].map(name => signed_in(name, :probe))
+    operator = signed_in("olga", :operator)
+
+    // Windows are declared ten minutes before the month ends, and all else is recorded late.
+    kill()
+    wait(Duration.from_seconds(april - 600 - scene_start))
+    start([])
+    for _ in 0..6 {
+      send_notice(edit world, edit rng, operator, april - 600, devices: 6)
+    }
+
+    wait(10m)
+
+    // Before version 1, nobody has any downtime.
+    var issued: List<List<Outcome>> = [customers.map(_ => Outcome {})]
+    for round in 0..5 {
+      for _ in 0..2 {
+        send_reports(edit world, edit rng, probes, april, devices: 6)
+      }
+
+      rewire(edit world, edit rng, april - 180)
+
+      live = outcomes(world, april - 900, april)
+      latest = issued[issued.size - 1]
+      if round > 0 { expect march_changes(0) == model.differences(latest, live) }
+
+      named: List<Int> = if round == 0 { [] } else { customers.filter(_ => rng.below(3) == 0) }
+      next = customers.map(id => if named.is_empty() or named.has(id) {
+        live[id - 1]
+      } else {
+        latest[id - 1]
+      })
+
+      changed = model.differences(latest, next).size
+      reply = if round == 0 { scene.close("2027-03") } else { scene.correct(named, "2027-03") }
+      if round > 0 and changed == 0 {
+        expect scene.refusal(reply) == (409, "no_change")
+      } else {
+        expect reply.int_at("version") == issued.size
+          and reply.int_at("changed_customers") == changed
+        issued.push(next)
+      }
+    }
+
+    expect_outcomes("2027-03", issued[issued.size - 1], world.cap)
+    expect_outcomes("2027-03?version=0", outcomes(world, april - 900, april), world.cap)
+    for version in 1..issued.size {
+      expect_outcomes("2027-03?version={version}", issued[version], world.cap)
+      expect march_changes(version) == model.differences(issued[version - 1], issued[version])
     }
   })
 }

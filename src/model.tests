@@ -128,3 +128,31 @@ pub fn World.outcome(self, customer: Int, start: Int, end: Int) -> Outcome {
 
   outcome
 }
+
+// ## Closed months
+
+// How a customer's statement has changed. Each device has its id, minutes and exempt minutes.
+pub data Difference { customer: Int, minutes: Int, exempt: Int, devices: List<(Int, Int, Int)> }
+
+// Each list has every customer's outcome, in order of id from 1.
+pub fn differences(before: [Outcome], after: [Outcome]) -> List<Difference> {
+  var found = List<Difference>()
+  for i, new in after {
+    was = before[i]
+    if new.minutes == was.minutes { continue }
+
+    devices = Set.of(was.shares.keys() + new.shares.keys()).keys().sorted().map(id => {
+      minutes = (new.shares.get(id) else 0) - (was.shares.get(id) else 0)
+      (id, minutes, (new.exempt_shares.get(id) else 0) - (was.exempt_shares.get(id) else 0))
+    })
+
+    found.push(Difference {
+      customer: i + 1,
+      minutes: new.minutes.size - was.minutes.size,
+      exempt: new.exempt_shares.values().sum() - was.exempt_shares.values().sum(),
+      devices: devices.filter(((_, minutes, exempt)) => minutes != 0 or exempt != 0),
+    })
+  }
+
+  found
+}
