@@ -41,6 +41,7 @@ None.
 - A month is over at midnight UTC, by the database's clock. Months close in any order.
 - A correction's `customer_ids` may be left out or null, which names everyone. An empty list gets 400,
   and so does one of over 1,000 entries, even if some are repeats.
+- Closes and corrections take turns on each server, whatever their months.
 - A negative `version` is one that hasn't been issued, and an empty one is the default.
 - Times are kept to the microsecond, so reports that differ only by less are of the same instant.
 - A report may be up to five minutes ahead of the database's clock. One that's further ahead, or that

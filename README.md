@@ -1,7 +1,8 @@
 # Outage attribution
 
 An HTTP service on Postgres that says how much downtime each customer of a network had in a month,
-which devices caused each stretch of it, and how much was exempt as maintenance.
+which devices caused each stretch of it, and how much was exempt as maintenance. A month can be
+closed, and then only changes by corrections that are on the record.
 
 ## Running it
 Build it with `stet build`, and give it a Postgres database (14 or later), which it sets up itself.
@@ -33,7 +34,7 @@ the last 20 minutes of it both paths are down too.
     call $ADMIN_TOKEN /customers/1/downtime/2026-12
 
 ```json
-{"customer_id":1,"name":"Acme","month":"2026-12",
+{"customer_id":1,"name":"Acme","month":"2026-12","version":0,
  "downtime_minutes":60,"exempt_minutes":0,"unexcused_minutes":60,"cap_minutes":240,
  "devices":[{"device_id":4,"name":"edge","minutes":40,"exempt_minutes":0},
             {"device_id":2,"name":"north","minutes":10,"exempt_minutes":0},
@@ -61,11 +62,15 @@ body gets 400 for any but `{}` or an empty one.
 | admin | `POST /links` | `upstream_id`, the `device_id` or `customer_id` that it feeds, and `since?`, **which is now by default** |
 | admin | `DELETE /links/:id` | Ends the link now, or at `?at=` |
 | admin | `PUT /caps/:month` | `minutes`, from that month until the next that has its own cap |
+| admin | `POST /months/:month/close` | |
+| admin | `POST /months/:month/corrections` | A `reason` of 1 to 500 characters, and `customer_ids?`, of which there may be 1 to 1,000 |
 | probe | `POST /reports` | Up to 1,000 `reports`, each with `device_id`, `at`, and a `status` of `up` or `down` |
 | operator | `POST /windows` | `device_id`, `start`, `end` |
 | operator | `PUT`, `DELETE /windows/:id` | A new `start` and `end`, or cancels the window |
-| operator, admin | `GET /customers/:id/downtime/:month` | |
-| operator, admin | `GET /downtime/:month` | Every customer, without the stretches |
+| operator, admin | `GET /customers/:id/downtime/:month` | `version?` |
+| operator, admin | `GET /downtime/:month` | `version?`. It has every customer, without the stretches |
+| operator, admin | `GET /months/:month/changes` | `version?` |
+| operator, admin | `GET /months/:month/versions` | |
 | operator, admin | `GET /devices`, `/customers`, `/caps`, `/windows/:id` | |
 | operator, admin | `GET /links`, `/windows`, `/devices/:id/reports` | Filters: `upstream_id`, `device_id` or `customer_id`; `device_id`; `since` |
 
@@ -93,6 +98,29 @@ body gets 400 for any but `{}` or an empty one.
   as that window stood when the minute began. A customer's first 240 such minutes in a month are
   exempt, unless another cap is set, and the rest are `over_cap`. Other downtime is `unplanned`.
 
+## Closing and correcting a month
+    call $ADMIN_TOKEN /months/2026-12/close '{}'
+    outage 4 14:00 14:30
+    call $ADMIN_TOKEN /months/2026-12/changes
+    call $ADMIN_TOKEN /months/2026-12/corrections '{"reason":"The probe reported late."}'
+
+- **Closing** issues version 1, which has every customer's statement as of one instant. It gets 409
+  `month_not_over` or `already_closed` if it can't. A month never reopens.
+- **Reading.** Version 0 is the live figures, in which late reports and backdated links still count.
+  The downtime routes read the latest version by default, or 0 if the month is open, and say which in
+  `version`. One that hasn't been issued gets 404. A customer has no downtime in the versions from
+  before they were added.
+- **Changes.** A customer has changed if their stretches differ at all, even with equal totals. The
+  list compares the live figures with the latest version. With `?version=N` it compares version N with
+  the one before, and version 1 with no downtime. An item has `customer_id`, `name`,
+  `downtime_minutes`, `exempt_minutes`, `unexcused_minutes`, and the `devices` whose minutes differ.
+  Each number of minutes is new less old. **A page may be short or empty and still have a `next`.**
+- **Correcting** issues the next version. The customers who are named, or else all, get their live
+  statements as of one instant, and the rest keep theirs. It gets 409 `no_change` if none of them has
+  changed, and 400 for an unknown id. In an open month, changes and corrections get 409 `not_closed`.
+- **The record.** Both writes answer 201 with `month`, `version`, `issued_at`, `account_id`,
+  `changed_customers` and, for a correction, `reason`. The list of versions has those, oldest first.
+
 [NOTES.md](NOTES.md) has the open questions, and the smaller rules.
 
 ## What's proved, and what's tested
@@ -119,12 +147,21 @@ every input. They don't say that an answer comes within a request's time and mem
   never beyond it, and the rest are `over_cap`.
 - **A window.** Given its revisions, it excuses no minute that began before the revision that covers
   it was declared, and an edit changes nothing about the minutes that began before it.
-- **Replies.** A customer's totals, shares and stretches are those of their own statement. A page has
-  one item for each customer that was read, in order, whichever batch they were worked out in.
+- **Live replies.** A customer's totals, shares and stretches are those of their own statement. A page
+  has one item for each customer that was read, in order, whichever batch they were worked out in.
+- **Who has changed.** Given a batch of customers and what was last issued to each, one is found changed
+  exactly when their stretches differ. Their new figures are then their whole statement, with all that's
+  proved of it above, and its stretches unpack as they were packed. Statements with the same stretches
+  have the same totals and shares.
+- **A change.** Given the old figures and the new, each number is new less old, in all and for each
+  device. Just the devices that differ are listed, in order of id. So a run of changes adds up from its
+  first figures to its last. Fetching the right figures to compare is only tested.
 
 These are checked as the program runs:
 - A device's reports are read in order of time. If they weren't, the request would fail.
 - The database refuses a revision of a window that's backdated, altered or deleted.
+- It refuses to alter or delete a version or its statements, or to hold more or fewer of those than the
+  version's `changed_customers`.
 
 The rest is only tested:
 - **Reading the database,** and handing its rows to the proved parts: that no report, link, window or
@@ -132,14 +169,17 @@ The rest is only tested:
   The whole server is compared with a minute-by-minute model, on random histories of three customers
   and two core devices across the end of a month. Other tests walk 103 customers through pages, end
   a read among the reports of one instant, and scatter blips around the start of a month.
+- **Versions:** which customers a correction covers, saving their figures, and reading back each
+  customer's in each version. Random late reports, links and corrections are compared with the model.
+  Other tests race corrections on one server and on two, repeat keys, and crash one partway.
 - **How a reply looks:** its JSON, its month, the devices' names and order, and that touching
   stretches are joined.
 - **Who may do what,** on every route, and that a probe can't tell what another has reported.
-- **Writing:** refusals, retries, simultaneous writes, and that a slow request can't backdate a window.
+- **Writing:** refusals, stray queries and bodies, retries, simultaneous writes, and that a slow request can't backdate a window.
 - **Speed:** that failures and maintenance off a customer's path don't slow the search for causes.
 
 ## How long it takes
-Each answer is worked out afresh, from the month's reports of every device that's upstream of its
+Each live answer is worked out afresh, from the month's reports of every device that's upstream of its
 customers. Where links run both ways, that's the whole network. A request gets 504 after two minutes.
 These times are from four cores, with the database on the same machine.
 
@@ -151,3 +191,21 @@ These times are from four cores, with the database on the same machine.
 | The same, in about 5,000 | 19 s | 75 s |
 
 Many large requests at once use up the database's connections, and then probes wait too.
+
+An issued version is read in milliseconds. A page of changes that aren't yet issued takes as long as a
+page of live figures.
+
+**The limit on closing and correcting** is ten minutes and 1 GiB of memory for a request. That's enough
+for 3,000 customers on 1,000 devices that are polled every five minutes, with up to 27 million stretches
+among the customers who have changed, or about 9,000 each. A request that passes either limit fails, and
+issues nothing. A server works on one at a time, so probes don't wait for them, and time in that queue
+counts toward the ten minutes. Have your client wait that long, or repeat its `Idempotency-Key`.
+
+| 3,000 customers on 1,000 devices, 8.9 million reports | Closing, or correcting everyone |
+|-|-|
+| 18,000 outages | 20 s |
+| The same, with links that run both ways | 28 s |
+| The same as the first, with every link added in a different minute | 44 s |
+| Everyone is down at every poll, for alternating causes: 27 million stretches | 72 s, and 700 MB |
+
+slow/close_full_month.sh runs a month of that size through two copies of the server.
