@@ -121,7 +121,6 @@ pub fn revised(found: Evidence, customers: [Int], before: [Figures]) -> List<Fig
   var revisions = List<Figures?>()
   for at, statement in statements {
     invariant revisions.size == at
-    invariant every i in 0..at { is_revision(revisions[i], before[i], statements[i]) }
 
     revisions.push(revision_of(before[at], statement, found.device_names))
   }

@@ -118,6 +118,8 @@ pub fn History.statements(self, customers: [Int]) -> List<Statement> {
 
         causes = instant.causes(devices)
         proof @nothing_changes(era, span, customers[index], deciding)
+
+        // So these are the causes in every minute of the span.
         prove every minute in span.start..span.end {
           every device: Device {
             causes.has(device) == @blames(customers[index], minute, device)

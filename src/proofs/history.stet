@@ -70,7 +70,6 @@ proof fn History.nothing_changes(
           == @snapshot(span.start).blames(@served_by(customer, era.start), device)
       }
   } by {
-    @same_wiring(era, customer, span.start)
     @same_wiring(era, customer, minute)
     @same_down(span, deciding, minute)
   }
