@@ -25,14 +25,17 @@ None.
 11. A link's time is either used or refused. It's never taken to be now because it was misplaced.
 12. Every write refuses a query parameter that it doesn't read, with 400 and no change. One that takes
     no body likewise refuses any but an empty one or `{}`.
-13. A customer's statement in an issued version never changes, whatever arrives later. A closed month
-    never reopens.
+13. A customer's statement in an issued version never changes, whatever arrives later. That includes
+    the names in it. A closed month never reopens.
 14. For each customer, and each of their devices, the changes of versions 1 to N add up to version N.
     The latest version plus the changes not yet issued gives the live figures.
 15. A version is issued whole or not at all. The statements that it issues are whole, and all as of one
     instant, so every version keeps rules 2 and 4.
 16. Simultaneous requests never issue the same change twice, and a version never puts older figures in
     place of newer ones.
+17. A rename moves no minute: all totals, shares and stretches have the numbers that they had.
+18. No two devices ever have the same name at once, nor two customers, even when requests arrive
+    together.
 
 ## Other rules
 - A late report, or a link that's added or ended with a past date, changes a past month's live figures,
@@ -59,7 +62,13 @@ None.
 - A window may have times in the past. It's accepted, and its `excuses` shows what it's worth.
 - A window may be of any length, and one that's declared during an outage excuses it from then on.
 - A month that's over keeps its cap. Changing the current month's cap applies to all of that month.
-- Accounts, devices and customers have unique names of up to 200 characters, and can't be changed or
-  deleted. That includes an account's role, and whether a device is in the core.
+- Accounts, devices and customers have unique names of 1 to 200 characters, which are compared exactly.
+  A device or a customer can be renamed, which frees the old name at once. Nothing else about them can
+  be changed, nor anything about an account, and none can be deleted.
+- A rename isn't a change to a closed month, so it's no ground for a correction. But a correction gives
+  every customer that it covers the names of that instant, even one who hasn't changed.
+- A version's changes have that version's names, and those not yet issued have today's.
+- In the versions from before they were added, a customer has the name that they were added with. A
+  version can show two customers under one name, if it passed from one to the other.
 - Account 1 is the administrator whose token is `ADMIN_TOKEN`. No route can replace or revoke that.
 - Times are in the years 1970 to 9999. A month that hasn't begun has no downtime.
