@@ -98,7 +98,11 @@ pub Accounts is row_ids.Table {
 pub fn accounts(_: Admin) -> sql.Writable<Accounts, sql.Everyone> { Accounts.rows() }
 
 pub type Devices {}
-Devices is tables.Shared { name = "device" }
+
+Devices is tables.Shared {
+  name = "device"
+  fixed = ["is_core"]
+}
 
 pub Devices is row_ids.Table {
   Key = Int

@@ -17,6 +17,7 @@ const requests: List<(Text, Text, Text, List<Role>)> = [
   ("POST", "/accounts/4/token", "", [:admin]),
   ("DELETE", "/accounts/4/token", "", [:admin]),
   ("POST", "/devices", `{"name":"new"}`, [:admin]),
+  ("PATCH", "/devices/1", `{"name":"hub"}`, [:admin]),
   ("GET", "/devices", "", readers),
   ("POST", "/customers", `{"name":"new"}`, [:admin]),
   ("GET", "/customers", "", readers),

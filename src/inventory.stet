@@ -1,5 +1,6 @@
 // Devices and customers. Neither is ever deleted, since past statements name them. To retire one,
 // end its links.
+import error
 import json { Json }
 import sql { Row }
 import server/db { Page, Tx }
@@ -11,9 +12,22 @@ import ./inputs { Name, NoQuery, Paging }
 
 pub fn add_routes(edit router: http.Router<Text>) {
   router.change("POST /devices", add_device)
+  router.change("PATCH /devices/:id", rename_device)
   router.read("GET /devices", list_devices)
   router.change("POST /customers", add_customer)
   router.read("GET /customers", list_customers)
+}
+
+data NewName is Json { name: Name }
+
+// A name's unique index decides whether it's free, since a look beforehand could miss a row that
+// another request is adding.
+fn run_rename<R: Row>(edit tx: Tx, update: sql.Statement<sql.Returning<R>>) -> R {
+  renamed = tx.execute_one<R>(update) catch error.Error { cause: :duplicate(_), .. } {
+    fail inputs.name_taken()
+  }
+
+  error.found(renamed)
 }
 
 data NewDevice is Json { name: Name, is_core: Bool = false }
@@ -25,6 +39,13 @@ fn add_device(admin: Admin, edit tx: Tx, _: NoQuery, new: NewDevice) -> Created<
     on conflict (name) do nothing returning *
     """)
   Created(added else fail inputs.name_taken())
+}
+
+fn rename_device(admin: Admin, edit tx: Tx, id: Int, _: NoQuery, new: NewName) -> Device {
+  run_rename<Device>(
+    edit tx,
+    "update {access.devices_to_edit(admin)} set name = {new.name} where id = {id} returning *",
+  )
 }
 
 fn list_devices(reader: Reader, paging: Paging) -> Page<Device> {

@@ -1,6 +1,7 @@
 import keys
-import server/scenarios
-import ./scene { admin, signed_in, with_server }
+import tasks
+import server/scenarios { TestClient }
+import ./scene { admin, refusal, rename, say, signed_in, with_server }
 
 with scenarios
 with Keys, keys.KeyChecks = scene.test_keys()
@@ -29,5 +30,114 @@ test "a device isn't added if its `is_core` is given in the query" {
   with_server(() => {
     expect admin().post("/devices?is_core=true", `{"name":"core"}`).status() == 400
     expect admin().get("/devices").int_at("items.size") == 0
+  })
+}
+
+// ## Renaming
+
+// The core (1) feeds sw-1 (2) and sw-2 (3), which feed Acme (1) and Birch (2). The probe that's
+// passed on has reported sw-1 down from 10:00 to 11:00 on 10 December 2026.
+fn with_network(then: fn(TestClient)) {
+  scene.with_december(then, devices: ["core", "sw-1", "sw-2"], customers: ["Acme", "Birch"])
+}
+
+// The name of each item in a list.
+fn names_at(path: Str) -> List<Text> {
+  page = admin().get(path)
+  List.filled_by(page.int_at("items.size"), i => page.text_at("items.{i}.name"))
+}
+
+test "a renamed device keeps its id, its links and its reports" {
+  with_network(probe => {
+    (leeds, hub) = (rename("/devices/2", "leeds-1"), rename("/devices/1", "hub"))
+    expect leeds.status() == 200 and leeds.body == `{"id":2,"name":"leeds-1","is_core":false}`
+    expect hub.status() == 200 and hub.body == `{"id":1,"name":"hub","is_core":true}`
+    expect names_at("/devices") == ["hub", "leeds-1", "sw-2"]
+
+    say(probe, 2, [("down", "12-10T14:00"), ("up", "12-10T14:10")])
+    expect scene.downtime(1) == (70, 0)
+    expect admin().get("/customers/1/downtime/2026-12").json_at("devices")
+      == `[{"device_id":2,"name":"leeds-1","minutes":70,"exempt_minutes":0}]`
+  })
+}
+
+test "a device may take any name but another device's, and frees its old one" {
+  with_network(_ => {
+    expect refusal(rename("/devices/2", "sw-2")) == (409, "name_taken")
+    for name in ["sw-1", "SW-2", "Birch"] { expect rename("/devices/2", name).status() == 200 }
+
+    expect rename("/devices/3", "sw-1").status() == 200
+    expect admin().post("/devices", `{"name":"sw-2"}`).status() == 201
+    expect names_at("/devices") == ["core", "Birch", "sw-1", "sw-2"]
+  })
+}
+
+const lists: List<Text> = ["/devices"]
+
+test "a rename takes a known id, and just a name of 1 to 200 characters" {
+  with_network(_ => {
+    for list in lists {
+      before = names_at(list)
+      expect rename("{list}/99", "x").status() == 404
+      expect rename("{list}/99", before[0]).status() == 404
+      expect rename("{list}/1", "x".repeat(201)).status() == 400
+      for body in [
+        "",
+        `{}`,
+        `{"name":""}`,
+        `{"name":null}`,
+        `{"name":"a\u0000b"}`,
+        `{"name":"x","is_core":true}`,
+      ] {
+        expect admin().patch("{list}/1", body).status() == 400
+      }
+
+      expect names_at(list) == before
+
+      longest = "𝄞".repeat(200)
+      expect rename("{list}/1", longest).text_at("name") == longest
+    }
+
+    expect rename("/accounts/2", "x").status() == 404
+  })
+}
+
+test "a repeated rename gets the first reply, and doesn't undo a later one" {
+  with_network(_ => {
+    for list in lists {
+      keyed = admin().with_header("idempotency-key", list)
+      first = keyed.patch("{list}/1", `{"name":"One"}`)
+      expect first.text_at("name") == "One" and rename("{list}/1", "Two").status() == 200
+
+      again = keyed.patch("{list}/1", `{"name":"One"}`)
+      expect again.status() == 200 and again.body == first.body
+      expect names_at(list)[0] == "Two"
+    }
+  })
+}
+
+test "of two that are given one name at once, one gets it and the other keeps its own" {
+  with_network(_ => {
+    for list in lists {
+      var expected = names_at(list)
+      replies = tasks.map_index(2, i => rename("{list}/{i + 1}", "Cedar"))
+      winner = if replies[0].status() == 200 { 0 } else { 1 }
+      expect replies[winner].status() == 200 and refusal(replies[1 - winner]) == (409, "name_taken")
+
+      expected[winner] = "Cedar"
+      expect names_at(list) == expected
+    }
+  })
+}
+
+test "a name that's added and given at once goes to one of them" {
+  with_network(_ => {
+    for list in lists {
+      (added, renamed) =
+        tasks.all(() => admin().post(list, `{"name":"Elm"}`), () => rename("{list}/1", "Elm"))
+      expect (added.status(), renamed.status()) is (201, 409) | (409, 200)
+      expect (if added.status() == 409 { added } else { renamed }).text_at("code") == "name_taken"
+      expect names_at(list).count(name => name == "Elm") == 1
+    }
   })
 }

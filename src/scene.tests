@@ -39,6 +39,11 @@ pub fn add_customer(name: Str) -> Int {
   admin().post("/customers", json.object().put("name", name).finish()).int_at("id")
 }
 
+// The path is like "/devices/1".
+pub fn rename(path: Str, name: Str) -> Reply {
+  admin().patch(path, json.object().put("name", name).finish())
+}
+
 pub const long_ago: Str = "2026-01-01T00:00:00Z"
 
 // `downstream` is "device_id" or "customer_id".
@@ -90,11 +95,15 @@ pub fn reschedule(operator: TestClient, window_id: Int, start: Str, end: Str) ->
 
 // The core K (1) feeds X (2) and Y (3), which feed the customers A (1) and B (2). The probe that's
 // passed on has reported X down from 10:00 to 11:00 on 10 December 2026.
-pub fn with_december(then: fn(TestClient)) {
+pub fn with_december(
+  then: fn(TestClient),
+  devices: [Str] = ["K", "X", "Y"],
+  customers: [Str] = ["A", "B"],
+) {
   with_server(() => {
-    core = add_device("K", is_core: true)
-    for (device, customer) in [("X", "A"), ("Y", "B")] {
-      id = add_device(device)
+    core = add_device(devices[0], is_core: true)
+    for at, customer in customers {
+      id = add_device(devices[at + 1])
       _ = (add_link(core, "device_id", id), add_link(id, "customer_id", add_customer(customer)))
     }
 
