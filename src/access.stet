@@ -171,3 +171,9 @@ Statements is tables.Shared { name = "issued_statement" }
 
 pub fn statements(_: Reader) -> sql.Rows<Statements> { Statements.rows().read_only() }
 pub fn statements_to_issue(_: Admin) -> sql.Writable<Statements, sql.Everyone> { Statements.rows() }
+
+pub type IssuedNames {}
+IssuedNames is tables.Shared { name = "issued_names" }
+
+pub fn issued_names(_: Reader) -> sql.Rows<IssuedNames> { IssuedNames.rows().read_only() }
+pub fn names_to_issue(_: Admin) -> sql.Writable<IssuedNames, sql.Everyone> { IssuedNames.rows() }

@@ -11,6 +11,8 @@ import ./blame { Device }
 import ./evidence { Evidence }
 import ./figures { Figures, Share, Totals, exempt_minutes_in, minutes_in }
 import ./inputs { Month, Paging }
+import ./inventory
+import ./names { Names }
 import ./versions { Record, Version, Wanted }
 
 pub fn add_routes(edit router: http.Router<Text>) {
@@ -40,7 +42,8 @@ fn list_changes(
   ids = page.items.map(customer => customer.id)
   (before, after) =
     (version.record_before().totals(reader, ids), version.record().totals(reader, ids))
-  items = List.filled_by(ids.size, at => Change.between(page.items[at], before[at], after[at]))
+  names = version.record().names(reader, ids)
+  items = List.filled_by(ids.size, at => Change.named(ids[at], names[at], before[at], after[at]))
   Page { items, next: page.next }
 }
 
@@ -51,11 +54,12 @@ fn list_unissued(
   month: Month,
   paging: Paging,
 ) -> Page<Change> {
-  (record, page, found) = db.snapshot(tx => {
+  (record, page, device_names, found) = db.snapshot(tx => {
     latest = versions.require_closed(reader, edit tx, month)
     rows = tx.page<Customer>(access.customers(reader), "id", paging.page())
     ids = rows.items.map(customer => customer.id)
-    (latest.record(), rows, evidence.gather(reader, edit tx, ids, month))
+    gathered = evidence.gather(reader, edit tx, ids, month)
+    (latest.record(), rows, inventory.device_names(reader, edit tx), gathered)
   })
 
   var items = List<Change>()
@@ -64,7 +68,8 @@ fn list_unissued(
     before = record.figures(reader, ids)
     for at, revised in request.compute(() => figures.revised(found, ids, before)) {
       if revised is some(live) {
-        items.push(Change.between(batch[at], before[at].totals, live.totals))
+        names = Names.now(batch[at].name, before[at].totals, device_names)
+        items.push(Change.named(ids[at], names, before[at].totals, live.totals))
       }
     }
   }
@@ -119,6 +124,11 @@ pub proof fn changes_add_up(totals: [Totals], changes: [Change], device: Device)
   if changes.size > 0 {
     changes_add_up(totals[..changes.size], changes[..changes.size - 1], device)
   }
+}
+
+// `names` are those of the time of `after`. They're needed for a device that's only in `before`.
+fn Change.named(id: Int, names: Names, before: Totals, after: Totals) -> Change {
+  Change.between(Customer { id, name: names.customer }, names.applied_to(before), after)
 }
 
 fn Change.between(customer: Customer, before: Totals, after: Totals) -> Change {

@@ -6,6 +6,7 @@
 // version of the month has been issued since. If one has, it's drafted afresh.
 import error
 import json { Json }
+import sql { Row }
 import server/db { Tx }
 import server/http
 import server/repeats
@@ -15,8 +16,10 @@ import ./database
 import ./evidence
 import ./figures { Figures }
 import ./inputs { Month, NoQuery }
+import ./inventory
 import ./keyed
 import ./minutes
+import ./names { Names }
 import ./versions { Draft, Record }
 
 const time_limit = 10m
@@ -108,19 +111,28 @@ fn save_or_hold(admin: Admin, edit tx: Tx, key: repeats.Key?, draft: Draft?) -> 
 // one than a read does.
 const customers_at_once = 100
 
+data Customer is Row { id: Int, name: Text }
+
 fn draft_of(reader: Reader, request: http.Request, month: Month, action: Action) -> Draft {
-  (last, ids, found) = db.snapshot(tx => {
+  (last, customers, device_names, found) = db.snapshot(tx => {
     version = version_to_follow(reader, edit tx, month, action)
     covered = customers_covered(reader, edit tx, action)
-    (version, covered, evidence.gather(reader, edit tx, covered, month))
+    gathered = evidence.gather(reader, edit tx, covered.map(customer => customer.id), month)
+    (version, covered, inventory.device_names(reader, edit tx), gathered)
   })
 
   record = Record { month, last, cap_minutes: found.history.cap }
-  var changed = List<(Int, Figures)>()
-  for batch in ids.chunks(customers_at_once) {
-    before = record.figures(reader, batch)
-    for at, revised in take request.compute(() => figures.revised(found, batch, before)) {
-      if take revised is some(live) { changed.push((batch[at], live)) }
+  var changed = List<(Int, Figures)>(), renamed = List<(Int, Names)>()
+  for batch in customers.chunks(customers_at_once) {
+    ids = batch.map(customer => customer.id)
+    before = record.figures(reader, ids)
+    for at, revised in take request.compute(() => figures.revised(found, ids, before)) {
+      if take revised is some(live) { changed.push((ids[at], live)) }
+    }
+
+    for at, had in record.names(reader, ids) {
+      live = Names.now(batch[at].name, before[at].totals, device_names)
+      if live != had { renamed.push((ids[at], live)) }
     }
   }
 
@@ -129,7 +141,7 @@ fn draft_of(reader: Reader, request: http.Request, month: Month, action: Action)
   }
 
   reason: Text? = if action is :correct(correction) { correction.reason } else { none }
-  Draft { month, version: last + 1, reason, cap_minutes: record.cap_minutes, changed }
+  Draft { month, version: last + 1, reason, cap_minutes: record.cap_minutes, changed, renamed }
 }
 
 // Returns the number of the month's latest version, or 0 if it's to be closed.
@@ -150,15 +162,15 @@ fn version_to_follow(reader: Reader, edit tx: Tx, month: Month, action: Action) 
 }
 
 // Returns the customers who are named, each once, or else all of them.
-fn customers_covered(reader: Reader, edit tx: Tx, action: Action) -> List<Int> {
+fn customers_covered(reader: Reader, edit tx: Tx, action: Action) -> List<Customer> {
   customers = access.customers(reader)
   :correct(Correction { customer_ids: some(named), .. }) =
-    action else return tx.all<Int>("select id from {customers} order by id")
+    action else return tx.all<Customer>("select id, name from {customers} order by id")
 
-  ids = tx.all<Int>("select id from {customers} where id = any({named}) order by id")
-  if named.find_where(id => not ids.has(id)) is some(index) {
+  found = tx.all<Customer>("select id, name from {customers} where id = any({named}) order by id")
+  if named.find_where(id => not found.any(customer => customer.id == id)) is some(index) {
     fail error.with_field(error.bad_request("isn't a customer"), "customer_ids[{index}]")
   }
 
-  ids
+  found
 }

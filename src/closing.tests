@@ -92,6 +92,17 @@ test "the database refuses to alter a version, or to keep part of one" {
   })
 }
 
+test "the database refuses to alter a version's names, or to add to them" {
+  with_december(probe => {
+    expect close().status() == 201 and scene.rename("/devices/2", "X2").status() == 200
+    say(probe, 3, [("down", "12-31T23:00")])
+    expect correct().status() == 201
+    expect is_refused("update issued_names set names = '[]'")
+    expect is_refused("delete from issued_names")
+    expect is_refused("insert into issued_names select month, version, 2, names from issued_names")
+  })
+}
+
 // ## Correcting
 
 // The version that was issued, and how many customers it changed.

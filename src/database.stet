@@ -135,6 +135,35 @@ pub Migrations is db.Schema {
           where month = month_version.month and version = month_version.version)
         """,
     ),
+    // A version has names for just the customers in whose statements it changed them.
+    db.step(
+      "count_renamed_statements",
+      "alter table month_version add column renamed_statements bigint not null default 0",
+    ),
+    db.step(
+      "create_issued_names",
+      """
+        create table issued_names (
+          month text collate "C" not null,
+          version bigint not null,
+          customer_id bigint not null references customer,
+          names jsonb not null,
+          primary key (month, customer_id, version),
+          foreign key (month, version) references month_version);
+        create index names_by_version on issued_names (month, version)
+        """,
+    ),
+    db_rules.on_update("names_are_final", "issued_names", "false"),
+    db_rules.on_delete("names_are_kept", "issued_names", "false"),
+    db_rules.always(
+      "version_has_its_names",
+      "month_version",
+      """
+        renamed_statements = (
+          select count(*) from issued_names
+          where month = month_version.month and version = month_version.version)
+        """,
+    ),
   ]
 }
 

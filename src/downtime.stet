@@ -14,6 +14,7 @@ import ./figures { Totals, statements_at_once }
 import ./history { History }
 import ./inputs { Month, Paging }
 import ./minutes
+import ./names { Names }
 import ./statement { Statement, Stretch, Treatment }
 import ./versions { Record, Wanted }
 
@@ -78,7 +79,8 @@ fn show_customer(
     :issued(record) => {
       issued = record.figures(reader, [id])[0]
       stretches = issued.stretches().map(view_of)
-      Downtime { ..summary(customer, month, record.last, issued.totals), stretches }
+      names = record.names(reader, [id])[0]
+      Downtime { ..issued_summary(id, record, issued.totals, names), stretches }
     }
   }
 }
@@ -99,8 +101,9 @@ fn list_customers(
   items = match source {
     :live(found) => request.compute(() => summaries(found, page.items, month))
     :issued(record) => {
-      totals = record.totals(reader, page.items.map(customer => customer.id))
-      List.filled_by(totals.size, at => summary(page.items[at], month, record.last, totals[at]))
+      ids = page.items.map(customer => customer.id)
+      (totals, names) = (record.totals(reader, ids), record.names(reader, ids))
+      List.filled_by(ids.size, at => issued_summary(ids[at], record, totals[at], names[at]))
     }
   }
 
@@ -173,6 +176,15 @@ fn summary(customer: Customer, month: YearMonth, version: Int, take totals: Tota
     version,
     totals: format.Flat(totals),
   }
+}
+
+fn issued_summary(id: Int, record: Record, totals: Totals, names: Names) -> Downtime {
+  summary(
+    Customer { id, name: names.customer },
+    record.month,
+    record.last,
+    names.applied_to(totals),
+  )
 }
 
 fn view_of(stretch: Stretch) -> StretchView {

@@ -52,6 +52,13 @@ fn list_devices(reader: Reader, paging: Paging) -> Page<Device> {
   db.page<Device>(access.devices(reader), "id", paging.page())
 }
 
+data NamedDevice is Row { id: Int, name: Text }
+
+pub fn device_names(reader: Reader, edit tx: Tx) -> Map<Int, Text> {
+  devices = tx.all<NamedDevice>("select id, name from {access.devices(reader)}")
+  Map.of(devices, device => (device.id, device.name))
+}
+
 data NewCustomer is Json { name: Name }
 data Customer is Json, Row { id: Id<Customers>, name: Text }
 

@@ -1,6 +1,6 @@
 // The record of each closed month. A version has a row for each customer that it changed, and the
-// rest have what they had in the one before. No row is ever altered, so a version can be read
-// piecemeal, outside any transaction.
+// rest have what they had in the one before. Their names are kept in the same way, in rows of their
+// own. No row is ever altered, so a version can be read piecemeal, outside any transaction.
 import error
 import json { Json }
 import sql { Row }
@@ -11,6 +11,7 @@ import server/verbs { Verbs }
 import ./access { Admin, Customers, Reader }
 import ./figures { Figures, Totals }
 import ./inputs { Month, Paging }
+import ./names { Names }
 
 pub fn add_routes(edit router: http.Router<Text>) {
   router.read("GET /months/:month/versions", list_versions)
@@ -107,15 +108,32 @@ pub fn Record.totals(self, reader: Reader, customers: [Int]) -> List<Totals> {
   customers.map(id => found.get(id) else Totals { cap_minutes: @cap_minutes })
 }
 
+data StoredNames is Row { id: Int, name: Text, names: json.AsText<Names>? }
+
+// Returns the names that go with each of `customers`' figures, in that order.
+pub fn Record.names(self, reader: Reader, customers: [Int]) -> List<Names> {
+  rows = db.all<StoredNames>("""
+    select id, name, (
+        select names from {access.issued_names(reader)}
+        where month = {@month} and customer_id = customer.id and version <= {@last}
+        order by version desc limit 1) as names
+    from {access.customers(reader)} where id = any({customers})
+    """)
+
+  found = Map.of(rows, row => (row.id, row.names?.value else Names { customer: row.name }))
+  customers.map(id => found.get(id) else panic("no customer is ever deleted"))
+}
+
 // ## Issuing
 
-// A version that has been worked out, with the figures of just the customers that it changes.
+// A version that has been worked out, with just the figures and the names that it changes.
 pub data Draft {
   month: YearMonth,
   version: Int,
   reason: Text?,
   cap_minutes: Int,
   changed: List<(Int, Figures)>,
+  renamed: List<(Int, Names)>,
 }
 
 data NewStatement is Row {
@@ -126,6 +144,8 @@ data NewStatement is Row {
   stretches: List<u8>,
 }
 
+data NewNames is Row { month: YearMonth, version: Int, customer_id: Int, names: json.AsText<Names> }
+
 // A row can have a megabyte of stretches.
 const rows_at_once = 20
 
@@ -133,9 +153,9 @@ const rows_at_once = 20
 pub fn issue(admin: Admin, edit tx: Tx, draft: Draft) -> Version? {
   issued = try tx.execute_one<Version>("""
     insert into {access.versions_to_issue(admin)}
-      (month, version, account_id, changed_customers, reason, cap_minutes)
+      (month, version, account_id, changed_customers, renamed_statements, reason, cap_minutes)
     values ({draft.month}, {draft.version}, {access.account_id(admin)}, {draft.changed.size},
-      {draft.reason}, {draft.cap_minutes})
+      {draft.renamed.size}, {draft.reason}, {draft.cap_minutes})
     on conflict do nothing returning *
     """)
 
@@ -149,6 +169,19 @@ pub fn issue(admin: Admin, edit tx: Tx, draft: Draft) -> Version? {
     })
 
     _ = tx.insert_all(access.statements_to_issue(admin), rows)
+  }
+
+  for batch in draft.renamed.chunks(rows_at_once) {
+    rows = batch.map(((customer_id, names)) => {
+      NewNames {
+        month: draft.month,
+        version: draft.version,
+        customer_id,
+        names: json.AsText(names),
+      }
+    })
+
+    _ = tx.insert_all(access.names_to_issue(admin), rows)
   }
 
   issued

@@ -1,0 +1,64 @@
+import keys
+import server/scenarios
+import ./scene { admin, changes, close, correct, rename, say, with_december }
+
+with scenarios
+with Keys, keys.KeyChecks = scene.test_keys()
+
+// The names in a customer's statement, as in "A: X K", on which both routes have to agree.
+fn names_in(customer: Int, query: Str = "") -> Text {
+  _ = scene.downtime(customer, query)
+  reply = admin().get("/customers/{customer}/downtime/2026-12{query}")
+  devices = List.filled_by(reply.int_at("devices.size"), i => reply.text_at("devices.{i}.name"))
+  "{reply.text_at("name")}: {devices.join(" ")}".trim()
+}
+
+fn rename_all(renames: [(Str, Str)]) {
+  for (path, name) in renames { expect rename(path, name).status() == 200 }
+}
+
+test "renaming a device leaves an issued version as it was, and isn't a change" {
+  with_december(_ => {
+    expect close().status() == 201
+    rename_all([("/devices/2", "X2")])
+    expect names_in(1) == "A: X" and names_in(1, "?version=0") == "A: X2"
+    expect changes() == [] and changes("?version=1") == ["A (60, 0, 60) X (60, 0)"]
+    expect scene.refusal(correct()) == (409, "no_change")
+  })
+}
+
+test "a correction gives today's device names to those it covers, even if they haven't changed" {
+  with_december(probe => {
+    expect close().status() == 201
+    rename_all([("/devices/2", "X2")])
+    say(probe, 3, [("down", "12-31T23:00")])
+    expect correct([2]).int_at("version") == 2
+
+    say(probe, 3, [("up", "12-31T23:30")])
+    expect correct().int_at("changed_customers") == 1
+    expect changes("?version=3") == ["B (-30, 0, -30) Y (-30, 0)"]
+
+    rename_all([("/devices/2", "X")])
+    say(probe, 3, [("up", "12-31T23:20")])
+    expect correct().int_at("version") == 4
+    expect [1, 2, 3, 4].map(n => names_in(1, "?version={n}")) == ["A: X", "A: X", "A: X2", "A: X"]
+  })
+}
+
+test "a change has the name of its own time, even for a device that has left the statement" {
+  with_december(probe => {
+    expect close().status() == 201
+    line = admin().get("/links?customer_id=1").int_at("items.0.id")
+    expect admin().delete("/links/{line}?at=2026-12-01T00:00:00Z").status() == 200
+    rename_all([("/devices/2", "X2")])
+    expect changes() == ["A (-60, 0, -60) X2 (-60, 0)"]
+    expect correct().int_at("version") == 2
+
+    rename_all([("/devices/2", "X3")])
+    _ = scene.add_link(2, "customer_id", 1)
+    say(probe, 2, [("up", "12-10T10:20")])
+    expect correct().int_at("version") == 3
+    expect changes("?version=2") == ["A (-60, 0, -60) X2 (-60, 0)"]
+    expect changes("?version=3") == ["A (20, 0, 20) X3 (20, 0)"] and names_in(1) == "A: X3"
+  })
+}
