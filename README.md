@@ -59,7 +59,7 @@ body gets 400 for any but `{}` or an empty one.
 | admin | `POST`, `DELETE /accounts/:id/token` | Replaces or revokes the account's token |
 | admin | `POST /devices` | `name`, `is_core?` |
 | admin | `POST /customers` | `name` |
-| admin | `PATCH /devices/:id` | A new `name` |
+| admin | `PATCH /devices/:id`, `/customers/:id` | A new `name` |
 | admin | `POST /links` | `upstream_id`, the `device_id` or `customer_id` that it feeds, and `since?`, **which is now by default** |
 | admin | `DELETE /links/:id` | Ends the link now, or at `?at=` |
 | admin | `PUT /caps/:month` | `minutes`, from that month until the next that has its own cap |

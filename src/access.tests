@@ -20,6 +20,7 @@ const requests: List<(Text, Text, Text, List<Role>)> = [
   ("PATCH", "/devices/1", `{"name":"hub"}`, [:admin]),
   ("GET", "/devices", "", readers),
   ("POST", "/customers", `{"name":"new"}`, [:admin]),
+  ("PATCH", "/customers/1", `{"name":"Acme Ltd"}`, [:admin]),
   ("GET", "/customers", "", readers),
   ("POST", "/links", `{"upstream_id":1,"device_id":4}`, [:admin]),
   ("DELETE", "/links/1", "", [:admin]),

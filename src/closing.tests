@@ -100,6 +100,7 @@ test "the database refuses to alter a version's names, or to add to them" {
     expect is_refused("update issued_names set names = '[]'")
     expect is_refused("delete from issued_names")
     expect is_refused("insert into issued_names select month, version, 2, names from issued_names")
+    expect is_refused("update customer set name = 'A2' where id = 1")
   })
 }
 

@@ -164,6 +164,14 @@ pub Migrations is db.Schema {
           where month = month_version.month and version = month_version.version)
         """,
     ),
+    // A customer with no issued names goes by the one that they were added with. This is null while
+    // that's still their name.
+    db.step("add_first_name", "alter table customer add column first_name text"),
+    db_rules.on_update(
+      "first_name_is_kept",
+      "customer",
+      "coalesce(new.first_name, new.name) = coalesce(old.first_name, old.name)",
+    ),
   ]
 }
 

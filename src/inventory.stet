@@ -15,6 +15,7 @@ pub fn add_routes(edit router: http.Router<Text>) {
   router.change("PATCH /devices/:id", rename_device)
   router.read("GET /devices", list_devices)
   router.change("POST /customers", add_customer)
+  router.change("PATCH /customers/:id", rename_customer)
   router.read("GET /customers", list_customers)
 }
 
@@ -68,6 +69,14 @@ fn add_customer(admin: Admin, edit tx: Tx, _: NoQuery, new: NewCustomer) -> Crea
     on conflict (name) do nothing returning *
     """)
   Created(added else fail inputs.name_taken())
+}
+
+fn rename_customer(admin: Admin, edit tx: Tx, id: Int, _: NoQuery, new: NewName) -> Customer {
+  run_rename<Customer>(edit tx, """
+    update {access.customers_to_edit(admin)}
+    set name = {new.name}, first_name = nullif(coalesce(first_name, name), {new.name})
+    where id = {id} returning *
+    """)
 }
 
 fn list_customers(reader: Reader, paging: Paging) -> Page<Customer> {

@@ -1,6 +1,7 @@
 import keys
 import tasks
 import server/scenarios { TestClient }
+import server/test_db
 import ./scene { admin, refusal, rename, say, signed_in, with_server }
 
 with scenarios
@@ -72,7 +73,34 @@ test "a device may take any name but another device's, and frees its old one" {
   })
 }
 
-const lists: List<Text> = ["/devices"]
+test "a renamed customer keeps their id and their downtime, and frees their old name" {
+  with_network(_ => {
+    renamed = rename("/customers/1", "Acme Ltd")
+    expect renamed.status() == 200 and renamed.body == `{"id":1,"name":"Acme Ltd"}`
+    expect names_at("/customers") == ["Acme Ltd", "Birch"]
+    expect names_at("/downtime/2026-12") == ["Acme Ltd", "Birch"] and scene.downtime(1) == (60, 0)
+
+    added = admin().post("/customers", `{"name":"Acme"}`)
+    expect added.status() == 201 and added.int_at("id") == 3
+    expect names_at("/downtime/2026-12") == ["Acme Ltd", "Birch", "Acme"]
+    expect scene.downtime(1) == (60, 0) and scene.downtime(3) == (0, 0)
+  })
+}
+
+test "a customer may take any name but another customer's" {
+  with_network(_ => {
+    expect refusal(rename("/customers/1", "Birch")) == (409, "name_taken")
+    before = test_db.rows("select * from customer order by id")
+    expect rename("/customers/1", "Acme").status() == 200
+    expect test_db.rows("select * from customer order by id") == before
+
+    for name in ["birch", "sw-1"] { expect rename("/customers/1", name).status() == 200 }
+    expect rename("/customers/2", "Acme").status() == 200
+    expect names_at("/customers") == ["sw-1", "Acme"]
+  })
+}
+
+const lists: List<Text> = ["/devices", "/customers"]
 
 test "a rename takes a known id, and just a name of 1 to 200 characters" {
   with_network(_ => {

@@ -1,5 +1,9 @@
 import keys
+import sql
 import server/scenarios
+import server/test_db
+import ./database
+import ./main
 import ./scene { admin, changes, close, correct, rename, say, with_december }
 
 with scenarios
@@ -61,4 +65,68 @@ test "a change has the name of its own time, even for a device that has left the
     expect changes("?version=2") == ["A (-60, 0, -60) X2 (-60, 0)"]
     expect changes("?version=3") == ["A (20, 0, 20) X3 (20, 0)"] and names_in(1) == "A: X3"
   })
+}
+
+test "renaming a customer leaves an issued version as it was, even if they had no downtime" {
+  with_december(_ => {
+    rename_all([("/customers/1", "A1")])
+    expect close().int_at("changed_customers") == 1
+    rename_all([("/customers/1", "A2"), ("/customers/2", "B2")])
+
+    expect names_in(1) == "A1: X" and names_in(2) == "B:"
+    expect names_in(1, "?version=0") == "A2: X" and names_in(2, "?version=0") == "B2:"
+    expect changes() == [] and changes("?version=1") == ["A1 (60, 0, 60) X (60, 0)"]
+    expect scene.refusal(correct()) == (409, "no_change")
+
+    expect close("2026-11").status() == 201
+    expect admin().get("/customers/2/downtime/2026-11").text_at("name") == "B2"
+  })
+}
+
+test "a correction gives today's names to just the customers that it covers" {
+  with_december(probe => {
+    expect close().status() == 201
+    rename_all([("/customers/1", "A2"), ("/customers/2", "B2")])
+    say(probe, 2, [("up", "12-10T10:20")])
+    expect changes() == ["A2 (-40, 0, -40) X (-40, 0)"]
+    expect correct([1]).int_at("version") == 2
+
+    rename_all([("/customers/1", "A")])
+    say(probe, 2, [("up", "12-10T10:10")])
+    expect correct().int_at("changed_customers") == 1
+    expect [1, 2, 3].map(n => names_in(1, "?version={n}")) == ["A: X", "A2: X", "A: X"]
+    expect [1, 2, 3].map(n => names_in(2, "?version={n}")) == ["B:", "B:", "B2:"]
+    expect changes("?version=2") == ["A2 (-40, 0, -40) X (-40, 0)"]
+  })
+}
+
+test "a customer who was added after a version keeps their first name in it" {
+  with_december(_ => {
+    expect close().status() == 201
+    expect scene.add_customer("C") == 3 and names_in(3) == "C:"
+    for name in ["C2", "C3", "C", "C4"] {
+      rename_all([("/customers/3", name)])
+      expect names_in(3) == "C:"
+    }
+  })
+}
+
+// The steps up to the rule "version_is_whole".
+const steps_before_renaming = 18
+
+test "a version that was issued before there were renames keeps its names too" {
+  rows: Sql = """
+    insert into customer (name) values ('A');
+    insert into month_version values ('2026-12', 1, now(), 1, 0, null, 240)
+    """
+
+  test_db.run(
+    main.main,
+    database.Migrations.steps[..steps_before_renaming],
+    inserts: [rows],
+    () => {
+      rename_all([("/customers/1", "A2")])
+      expect names_in(1) == "A:" and names_in(1, "?version=0") == "A2:"
+    },
+  )
 }

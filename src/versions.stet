@@ -108,19 +108,20 @@ pub fn Record.totals(self, reader: Reader, customers: [Int]) -> List<Totals> {
   customers.map(id => found.get(id) else Totals { cap_minutes: @cap_minutes })
 }
 
-data StoredNames is Row { id: Int, name: Text, names: json.AsText<Names>? }
+data StoredNames is Row { id: Int, first_name: Text, names: json.AsText<Names>? }
 
-// Returns the names that go with each of `customers`' figures, in that order.
+// Returns the names that go with each of `customers`' figures, in that order. Until a version
+// issues others, a customer has the name that they were added with.
 pub fn Record.names(self, reader: Reader, customers: [Int]) -> List<Names> {
   rows = db.all<StoredNames>("""
-    select id, name, (
+    select id, coalesce(first_name, name) as first_name, (
         select names from {access.issued_names(reader)}
         where month = {@month} and customer_id = customer.id and version <= {@last}
         order by version desc limit 1) as names
     from {access.customers(reader)} where id = any({customers})
     """)
 
-  found = Map.of(rows, row => (row.id, row.names?.value else Names { customer: row.name }))
+  found = Map.of(rows, row => (row.id, row.names?.value else Names { customer: row.first_name }))
   customers.map(id => found.get(id) else panic("no customer is ever deleted"))
 }
 
