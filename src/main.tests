@@ -4,7 +4,7 @@ import random
 import tasks
 import time
 import server/scenarios { Reply, TestClient, kill, start, wait }
-import ./model { Difference, DownMinute, Notice, Outcome, Said, Wire, World }
+import ./model { Difference, DownMinute, Labels, Notice, Outcome, Said, Wire, World }
 import ./scene { admin, signed_in, with_server }
 
 with scenarios
@@ -293,6 +293,26 @@ fn march_changes(version: Int) -> List<Difference> {
   })
 }
 
+// There are few names to choose from, so that they clash and come back.
+fn send_rename(edit names: List<Text>, edit rng: random.Rng, list: Str) {
+  (id, name) = (1 + rng.below(names.size), "name {rng.below(6)}")
+  status = if model.rename(edit names, id, name) { 200 } else { 409 }
+  expect scene.rename("{list}/{id}", name).status() == status
+}
+
+// Compares the names in a list of downtime or of changes with those that each customer should see.
+fn expect_names(path: Str, seen: [Labels]) {
+  page = admin().get(path)
+  for i in 0..page.int_at("items.size") {
+    index = page.int_at("items.{i}.customer_id") - 1
+    expect page.text_at("items.{i}.name") == seen[index].customers[index]
+    for d in 0..page.int_at("items.{i}.devices.size") {
+      at = "items.{i}.devices.{d}"
+      expect page.text_at("{at}.name") == seen[index].devices[page.int_at("{at}.device_id") - 1]
+    }
+  }
+}
+
 test "every version, and its changes, agree with the model" (seed: u64) {
   set_time_limit(120s)
   with_server(() => {
@@ -314,16 +334,28 @@ test "every version, and its changes, agree with the model" (seed: u64) {
 
     // Before version 1, nobody has any downtime.
     var issued: List<List<Outcome>> = [customers.map(_ => Outcome {})]
+    var labels = Labels {
+      devices: ["core", "north", "south", "edge", "second core", "island"],
+      customers: ["Acme", "Bolt", "Cog"],
+    }
+
+    // The names that each customer sees in each version.
+    var issued_labels: List<List<Labels>> = [customers.map(_ => labels)]
     for round in 0..5 {
       for _ in 0..2 {
         send_reports(edit world, edit rng, probes, april, devices: 6)
       }
 
       rewire(edit world, edit rng, april - 180)
+      for _ in 0..2 { send_rename(edit labels.devices, edit rng, "/devices") }
+      send_rename(edit labels.customers, edit rng, "/customers")
 
       live = outcomes(world, april - 900, april)
       latest = issued[issued.size - 1]
-      if round > 0 { expect march_changes(0) == model.differences(latest, live) }
+      if round > 0 {
+        expect march_changes(0) == model.differences(latest, live)
+        expect_names("/months/2027-03/changes", customers.map(_ => labels))
+      }
 
       named: List<Int> = if round == 0 { [] } else { customers.filter(_ => rng.below(3) == 0) }
       next = customers.map(id => if named.is_empty() or named.has(id) {
@@ -340,14 +372,23 @@ test "every version, and its changes, agree with the model" (seed: u64) {
         expect reply.int_at("version") == issued.size
           and reply.int_at("changed_customers") == changed
         issued.push(next)
+
+        had = issued_labels[issued_labels.size - 1]
+        issued_labels.push(customers.map(id => {
+          if named.is_empty() or named.has(id) { labels } else { had[id - 1] }
+        }))
       }
     }
 
     expect_outcomes("2027-03", issued[issued.size - 1], world.cap)
     expect_outcomes("2027-03?version=0", outcomes(world, april - 900, april), world.cap)
+    expect_names("/downtime/2027-03?version=0", customers.map(_ => labels))
     for version in 1..issued.size {
       expect_outcomes("2027-03?version={version}", issued[version], world.cap)
       expect march_changes(version) == model.differences(issued[version - 1], issued[version])
+      for path in ["/downtime/2027-03", "/months/2027-03/changes"] {
+        expect_names("{path}?version={version}", issued_labels[version])
+      }
     }
   })
 }

@@ -156,3 +156,18 @@ pub fn differences(before: [Outcome], after: [Outcome]) -> List<Difference> {
 
   found
 }
+
+// ## Names
+
+// What each device and customer is called at one time, in order of id from 1.
+pub data Labels { devices: List<Text>, customers: List<Text> }
+
+// Returns false, and changes nothing, if another has that name.
+pub fn rename(edit names: List<Text>, id: Int, name: Str) -> Bool {
+  for at, held in names {
+    if held == name and at != id - 1 { return false }
+  }
+
+  names[id - 1] = name
+  true
+}
