@@ -3,7 +3,7 @@
 
 Every device is polled each five minutes, for as many days as POLLED_DAYS says, and a probe goes on
 reporting meanwhile. The copies are asked for the same versions at once, so each has to notice when
-the other gets in first.
+the other gets in first. Then everything is renamed, and the month is corrected again.
 """
 import contextlib
 import datetime
@@ -23,9 +23,9 @@ DEVICES, ROUTERS, CUSTOMERS = 1000, 49, 3000
 POLLS = int(os.environ.get("POLLED_DAYS", 1)) * 24 * 12
 
 
-def send(path, body=None, token=ADMIN, port=PORTS[0], key=None):
+def send(path, body=None, token=ADMIN, port=PORTS[0], key=None, method="POST"):
     headers = {"Authorization": f"Bearer {token}"} | ({} if key is None else {"Idempotency-Key": key})
-    method, data = ("GET", None) if body is None else ("POST", json.dumps(body).encode())
+    method, data = ("GET", None) if body is None else (method, json.dumps(body).encode())
     with contextlib.closing(http.client.HTTPConnection("127.0.0.1", port, timeout=600)) as server:
         server.request(method, path, data, headers)
         reply = server.getresponse()
@@ -151,6 +151,61 @@ def check(token, core, closed):
     assert minutes_in(f"/downtime/{MONTH}?") == [(id, closed[id] + 4) for id in everyone]
 
 
+def rename(path, name, port=PORTS[0]):
+    return send(path, {"name": name}, port=port, method="PATCH")
+
+
+def race_for_names(kind):
+    """Two renames and an addition want each name at once, on both copies. Just one may get it."""
+    for name in (f"wanted {n}" for n in range(50)):
+        requests = [
+            lambda: rename(f"/{kind}/1", name, PORTS[0]),
+            lambda: rename(f"/{kind}/2", name, PORTS[1]),
+            lambda: send(f"/{kind}", {"name": name}, port=PORTS[1]),
+        ]
+        replies = at_once(lambda request: request(), requests)
+        assert [reply["code"] for status, reply in replies if status >= 300] == ["name_taken"] * 2, replies
+
+
+def slow_down_saving():
+    """Has a version of every customer take over three seconds to save, as a very large one would."""
+    sql = """
+        create function pause() returns trigger language plpgsql
+          as $$ begin perform pg_sleep(0.02); return null; end $$;
+        create trigger pause after insert on issued_statement execute function pause()"""
+    subprocess.run(["psql", os.environ["DATABASE_URL"], "-qc", sql], check=True)
+
+
+def check_renames(token, core):
+    def correct(minute):
+        report(token, [(core, "down", stamp(minute))])
+        return call(f"/months/{MONTH}/corrections", {"reason": "the core was down again"})["version"]
+
+    issued = every_item(f"/downtime/{MONTH}?version=4")
+    for kind, count in [("devices", DEVICES), ("customers", CUSTOMERS)]:
+        replies = at_once(
+            lambda id: rename(f"/{kind}/{id}", f"{id}".ljust(200, "𝄞"), PORTS[id % 2]), range(1, count + 1)
+        )
+        assert {status for status, _ in replies} == {200}
+
+    assert correct(6) == 5
+    live = every_item(f"/downtime/{MONTH}?version=0")
+    assert every_item(f"/downtime/{MONTH}?") == [item | {"version": 5} for item in live]
+
+    # A correction has to get through, even though the last customer that it saves keeps being renamed.
+    slow_down_saving()
+    with ThreadPoolExecutor(1) as pool:
+        correction = pool.submit(correct, 11)
+        while not correction.done():
+            assert rename(f"/customers/{CUSTOMERS}", secrets.token_hex(), PORTS[1])[0] == 200
+            time.sleep(0.2)
+        assert correction.result() == 6
+
+    assert every_item(f"/downtime/{MONTH}?version=4") == issued
+    for kind in ("devices", "customers"):
+        race_for_names(kind)
+
+
 with contextlib.ExitStack() as servers:
     for port in PORTS:
         settings = {**os.environ, "ADMIN_TOKEN": ADMIN, "PORT": str(port)}
@@ -164,3 +219,4 @@ with contextlib.ExitStack() as servers:
     downtime = poll_all(token, edges)
     with reporting(token):
         check(token, core, {customer: downtime[edge] for customer, edge in edge_of.items()})
+        check_renames(token, core)
