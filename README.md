@@ -122,6 +122,19 @@ body gets 400 for any but `{}` or an empty one.
 - **The record.** Both writes answer 201 with `month`, `version`, `issued_at`, `account_id`,
   `changed_customers` and, for a correction, `reason`. The list of versions has those, oldest first.
 
+## Renaming
+    curl -X PATCH 127.0.0.1:8080/customers/1 -H "Authorization: Bearer $ADMIN_TOKEN" --json '{"name":"Acme Ltd"}'
+
+A rename answers 200 with the device or customer, or 409 `name_taken` if another has that name. It
+moves no minute. The lists and the live figures have the new name at once.
+
+**An issued version keeps its names,** so a closed month shows the old ones unless you ask for
+`?version=0`. A customer's statement gets the new ones with the next correction that covers them. A
+rename alone isn't a change, so it can't be issued by itself.
+
+A build from before renames would put a customer's new name in their old statements. So upgrade every
+copy before the first rename, and don't go back after it.
+
 [NOTES.md](NOTES.md) has the open questions, and the smaller rules.
 
 ## What's proved, and what's tested
@@ -157,12 +170,16 @@ every input. They don't say that an answer comes within a request's time and mem
 - **A change.** Given the old figures and the new, each number is new less old, in all and for each
   device. Just the devices that differ are listed, in order of id. So a run of changes adds up from its
   first figures to its last. Fetching the right figures to compare is only tested.
+- **New names.** Given the devices' names, bringing issued totals up to date gives each device its own,
+  and changes nothing else. Which names a version has is only tested.
 
 These are checked as the program runs:
 - A device's reports are read in order of time. If they weren't, the request would fail.
 - The database refuses a revision of a window that's backdated, altered or deleted.
 - It refuses to alter or delete a version or its statements, or to hold more or fewer of those than the
-  version's `changed_customers`.
+  version's `changed_customers`. It guards a version's names in the same way, and the name that a
+  customer was added with.
+- It refuses a name that another device has, or for a customer one that another customer has.
 
 The rest is only tested:
 - **Reading the database,** and handing its rows to the proved parts: that no report, link, window or
@@ -173,6 +190,9 @@ The rest is only tested:
 - **Versions:** which customers a correction covers, saving their figures, and reading back each
   customer's in each version. Random late reports, links and corrections are compared with the model.
   Other tests race corrections on one server and on two, repeat keys, and crash one partway.
+- **Renames:** that the figures keep their numbers, and each version and its changes keep their names.
+  Random renames are part of that comparison with the model. Other tests race for a name on one server
+  and on two, rename while a version is saved, and rename in a database from before there were renames.
 - **How a reply looks:** its JSON, its month, the devices' names and order, and that touching
   stretches are joined.
 - **Who may do what,** on every route, and that a probe can't tell what another has reported.
@@ -201,6 +221,7 @@ for 3,000 customers on 1,000 devices that are polled every five minutes, with up
 among the customers who have changed, or about 9,000 each. A request that passes either limit fails, and
 issues nothing. A server works on one at a time, so probes don't wait for them, and time in that queue
 counts toward the ten minutes. Have your client wait that long, or repeat its `Idempotency-Key`.
+Renaming a customer waits while their statement is being saved, which is the last part of that work.
 
 | 3,000 customers on 1,000 devices, 8.9 million reports | Closing, or correcting everyone |
 |-|-|
