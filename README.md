@@ -138,20 +138,21 @@ copy before the first rename, and don't go back after it.
 [NOTES.md](NOTES.md) has the open questions, and the smaller rules.
 
 ## What's proved, and what's tested
-The proofs start from what was read out of the database, and end at a reply's fields. These hold for
-every input. They don't say that an answer comes within a request's time and memory.
+These rules are proved of the code that works out the figures, for every input. Reading the database
+and saving to it are only tested, and so is reading back a closed month. No proof says that an
+answer comes within a request's time and memory.
 - **Probes.** A device is found down in exactly the minutes that the rules above say, and never
   before some probe has said so. It only goes down or comes up when a report begins to count, and a
   blip changes nothing. That depends only on which reports there are, and not on their order or on
-  repeats. Given the last uncanceled report before a month, the reports that are too old or too new to
-  be read couldn't change it. Finding that report is only tested.
+  repeats. The old reports that are skipped couldn't change a month, given the last uncanceled report
+  before it. Finding that report is only tested.
 - **Blame.** Given the links and which devices are down, exactly the devices that the rule above
   names are blamed. A customer with a working path has no downtime. If a path survives to each of
   their devices, no other device is blamed. No working device is blamed, nor one upstream that has no
   surviving path itself. When a customer is offline, every path to them has a blamed device on it.
-- **A statement.** Given the dated links and each device's outages, it holds every minute of the
-  month in which its customer was offline, with that minute's causes, and no other minute. Its
-  stretches never overlap, and they add up to its totals.
+- **A statement,** which is one customer's figures for a month. Given the dated links and each device's
+  outages, it holds every minute in which they were offline, with that minute's causes, and no other
+  minute. Its stretches never overlap, and they add up to its totals.
 - **Shares.** Each device's share is the minutes that were its turn, and the shares add up to the
   totals. The minutes that have the same blamed devices are shared equally to within one, both in a
   stretch and over the month. Exactly the devices that were blamed are listed, and none has more
@@ -159,19 +160,19 @@ every input. They don't say that an answer comes within a request's time and mem
 - **The cap.** Given what each device's windows excuse, a minute is `unplanned` exactly when one of
   its causes wasn't under maintenance. Of the other minutes, the earliest are exempt, up to the cap and
   never beyond it, and the rest are `over_cap`.
-- **A window.** Given its revisions, it excuses no minute that began before the revision that covers
-  it was declared, and an edit changes nothing about the minutes that began before it.
+- **A window.** Given its revisions (its declaration and each edit), it excuses a minute only if it
+  already covered that minute when the minute began. An edit changes nothing about earlier minutes.
 - **Live replies.** A customer's totals, shares and stretches are those of their own statement. A page
-  has one item for each customer that was read, in order, whichever batch they were worked out in.
-- **Who has changed.** Given a batch of customers and what was last issued to each, one is found changed
-  exactly when their stretches differ. Their new figures are then their whole statement, with all that's
-  proved of it above, and its stretches unpack as they were packed. Statements with the same stretches
-  have the same totals and shares.
+  has one item for each customer that was read, in order.
+- **Who has changed.** Given what was last issued to a customer, they're found changed exactly when
+  their live stretches differ from it. Their new figures are then their whole live statement. The same
+  stretches always have the same totals and shares. It's only tested that touching stretches are joined,
+  which keeps the same minutes from looking like a change.
 - **A change.** Given the old figures and the new, each number is new less old, in all and for each
   device. Just the devices that differ are listed, in order of id. So a run of changes adds up from its
   first figures to its last. Fetching the right figures to compare is only tested.
-- **New names.** Given the devices' names, bringing issued totals up to date gives each device its own,
-  and changes nothing else. Which names a version has is only tested.
+- **New names.** Putting new device names on a statement's totals changes none of their numbers. That
+  a device has the right name in a reply, live or issued, is only tested.
 
 These are checked as the program runs:
 - A device's reports are read in order of time. If they weren't, the request would fail.
@@ -190,11 +191,10 @@ The rest is only tested:
 - **Versions:** which customers a correction covers, saving their figures, and reading back each
   customer's in each version. Random late reports, links and corrections are compared with the model.
   Other tests race corrections on one server and on two, repeat keys, and crash one partway.
-- **Renames:** that the figures keep their numbers, and each version and its changes keep their names.
+- **Renames:** that renaming moves no minute, and each version and its changes keep their names.
   Random renames are part of that comparison with the model. Other tests race for a name on one server
   and on two, rename while a version is saved, and rename in a database from before there were renames.
-- **How a reply looks:** its JSON, its month, the devices' names and order, and that touching
-  stretches are joined.
+- **How a reply looks:** its JSON, its month and version, and the order of a statement's devices.
 - **Who may do what,** on every route, and that a probe can't tell what another has reported.
 - **Writing:** refusals, stray queries and bodies, retries, simultaneous writes, and that a slow request can't backdate a window.
 - **Speed:** that failures and maintenance off a customer's path don't slow the search for causes.
