@@ -55,3 +55,64 @@ README.md or NOTES.md names each of these, and I saw each.
    month. Only another report on the device ends it.
 
 A tie that's followed by silence does the same, as an earlier ticket settled.
+
+## 2027-01-07, at 71d1cdf
+I found two bugs. In each, a close or a correction that's within README.md's limit fails because of
+other ordinary requests. I found no wrong figure or lost data. The code hasn't changed since the review
+above, so its two bugs still stand.
+
+### What I tried
+- Closing and correcting beside other writes, with and without keys, on one server and on two.
+- Cutting the database connection while a correction read, and while it saved, and then repeating its
+  key. It was issued once. After `pg_dump` and `pg_restore`, the versions that I compared read the same.
+- The present month by the real clock: declaring a window during an outage, canceling it, reviving it
+  with past times, and lowering the cap. No earlier minute was excused.
+- 32 clients on two servers adding windows, devices and links, editing one window, and sending the same
+  reports. Two customers swapping names, and 3,000 renames of devices while six probes polled them all.
+- A window with 100,000 revisions, paging through reports a microsecond apart, odd reasons, repeated
+  JSON fields, and 13 wrong ways to give a link's end.
+- 3,000 customers on 1,000 devices in 20 two-way rings, with no core failure. With 18,000 outages it
+  closed in 115 s. With each device down in 2% of polls it took 530 s, which is near the limit. That may
+  be bug 1 above again.
+
+### Bugs
+Both use the month of bug 1 above, **without** its reverse links. That's 13.4 million stretches, half of
+README.md's limit, and by itself it's closed or corrected in about 30 s.
+
+**1. A large close or correction fails if it has an `Idempotency-Key`, and other writes have keys too.**
+- *Input.* Begin with a database in which no key has been used. An operator sends `POST /windows` once a
+  second, each under a new key, for a time in the present month. Meanwhile, send
+  `POST /months/2026-12/close` under a key, to the same server.
+- *Right answer.* 201. README.md tells clients to use a key here, and those windows have no bearing on
+  December.
+- *What it did.* 503 "it can't be done now" after 35 s, and the month stayed open. Repeating the key, as
+  README.md advises, got 503 after 10 s, 503 after 29 s, and then 201. The log says "A transaction
+  conflicted with others on every try".
+- *Corrections fail too,* and adding customers under keys has the same effect as windows. With 34 keys
+  in the database and `vacuum analyze acted_once` before each, three corrections in a row got 503, after
+  58, 149 and 145 s.
+- *When it worked.* It got 201 if either side had no key, if the windows came two seconds apart, or if
+  the database already held 5,000 keys. So did a month of just 18,000 outages, at any rate of windows.
+
+**2. Small corrections on one server keep a large one on another from ever being issued.**
+- *Input.* Run two servers on one database. Close the month, and report device 1 down at 09:26 on 2
+  December, which changes every customer. Ask the first server to correct everyone. Every 20 s, ask the
+  second to correct one customer, a different one each time. No request has a key.
+- *Right answer.* 201 in about a minute. README.md says that any number of copies can share a database,
+  and that ten minutes is enough for twice this month. On one server, corrections take turns.
+- *What it did.* 503 after 600 s, with nothing issued for the other 2,971 customers. The 29 small ones
+  each got 201 within 0.1 s. Once they stopped, the same request got 201 in 29 s.
+
+### For the owner to decide
+README.md or NOTES.md names each of these, and I saw each.
+1. **Three changes at one instant count as none.** A probe that reports only changes, stamped to the
+   second, said "down" at 10:00 on 11 December, and then "up", "down" and "up", all of 11:00:05. The
+   customer got 29,640 minutes for an hour's outage. The other way round, a six-hour outage got none.
+   The ticket on blips settled a pair, and this follows from its rule that repeats make no difference.
+2. **A device that's put in the core by mistake stays there, and hides every failure above it.** Its
+   customer had 0 minutes for an hour in which the real core was down. `is_core` can't be changed, and a
+   replacement device wouldn't have the old one's reports.
+3. **A month that's over can't be given a cap, even if it's still open.** So history that's loaded into
+   a new installation always has 240 minutes. `PUT /caps/2026-12` got 409 `month_is_over`.
+4. **Readers can hold up probes.** With 8.6 million reports in the month, 30 simultaneous reads of a
+   live page made a report wait 3.8 s. With 8 reads it waited 0.1 s. No request failed.
