@@ -222,3 +222,51 @@ test "trouble elsewhere in a large network doesn't hold up a customer's statemen
 
   expect stretches == [statement.Stretch { span: blackout, causes: [0, 1], treatment: :unplanned }]
 }
+
+// The network is in one piece while it's cut off, however many customers are on it.
+type Layout = two_way_rings | two_way_grid | one_way_grid | one_way_chain
+type Cut = flapping_cores | long_blackout | no_core
+
+fn links_in(layout: Layout) -> List<(Device, Device)> {
+  match layout {
+    :two_way_rings => links_of(:rings)
+    :two_way_grid => links_of(:grid)
+    :one_way_grid => links_of(:grid).filter(((a, b)) => a < b)
+    :one_way_chain => List.filled_by(device_count - 2, i => (i + 1, i + 2)) + [(0, 2)]
+  }
+}
+
+test "customers who are cut off together don't each need a search of the network" {
+  (layout, cut) = (each(Layout.all), each(Cut.all))
+  flaps = List.filled_by(200, i => Span { start: 100 + 10 * i, end: 105 + 10 * i })
+  blackouts: List<Span> = match cut {
+    :flapping_cores => flaps
+    :long_blackout => [Span { start: 0, end: 3000 }]
+    :no_core => []
+  }
+
+  // Customer 0's own device keeps failing too, so each of those minutes has to be looked at.
+  customers = List.filled_by(300, customer => customer)
+  var outages = Map.of([0, 1], core => (core, down_in(blackouts)))
+  outages[device_count - 1] = down_in(flaps)
+  history = History {
+    period: month,
+    cores: if cut == :no_core { [] } else { [0, 1] },
+    links: links_in(layout).map(((upstream, downstream)) => {
+      DatedLink { link: Link { upstream, downstream }, span: month }
+    }),
+    lines: customers.map(customer => {
+      Line { customer, device: device_count - 1 - customer, span: month }
+    }),
+    outages,
+    schedule: Schedule {},
+    cap: 0,
+  }
+
+  downtimes = tasks.isolated(limits: tasks.Limits { cpu: :total(2s) }, () => {
+    history.statements(customers).map(statement => statement.downtime)
+  })
+
+  expect downtimes[0] == if cut == :long_blackout { 3000 } else { 1000 }
+  expect downtimes[1..].all(downtime => downtime == blackouts.sum(span => span.size()))
+}

@@ -9,6 +9,7 @@ import datetime
 import http.client
 import json
 import os
+import random
 import secrets
 import subprocess
 import sys
@@ -45,14 +46,13 @@ def call(path, body=None, **options):
 
 
 def issue(path, **options):
-    """Closes the month, or corrects everyone. Fewer days get that much less of the ten minutes."""
+    """Closes the month, or corrects everyone. Returns the reply, with the `seconds` that it took."""
     began = time.monotonic()
     status, reply = send(path, {"reason": "late"} if path == CORRECT else {}, **options)
     seconds = time.monotonic() - began
     print(f"  {path}: {seconds:.1f} s", flush=True)
     assert status == 201, f"{path}: {status} {reply}"
-    assert seconds < 600 * DAYS / 31
-    return reply
+    return reply | {"seconds": seconds}
 
 
 def every_customer():
@@ -135,14 +135,50 @@ def both_ways(links):
 
 def links_both_ways(site):
     site.add_flapping_month(both_ways(TREE))
-    assert issue(CLOSE)["changed_customers"] == CUSTOMERS
+    closed = issue(CLOSE)
+    assert closed["changed_customers"] == CUSTOMERS
+    assert closed["seconds"] < 600 * DAYS / 31  # That's these days' share of the limit.
     expect_everyone_has(MINUTES_DOWN)
     for customer in range(1, CUSTOMERS + 1, 100):
         stretches = call(f"/customers/{customer}/downtime/{MONTH}")["stretches"]
         assert [stretch["device_ids"] for stretch in stretches] == [[1]] * (POLLS // 2)
 
 
-CASES = [links_both_ways]
+def fail_now_and_then(site):
+    """Has each device outside the core down in 2% of its polls, which have their own minute."""
+    rng, reports = random.Random(1), []
+    for device in range(2, DEVICES + 1):
+        down = {poll for poll in range(POLLS - 2) if rng.random() < 0.02}
+        changes = down ^ {poll + 1 for poll in down}
+        reports += [(device, "down" if poll in down else "up", 5 * poll + device % 5) for poll in changes]
+    report(site.probe, reports)
+
+
+def one_long_outage(site):
+    site.add_network(both_ways(TREE))
+    fail_now_and_then(site)
+    closed = issue(CLOSE)
+
+    outage = 2 * 24 * 60 * DAYS // 31
+    report(site.probe, [(1, "down", 0), (1, "up", outage)])
+    corrected = issue(CORRECT)
+    assert corrected["changed_customers"] == CUSTOMERS
+    assert corrected["seconds"] < 2 * closed["seconds"] + 10
+    share = {"device_id": 1, "name": "d1", "minutes": outage, "exempt_minutes": 0}
+    assert all(share in item["devices"] for item in every_customer())
+
+
+def rings_in_a_row(site):
+    """Each ring of 50 hangs on the one before, so a few failures cut off most of the network."""
+    rings = [list(range(first, first + 50)) for first in range(1, DEVICES, 50)]
+    links = [(ring[at - 1], ring[at]) for ring in rings for at in range(50)]
+    links += [(ring[at], after[at]) for ring, after in zip(rings, rings[1:]) for at in (0, 25)]
+    site.add_network(both_ways(links))
+    fail_now_and_then(site)
+    assert issue(CLOSE)["changed_customers"] > 0
+
+
+CASES = [links_both_ways, one_long_outage, rings_in_a_row]
 
 for name in sys.argv[1:] or [case.__name__ for case in CASES]:
     print(name, flush=True)
