@@ -170,6 +170,13 @@ pub spec fn is_ascending(devices: [Device]) -> Bool {
   }
 }
 
+// Whether `causes` are just the devices to blame for a customer's downtime, in order of id.
+pub spec fn Snapshot.has_causes(self, served_by: [Device], causes: [Device]) -> Bool {
+  (every device: Device { causes.has(device) == @blames(served_by, device) })
+    and causes.is_empty() == not @is_offline(served_by)
+    and is_ascending(causes)
+}
+
 // ## Finding the causes
 
 pub spec fn Network.snapshot(self, down: Set<Device>) -> Snapshot {
@@ -285,9 +292,27 @@ pub fn Instant.causes(self, served_by: [Device]) -> List<Device> {
     every device in served_by { now.is_cut_by(result, device) }
   }
 
-  if served_by.any(device => @fed.has(device) and not @down.has(device)) { return [] }
+  if @is_online(served_by) { return [] }
+  @causes_given(served_by, @nearest_fed(served_by))
+}
 
-  nearest = @nearest_fed(served_by)
+fn Instant.is_online(self, served_by: [Device]) -> Bool {
+  claim result == @snapshot().is_online(served_by)
+
+  served_by.any(device => @fed.has(device) and not @down.has(device))
+}
+
+// The causes of a customer who isn't online, given the failures that are nearest to them.
+fn Instant.causes_given(self, served_by: [Device], nearest: [Device]) -> List<Device> {
+  spec now = @snapshot()
+  proved require not now.is_online(served_by)
+  proved require every device: Device {
+    nearest.has(device) == now.is_nearest_failure(served_by, device)
+  }
+
+  claim now.has_causes(served_by, result)
+
+  proof @outage_has_cause(served_by)
   prove nearest.is_empty() == not now.is_connected(served_by)
 
   // If no path from the core was ever recorded, there's no upstream failure to blame.
@@ -304,14 +329,19 @@ fn ascending(devices: [Device]) -> List<Device> {
   sorted
 }
 
-// ## Finding what the causes depend on
+// ## Many customers at once
 
-// Returns devices that settle some customers' causes: as long as none of these goes down or comes
-// up, it doesn't matter what the rest of the network does. They're the customers' own devices, the
+// `deciding` has devices that settle the causes: as long as none of these goes down or comes up, it
+// doesn't matter what the rest of the network does. They're the customers' own devices, the
 // failures that cut those off, and one surviving path to each that has any.
-pub fn Instant.deciding_devices(self, customers: [List<Device>]) -> Set<Device> {
+pub data Survey { causes: List<List<Device>>, deciding: Set<Device> }
+
+// Finds the causes of each of `customers`, in that order, and what those depend on.
+pub fn Instant.survey(self, customers: [List<Device>]) -> Survey {
   spec now = @snapshot()
-  claim every served_by in customers { now.is_decided_by(result, served_by) }
+  claim result.causes.size == customers.size
+  claim every i, served_by in customers { now.has_causes(served_by, result.causes[i]) }
+  claim every served_by in customers { now.is_decided_by(result.deciding, served_by) }
 
   starts = customers.flat_map(served_by => served_by)
   behind = @walk_up(starts)
@@ -327,7 +357,111 @@ pub fn Instant.deciding_devices(self, customers: [List<Device>]) -> Set<Device> 
     @walk_decides(behind, nearest, paths, deciding, served_by)
   }
 
-  deciding
+  Survey { causes: @causes_of_each(customers, behind, nearest), deciding }
+}
+
+// One failure can cut off most of the network, and it's too slow to walk up through all of that
+// from each customer. So if there are fewer failures than customers who aren't online, this walks
+// down from each of those instead. `behind` and `stops` are from one walk up for all of the
+// customers.
+fn Instant.causes_of_each(
+  self,
+  customers: [List<Device>],
+  behind: Set<Device>,
+  stops: [Device],
+) -> List<List<Device>> {
+  spec now = @snapshot()
+  proved require @stops_only_at(behind, stops), every stop in stops { @fed.has(stop) }
+  proved require every served_by in customers {
+    every device in served_by { behind.has(device) }
+  }
+
+  claim result.size == customers.size
+  claim every i, served_by in customers { now.has_causes(served_by, result[i]) }
+
+  failures = stops.filter(stop => @down.has(stop))
+  if customers.count(served_by => not @is_online(served_by)) <= failures.size {
+    return customers.map(served_by => @causes(served_by))
+  }
+
+  cuts = failures.map(failure => @walk_down(failure, behind))
+  prove every stop in stops {
+    if @down.has(stop) {
+      any cut in cuts { cut.failure == stop }
+    }
+  }
+
+  customers.map(served_by => @causes_among(served_by, cuts, behind, stops))
+}
+
+// A failure of a device's own, and the devices to which it's the nearest failure on some path.
+data Cut { failure: Device, devices: Set<Device> }
+
+// Goes downstream from `failure` along every path, through those of `behind` that aren't fed.
+fn Instant.walk_down(self, failure: Device, behind: Set<Device>) -> Cut {
+  proved require @fed.has(failure), @down.has(failure)
+  claim result.failure == failure and @is_cut(result, behind)
+
+  devices = graph.reachable([failure], device => {
+    neighbors_of(@network.downstreams, device)
+      .filter(next => behind.has(next) and not @fed.has(next))
+  })
+
+  prove @is_walk_down(failure, devices.keys())
+  prove every link in @network.links {
+    if devices.has(link.upstream)
+        and behind.has(link.downstream)
+        and not @fed.has(link.downstream) {
+      devices.has(link.downstream)
+    }
+  } by {
+    prove lists(@network.downstreams, link.upstream, link.downstream)
+    prove neighbors_of(@network.downstreams, link.upstream)
+      .filter(next => behind.has(next) and not @fed.has(next))
+      .has(link.downstream)
+  }
+
+  Cut { failure, devices }
+}
+
+fn Instant.causes_among(
+  self,
+  served_by: [Device],
+  cuts: [Cut],
+  behind: Set<Device>,
+  stops: [Device],
+) -> List<Device> {
+  spec now = @snapshot()
+  proved require @stops_only_at(behind, stops), every device in served_by { behind.has(device) }
+  proved require every cut in cuts { @is_cut(cut, behind) }
+  proved require every stop in stops {
+    if @down.has(stop) {
+      any cut in cuts { cut.failure == stop }
+    }
+  }
+
+  claim now.has_causes(served_by, result)
+
+  if @is_online(served_by) { return [] }
+
+  var nearest = List<Device>()
+  for at, cut in cuts {
+    invariant every cause in nearest { now.is_nearest_failure(served_by, cause) }
+    invariant every done in cuts[..at] {
+      if now.is_nearest_failure(served_by, done.failure) { nearest.has(done.failure) }
+    }
+
+    proof @cut_is_exact(behind, stops, cut, served_by)
+    if served_by.any(device => cut.devices.has(device)) { nearest.push(cut.failure) }
+  }
+
+  prove every cause: Device {
+    if now.is_nearest_failure(served_by, cause) { nearest.has(cause) }
+  } by {
+    @nearest_is_found(served_by, behind, stops, cause)
+  }
+
+  @causes_given(served_by, nearest)
 }
 
 // The devices on one surviving path to each of `ends`.

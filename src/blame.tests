@@ -35,7 +35,7 @@ test "a device with no recorded path has only its own downtime" {
 }
 
 fn deciding_in_diamond(down: [Int], served_by: List<Int>) -> List<Device> {
-  network_of(diamond).with_down(Set.of(down)).deciding_devices([served_by]).keys().sorted()
+  network_of(diamond).with_down(Set.of(down)).survey([served_by]).deciding.keys().sorted()
 }
 
 test deciding_in_diamond {
@@ -44,4 +44,18 @@ test deciding_in_diamond {
   [2, 3], [5] => [1, 2, 3, 5]  // Nor what 4 does, while it's cut off.
   [1], [5]    => [1, 5]
   [1], []     => []
+}
+
+type Few = Int where 1 <= it <= 6
+
+test "customers have the same causes together as alone" (
+  links: List<(Few, Few)>,
+  down: List<Few>,
+  lines: List<List<Few>>,
+) {
+  network = network_of(diamond + links.map(((a, b)) => (Int(a), Int(b))))
+  failed = Set.of(down.map(device => Int(device)))
+  customers = lines.map(devices => devices.map(device => Int(device)))
+  instant = network.with_down(failed)
+  expect instant.survey(customers).causes == customers.map(served_by => instant.causes(served_by))
 }

@@ -105,9 +105,9 @@ pub fn History.statements(self, customers: [Int]) -> List<Statement> {
 
       // This minute stands for the later ones, until something happens that could matter. Most of
       // what happens in a large network can't, and it's too slow to search it again for each.
-      deciding = instant.deciding_devices(served_by)
-      span = @until_change(Span { start, end: era.end }, deciding)
-      for index, devices in served_by {
+      survey = instant.survey(served_by)
+      span = @until_change(Span { start, end: era.end }, survey.deciding)
+      for index, causes in survey.causes {
         invariant every i in 0..customers.size {
           @is_statement_until(
             if i < index { span.end } else { span.start },
@@ -116,8 +116,7 @@ pub fn History.statements(self, customers: [Int]) -> List<Statement> {
           )
         }
 
-        causes = instant.causes(devices)
-        proof @nothing_changes(era, span, customers[index], deciding)
+        proof @nothing_changes(era, span, customers[index], survey.deciding)
 
         // So these are the causes in every minute of the span.
         prove every minute in span.start..span.end {
@@ -126,7 +125,7 @@ pub fn History.statements(self, customers: [Int]) -> List<Statement> {
           }
         }
 
-        prove every cause in causes { deciding.has(cause) }
+        prove every cause in causes { survey.deciding.has(cause) }
         prove @schedule.is_steady_in(span, causes)
         proof @count_span(customers[index], span, not causes.is_empty())
         if not causes.is_empty() { statements[index].add(span, causes) }

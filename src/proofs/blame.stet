@@ -163,6 +163,165 @@ proof fn Instant.nearest_is_found(
   }
 }
 
+// On a path to a customer who isn't online, the last device that's fed has to be down.
+proof fn Instant.path_has_cause(self, served_by: [Device], path: [Device], device: Device) {
+  require not @snapshot().is_online(served_by), served_by.has(device)
+  require @snapshot().is_path(path, device)
+  claim any cause: Device { @snapshot().is_nearest_failure(served_by, cause) }
+
+  prove @fed.has(path[0])
+
+  last = path.find_last_where(step => @fed.has(step)) else return
+  whole = Path { devices: path }
+  prove @down.has(path[last])
+  prove @snapshot().is_last_failure(whole.devices, last)
+  prove @snapshot().is_nearest_failure(served_by, path[last])
+}
+
+proof fn Instant.outage_has_cause(self, served_by: [Device]) {
+  require not @snapshot().is_online(served_by)
+  claim if @snapshot().is_connected(served_by) {
+    any cause: Device { @snapshot().is_nearest_failure(served_by, cause) }
+  }
+
+  prove every device in served_by {
+    every path: Path {
+      if @snapshot().is_path(path.devices, device) {
+        any cause: Device { @snapshot().is_nearest_failure(served_by, cause) }
+      }
+    }
+  } by {
+    @path_has_cause(served_by, path.devices, device)
+  }
+}
+
+// ## The search down from a failure
+
+spec fn Instant.is_walk_down(self, failure: Device, order: [Device]) -> Bool {
+  every at, device in order {
+    device == failure
+      or (not @fed.has(device)
+        and any earlier in 0..at { @snapshot().feeds(order[earlier], device) })
+  }
+}
+
+spec fn Instant.is_cut(self, cut: Cut, behind: Set<Device>) -> Bool {
+  @fed.has(cut.failure)
+    and @down.has(cut.failure)
+    and cut.devices.has(cut.failure)
+    and @is_walk_down(cut.failure, cut.devices.keys())
+    and every link in @network.links {
+      if cut.devices.has(link.upstream)
+          and behind.has(link.downstream)
+          and not @fed.has(link.downstream) {
+        cut.devices.has(link.downstream)
+      }
+    }
+}
+
+// Goes on from `lead`, which is a path to the failure, to a device that the search found.
+spec fn Instant.path_down(
+  self,
+  failure: Device,
+  lead: [Device],
+  order: [Device],
+  at: Int,
+) -> [Device] {
+  require @is_walk_down(failure, order), 0 <= at < order.size
+  require @snapshot().is_path(lead, failure), @snapshot().is_own_failure(failure)
+  claim @snapshot().is_path(result, order[at])
+  claim @snapshot().is_last_failure(result, lead.size - 1) and result[lead.size - 1] == failure
+  decreases at
+
+  if order[at] == failure { return lead }
+  earlier = order[..at].find_where(other => @snapshot().feeds(other, order[at])) else return []
+  @path_down(failure, lead, order, earlier) + [order[at]]
+}
+
+proof fn Instant.found_is_below(
+  self,
+  failure: Device,
+  lead: [Device],
+  order: [Device],
+  at: Int,
+  served_by: [Device],
+) {
+  require @is_walk_down(failure, order), 0 <= at < order.size, served_by.has(order[at])
+  require @snapshot().is_path(lead, failure), @snapshot().is_own_failure(failure)
+  claim @snapshot().is_nearest_failure(served_by, failure)
+
+  path = Path { devices: @path_down(failure, lead, order, at) }
+  prove @snapshot().is_path(path.devices, order[at])
+  prove @snapshot().is_last_failure(path.devices, lead.size - 1)
+}
+
+// The search up went along a lost path as far as its last failure, so the search down goes back.
+proof fn Instant.cut_reaches(
+  self,
+  behind: Set<Device>,
+  stops: [Device],
+  cut: Cut,
+  path: [Device],
+  device: Device,
+  last: Int,
+  at: Int,
+) {
+  require @stops_only_at(behind, stops), @is_cut(cut, behind)
+  require behind.has(device), @down.has(device) or not @fed.has(device)
+  require @snapshot().is_path(path, device), @snapshot().is_last_failure(path, last)
+  require path[last] == cut.failure, last <= at < path.size
+  claim cut.devices.has(path[at])
+  decreases at
+
+  if at > last {
+    @cut_reaches(behind, stops, cut, path, device, last, at - 1)
+    @walk_reaches(behind, stops, path, device, last, at)
+    prove @snapshot().feeds(path[at - 1], path[at])
+  }
+}
+
+proof fn Instant.cut_is_exact(
+  self,
+  behind: Set<Device>,
+  stops: [Device],
+  cut: Cut,
+  served_by: [Device],
+) {
+  spec now = @snapshot()
+
+  require @stops_only_at(behind, stops), @is_cut(cut, behind), not now.is_online(served_by)
+  require every device in served_by { behind.has(device) }
+
+  claim now.is_nearest_failure(served_by, cut.failure)
+    == any device in served_by { cut.devices.has(device) }
+
+  order = cut.devices.keys()
+  prove now.is_fed(cut.failure)
+  prove every at in 0..order.size {
+    every lead: Path {
+      if served_by.has(order[at]) and now.survives(lead.devices, cut.failure) {
+        now.is_nearest_failure(served_by, cut.failure)
+      }
+    }
+  } by {
+    @found_is_below(cut.failure, lead.devices, order, at, served_by)
+  }
+
+  prove every device in served_by {
+    every path: Path {
+      every at in 0..path.devices.size {
+        if now.is_path(path.devices, device)
+            and now.is_last_failure(path.devices, at)
+            and path.devices[at] == cut.failure {
+          cut.devices.has(device)
+        }
+      }
+    }
+  } by {
+    @cut_reaches(behind, stops, cut, path.devices, device, at, path.devices.size - 1)
+  }
+}
+
 // ## What the causes depend on
 
 spec fn Instant.is_feeder(self, feeder: Device, device: Device) -> Bool {
