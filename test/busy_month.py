@@ -7,12 +7,14 @@ case has an empty schema and its own copies of the built server. Name some cases
 import contextlib
 import datetime
 import http.client
+import itertools
 import json
 import os
 import random
 import secrets
 import subprocess
 import sys
+import threading
 import time
 from concurrent.futures import ThreadPoolExecutor
 
@@ -128,6 +130,39 @@ class Site:
         self.add_network(links)
         report(self.probe, [(1, "up" if poll % 2 else "down", 5 * poll) for poll in range(POLLS)])
 
+    def slow_down_saving(self):
+        """Has a version take some seconds to save, as it would with the days that are left out."""
+        self.sql(f"""
+            create function pause() returns trigger language plpgsql
+              as $$ begin perform pg_sleep({(31 - DAYS) / 1000}); return null; end $$;
+            create trigger pause after insert on issued_statement execute function pause()
+            """)
+
+    def report_late(self):
+        """Has the core go down four minutes before a poll that found it down."""
+        report(self.probe, [(1, "down", 24 * 60 + 9 * 60 + 26)])
+
+
+@contextlib.contextmanager
+def repeating(*clients):
+    """Each client is a pause in seconds, and a function that's called with 0, 1, 2 and so on."""
+    done = threading.Event()
+
+    def repeat(pause, act):
+        for turn in itertools.count():
+            act(turn)
+            if done.wait(pause):
+                return
+
+    with ThreadPoolExecutor(len(clients)) as pool:
+        running = [pool.submit(repeat, *client) for client in clients]
+        try:
+            yield
+        finally:
+            done.set()
+    for client in running:
+        client.result()
+
 
 def both_ways(links):
     return links + [(b, a) for a, b in links]
@@ -178,7 +213,31 @@ def rings_in_a_row(site):
     assert issue(CLOSE)["changed_customers"] > 0
 
 
-CASES = [links_both_ways, one_long_outage, rings_in_a_row]
+def keys_on_both_sides(site):
+    operator = signed_in("operator")
+
+    def declare(turn):
+        now = datetime.datetime.now(datetime.timezone.utc)
+        times = {"start": now.isoformat(), "end": (now + datetime.timedelta(hours=1)).isoformat()}
+        assert send("/windows", {"device_id": 2} | times, token=operator, key=f"window {turn}")[0] == 201
+
+    site.add_flapping_month()
+    site.slow_down_saving()
+    declare("before")
+    site.sql("vacuum analyze acted_once")  # Postgres then reads the few keys without their index.
+    with repeating((1, declare)):
+        closed = issue(CLOSE, key="close")
+        site.report_late()
+        corrected = issue(CORRECT, key="correct")
+
+    assert corrected["changed_customers"] == CUSTOMERS
+    expect_everyone_has(MINUTES_DOWN + 4)
+    repeats = [call(CLOSE, {}, key="close"), call(CORRECT, {"reason": "late"}, key="correct")]
+    assert repeats == call(f"/months/{MONTH}/versions")["items"]
+    assert repeats[0].items() < closed.items() and repeats[1].items() < corrected.items()
+
+
+CASES = [links_both_ways, one_long_outage, rings_in_a_row, keys_on_both_sides]
 
 for name in sys.argv[1:] or [case.__name__ for case in CASES]:
     print(name, flush=True)
