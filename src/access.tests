@@ -1,5 +1,7 @@
+import tasks
 import server/access_test { Customer }
-import server/scenarios { TestClient, anonymous }
+import server/db
+import server/scenarios { Reply, TestClient, anonymous, becomes_true, wait }
 import server/test_db
 import server/two_worlds
 import ./scene { admin, signed_in, with_server }
@@ -117,6 +119,63 @@ test "each write refuses a query or a body that it doesn't read, and changes not
       expect client.call(method, "{path}?", if body.is_empty() { `{}` } else { body }).status()
         < 300
     }
+  })
+}
+
+// Saving statements counts a try, and then waits for advisory lock 1.
+fn add_gate() {
+  _ = db.execute("create sequence tries")
+  _ = db.execute("""
+    create function gate() returns trigger language plpgsql
+      as $$ begin perform nextval('tries'), pg_advisory_xact_lock(1); return null; end $$
+    """)
+  _ = db.execute("create trigger gate after insert on issued_statement execute function gate()")
+}
+
+fn tries() -> Text? { test_db.rows("select pg_sequence_last_value('tries')")[0][0] }
+
+// Runs `meanwhile` after `issue` has written a version's statements, and before it commits them.
+fn while_saving(issue: concurrent fn() -> Reply, meanwhile: fn()) -> Reply {
+  var database = test_db.of_scene()
+  database.idle_transaction_timeout = none
+  with db.Pool = db.new_pool(), db.Db = database {
+    add_gate()
+    _ = db.execute("analyze")  // Postgres then scans these small tables, which conflicts the most.
+    (_, reply) = tasks.all(
+      () => db.transaction_no_retry(tx => {
+        _ = tx.execute_and_count("select pg_advisory_xact_lock(1)")
+        expect becomes_true(10s, () => tries() is not none)
+        meanwhile()
+      }),
+      () => {
+        wait(1s)
+        issue()
+      },
+    )
+
+    reply
+  }
+}
+
+test "a version is saved at the first try, whatever is written meanwhile" {
+  with_server(() => {
+    clients = set_up_requests()
+    has_keys = each(true, false)
+    keyed = admin().with_header("idempotency-key", "correction")
+    corrected = while_saving(
+      () => keyed.post("/months/2027-01/corrections", `{"reason":"late"}`),
+      () => for index, (method, path, body, roles) in requests {
+        if path.starts_with("/months") or path == "/customers/1" { continue }
+        var client = clients[Int(roles[0])]
+        if has_keys {
+          client = client.with_header("idempotency-key", "key-{index}")
+        }
+
+        expect client.call(method, path, body).status() < 300
+      },
+    )
+
+    expect corrected.status() == 201 and tries() == "1"
   })
 }
 
