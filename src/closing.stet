@@ -75,7 +75,9 @@ fn issue(
   slots.run_when_free("issuing", () => 1, time_limit, () => {
     var draft: Draft? = none
     loop {
-      if db.transaction(tx => save_or_hold(admin, edit tx, key, draft)) is some(reply) {
+      // A long serializable transaction would keep losing to other writes, over the table of keys.
+      // This one needs no more: the key is locked, and only one version can have each number.
+      if db.read_committed(tx => save_or_hold(admin, edit tx, key, draft)) is some(reply) {
         return reply
       }
 
