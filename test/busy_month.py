@@ -237,7 +237,39 @@ def keys_on_both_sides(site):
     assert repeats[0].items() < closed.items() and repeats[1].items() < corrected.items()
 
 
-CASES = [links_both_ways, one_long_outage, rings_in_a_row, keys_on_both_sides]
+def close_and_report_late(site):
+    site.add_flapping_month()
+    issue(CLOSE)
+    site.report_late()
+    site.slow_down_saving()
+
+
+def renames_meanwhile(site):
+    waits = []
+
+    def rename(customer):
+        return lambda turn: call(f"/customers/{customer}", {"name": f"c{customer}.{turn}"}, method="PATCH")
+
+    def timed(request):
+        def act(turn):
+            began = time.monotonic()
+            request(turn)
+            waits.append(time.monotonic() - began)
+
+        return act
+
+    close_and_report_late(site)
+    renamers = [(0.2, rename(125 * n + 1)) for n in range(24)]
+    probe = (0.05, timed(lambda turn: report(site.probe, [(2, "up", 31 * 24 * 60 + turn / 60)])))
+    reader = (0.05, timed(lambda _: call("/customers/1/downtime/2026-11")))
+    with repeating(*renamers, probe, reader):
+        assert issue(CORRECT)["changed_customers"] == CUSTOMERS
+
+    print(f"  slowest report or read: {max(waits):.2f} s")
+    assert max(waits) < (1 if DAYS == 31 else 3)  # The short run shares its machine with other tests.
+
+
+CASES = [links_both_ways, one_long_outage, rings_in_a_row, keys_on_both_sides, renames_meanwhile]
 
 for name in sys.argv[1:] or [case.__name__ for case in CASES]:
     print(name, flush=True)
