@@ -157,15 +157,17 @@ fn while_saving(issue: concurrent fn() -> Reply, meanwhile: fn()) -> Reply {
   }
 }
 
-test "a version is saved at the first try, whatever is written meanwhile" {
+test "a version is saved at the first try, and no other request waits for it" {
   with_server(() => {
     clients = set_up_requests()
     has_keys = each(true, false)
-    keyed = admin().with_header("idempotency-key", "correction")
+
+    // This is account 4, whose token those requests replace and revoke.
+    keyed = signed_in("ada", :admin).with_header("idempotency-key", "correction")
     corrected = while_saving(
       () => keyed.post("/months/2027-01/corrections", `{"reason":"late"}`),
       () => for index, (method, path, body, roles) in requests {
-        if path.starts_with("/months") or path == "/customers/1" { continue }
+        if path.starts_with("/months") { continue }
         var client = clients[Int(roles[0])]
         if has_keys {
           client = client.with_header("idempotency-key", "key-{index}")
