@@ -221,7 +221,6 @@ for 3,000 customers on 1,000 devices that are polled every five minutes, with up
 among the customers who have changed, or about 9,000 each. A request that passes either limit fails, and
 issues nothing. A server works on one at a time, so probes don't wait for them, and time in that queue
 counts toward the ten minutes. Have your client wait that long, or repeat its `Idempotency-Key`.
-Renaming a customer waits while their statement is being saved, which is the last part of that work.
 
 | 3,000 customers on 1,000 devices, 8.9 million reports | Closing, or correcting everyone |
 |-|-|

@@ -122,19 +122,20 @@ test "each write refuses a query or a body that it doesn't read, and changes not
   })
 }
 
-// Saving statements counts a try, and then waits for advisory lock 1.
+// The last step of saving a version is its new names. That counts a try, and then waits for
+// advisory lock 1.
 fn add_gate() {
   _ = db.execute("create sequence tries")
   _ = db.execute("""
     create function gate() returns trigger language plpgsql
       as $$ begin perform nextval('tries'), pg_advisory_xact_lock(1); return null; end $$
     """)
-  _ = db.execute("create trigger gate after insert on issued_statement execute function gate()")
+  _ = db.execute("create trigger gate after insert on issued_names execute function gate()")
 }
 
 fn tries() -> Text? { test_db.rows("select pg_sequence_last_value('tries')")[0][0] }
 
-// Runs `meanwhile` after `issue` has written a version's statements, and before it commits them.
+// Runs `meanwhile` after `issue` has written a version that has new names, and before it commits.
 fn while_saving(issue: concurrent fn() -> Reply, meanwhile: fn()) -> Reply {
   var database = test_db.of_scene()
   database.idle_transaction_timeout = none
@@ -160,6 +161,7 @@ fn while_saving(issue: concurrent fn() -> Reply, meanwhile: fn()) -> Reply {
 test "a version is saved at the first try, and no other request waits for it" {
   with_server(() => {
     clients = set_up_requests()
+    expect scene.rename("/customers/1", "Acme plc").status() == 200
     has_keys = each(true, false)
 
     // This is account 4, whose token those requests replace and revoke.

@@ -172,6 +172,29 @@ pub Migrations is db.Schema {
       "customer",
       "coalesce(new.first_name, new.name) = coalesce(old.first_name, old.name)",
     ),
+    // Checking a foreign key locks its customer or account against a new name or token. A version
+    // takes long to save, so these are checked as it commits, and nothing waits for the rest.
+    db.step(
+      "defer_statement_customer",
+      """
+        alter table issued_statement
+        alter constraint issued_statement_customer_id_fkey deferrable initially deferred
+        """,
+    ).ignorable(),
+    db.step(
+      "defer_names_customer",
+      """
+        alter table issued_names
+        alter constraint issued_names_customer_id_fkey deferrable initially deferred
+        """,
+    ).ignorable(),
+    db.step(
+      "defer_version_account",
+      """
+        alter table month_version
+        alter constraint month_version_account_id_fkey deferrable initially deferred
+        """,
+    ).ignorable(),
   ]
 }
 

@@ -152,13 +152,6 @@ const rows_at_once = 20
 
 // Saves nothing, and returns none, if another request has issued that version first.
 pub fn issue(admin: Admin, edit tx: Tx, draft: Draft) -> Version? {
-  // Renames wait until this is saved. Otherwise one would fail a later row's foreign key check, and
-  // a long save could be started again and again.
-  ids = draft.changed.map(((id, _)) => id) + draft.renamed.map(((id, _)) => id)
-  _ = tx.all<Int>(
-    "select id from {access.customers_to_edit(admin)} where id = any({ids}) order by id for key share"
-  )
-
   issued = try tx.execute_one<Version>("""
     insert into {access.versions_to_issue(admin)}
       (month, version, account_id, changed_customers, renamed_statements, reason, cap_minutes)
