@@ -57,12 +57,17 @@ def issue(path, **options):
     return reply | {"seconds": seconds}
 
 
-def every_customer():
+def every_item(path):
     items, after = [], ""
     while after is not None:
-        page = call(f"/downtime/{MONTH}?after={after}")
+        page = call(f"{path}?after={after}")
         items += page["items"]
         after = page.get("next")
+    return items
+
+
+def every_customer():
+    items = every_item(f"/downtime/{MONTH}")
     assert len(items) == CUSTOMERS
     return items
 
@@ -269,7 +274,52 @@ def renames_meanwhile(site):
     assert max(waits) < (1 if DAYS == 31 else 3)  # The short run shares its machine with other tests.
 
 
-CASES = [links_both_ways, one_long_outage, rings_in_a_row, keys_on_both_sides, renames_meanwhile]
+def correct_one(customer, **options):
+    """Returns the version that was issued, if the customer hadn't been corrected yet."""
+    status, reply = send(CORRECT, {"reason": "late", "customer_ids": [customer]}, **options)
+    assert status == 201 or (status, reply.get("code")) == (409, "no_change"), reply
+    return reply.get("version")
+
+
+def expect_each_corrected_once():
+    expect_everyone_has(MINUTES_DOWN + 4)
+    corrections = every_item(f"/months/{MONTH}/versions")[1:]
+    assert sum(version["changed_customers"] for version in corrections) == CUSTOMERS
+
+
+def small_corrections_elsewhere(site):
+    close_and_report_late(site)
+    with ThreadPoolExecutor(150) as pool:
+        small = []
+        ask = lambda turn: small.append(pool.submit(correct_one, turn + 1, port=PORTS[1]))
+        with repeating((5 * DAYS / 31, ask)):
+            issue(CORRECT)
+    for reply in small:
+        reply.result()
+    expect_each_corrected_once()
+
+
+def killed_partway(site):
+    close_and_report_late(site)
+    with ThreadPoolExecutor(1) as pool:
+        lost = pool.submit(send, CORRECT, {"reason": "late"}, port=PORTS[1], key="correct")
+        time.sleep(DAYS / 4)
+        site.servers[1].kill()
+    assert isinstance(lost.exception(), OSError)
+
+    corrected = issue(CORRECT, key="correct")
+    assert (corrected["version"], corrected["changed_customers"]) == (2, CUSTOMERS)
+
+
+CASES = [
+    links_both_ways,
+    one_long_outage,
+    rings_in_a_row,
+    keys_on_both_sides,
+    renames_meanwhile,
+    small_corrections_elsewhere,
+    killed_partway,
+]
 
 for name in sys.argv[1:] or [case.__name__ for case in CASES]:
     print(name, flush=True)
