@@ -299,6 +299,22 @@ def small_corrections_elsewhere(site):
     expect_each_corrected_once()
 
 
+def nobody_is_kept_waiting(site):
+    """Both copies get small corrections without a pause. Few may go ahead of any other."""
+    close_and_report_late(site)
+    rng, waiting = random.Random(1), list(range(1001, CUSTOMERS + 1))
+    small = [(0, lambda turn, at=at: correct_one(500 * at + turn % 500 + 1, port=PORTS[at])) for at in (0, 1)]
+    with repeating(*small):
+        for port, has_key in itertools.product(PORTS, (False, True)):
+            body = {"reason": "late", "customer_ids": [waiting.pop() for _ in range(rng.randint(2, 500))]}
+            latest = int(site.sql("select max(version) from month_version"))
+            issued = call(CORRECT, body, port=port, key=secrets.token_hex() if has_key else None)
+            assert issued["version"] - latest < 50, f"{issued['version'] - latest} went first"
+
+    issue(CORRECT)
+    expect_each_corrected_once()
+
+
 def killed_partway(site):
     close_and_report_late(site)
     with ThreadPoolExecutor(1) as pool:
@@ -318,6 +334,7 @@ CASES = [
     keys_on_both_sides,
     renames_meanwhile,
     small_corrections_elsewhere,
+    nobody_is_kept_waiting,
     killed_partway,
 ]
 
