@@ -36,6 +36,8 @@ None.
 17. A rename moves no minute: all totals, shares and stretches have the numbers that they had.
 18. No two devices ever have the same name at once, nor two customers, even when requests arrive
     together.
+19. A close or correction that's within README.md's limit is issued, whatever ordinary writes arrive
+    meanwhile on any server, and probes don't wait for it.
 
 ## Other rules
 - A late report, or a link that's added or ended with a past date, changes a past month's live figures,
@@ -44,7 +46,8 @@ None.
 - A month is over at midnight UTC, by the database's clock. Months close in any order.
 - A correction's `customer_ids` may be left out or null, which names everyone. An empty list gets 400,
   and so does one of over 1,000 entries, even if some are repeats.
-- Closes and corrections take turns on each server, whatever their months.
+- Closes and corrections take turns on each server, whatever their months. A request that's waiting
+  for another server to finish with its month holds up the rest on its own server.
 - A negative `version` is one that hasn't been issued, and an empty one is the default.
 - Times are kept to the microsecond, so reports that differ only by less are of the same instant.
 - A report may be up to five minutes ahead of the database's clock. One that's further ahead, or that

@@ -177,3 +177,8 @@ IssuedNames is tables.Shared { name = "issued_names" }
 
 pub fn issued_names(_: Reader) -> sql.Rows<IssuedNames> { IssuedNames.rows().read_only() }
 pub fn names_to_issue(_: Admin) -> sql.Writable<IssuedNames, sql.Everyone> { IssuedNames.rows() }
+
+pub type Places {}
+Places is tables.Shared { name = "issuing_place" }
+
+pub fn places_in_line(_: Admin) -> sql.Writable<Places, sql.Everyone> { Places.rows() }

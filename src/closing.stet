@@ -20,6 +20,7 @@ import ./inventory
 import ./keyed
 import ./minutes
 import ./names { Names }
+import ./turns
 import ./versions { Draft, Record }
 
 const time_limit = 10m
@@ -62,8 +63,9 @@ fn correct_month(
   issue(admin, key, request, month, :correct(correction))
 }
 
-// Requests take turns, so that they don't spoil each other's drafts or use up the connections that
-// probes need. So the loop only drafts twice if another copy of the server gets in first.
+// A server works on one request at a time, so as not to use up the connections that probes need.
+// The servers take turns at a month, so as not to spoil each other's drafts. So the loop only
+// drafts twice if a turn has lapsed.
 fn issue(
   admin: Admin,
   key: repeats.Key?,
@@ -72,7 +74,7 @@ fn issue(
   action: Action,
 ) -> http.Response {
   reader = access.admin_as_reader(admin)
-  slots.run_when_free("issuing", () => 1, time_limit, () => {
+  slots.run_when_free("issuing", () => 1, time_limit, () => turns.take_turn(admin, month, () => {
     var draft: Draft? = none
     loop {
       // A long serializable transaction would keep losing to other writes, over the table of keys.
@@ -84,7 +86,7 @@ fn issue(
       draft = none  // This frees its memory for the next.
       draft = db.while_holding(key, () => draft_of(reader, request, month, action))
     }
-  }) else fail error.new(503, code: "busy")
+  })) else fail error.new(503, code: "busy")
 }
 
 // Returns the reply, unless a new draft is needed. Then it holds the key, so that a repeat waits.

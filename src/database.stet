@@ -195,6 +195,16 @@ pub Migrations is db.Schema {
         alter constraint month_version_account_id_fkey deferrable initially deferred
         """,
     ).ignorable(),
+    // The line of requests to close or correct each month, in order of id.
+    db.step(
+      "create_issuing_place",
+      """
+        create table issuing_place (
+          id bigserial primary key,
+          month text collate "C" not null,
+          held_until timestamptz not null)
+        """,
+    ).ignorable(),
   ]
 }
 

@@ -12,6 +12,7 @@ import json
 import os
 import random
 import secrets
+import signal
 import subprocess
 import sys
 import threading
@@ -327,6 +328,21 @@ def killed_partway(site):
     assert (corrected["version"], corrected["changed_customers"]) == (2, CUSTOMERS)
 
 
+def frozen_partway(site):
+    """A machine that's lost doesn't close its connections. This one comes back, with a stale draft."""
+    close_and_report_late(site)
+    with ThreadPoolExecutor(1) as pool:
+        stale = pool.submit(send, CORRECT, {"reason": "late"}, port=PORTS[1])
+        time.sleep(DAYS / 4)
+        site.servers[1].send_signal(signal.SIGSTOP)
+        try:
+            assert issue(CORRECT)["version"] == 2
+        finally:
+            site.servers[1].send_signal(signal.SIGCONT)
+        assert stale.result()[0] != 201
+    expect_each_corrected_once()
+
+
 CASES = [
     links_both_ways,
     one_long_outage,
@@ -336,6 +352,7 @@ CASES = [
     small_corrections_elsewhere,
     nobody_is_kept_waiting,
     killed_partway,
+    frozen_partway,
 ]
 
 for name in sys.argv[1:] or [case.__name__ for case in CASES]:
