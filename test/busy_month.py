@@ -2,7 +2,8 @@
 """Closes and corrects a month of 3,000 customers on 1,000 devices, in ways that make that hard.
 
 The core goes down and comes up every five minutes, for as many days as FLAPPING_DAYS says. Each
-case has an empty schema and its own copies of the built server. Name some cases to run only those.
+case has an empty schema and its own copies of the built server. Name some cases to run just those.
+Otherwise a whole month runs them all, and a shorter one as many as fit in a minute.
 """
 import contextlib
 import datetime
@@ -272,7 +273,7 @@ def renames_meanwhile(site):
         assert issue(CORRECT)["changed_customers"] == CUSTOMERS
 
     print(f"  slowest report or read: {max(waits):.2f} s")
-    assert max(waits) < (1 if DAYS == 31 else 3)  # The short run shares its machine with other tests.
+    assert max(waits) < 1
 
 
 def correct_one(customer, **options):
@@ -343,17 +344,10 @@ def frozen_partway(site):
     expect_each_corrected_once()
 
 
-CASES = [
-    links_both_ways,
-    one_long_outage,
-    rings_in_a_row,
-    keys_on_both_sides,
-    renames_meanwhile,
-    small_corrections_elsewhere,
-    nobody_is_kept_waiting,
-    killed_partway,
-    frozen_partway,
-]
+CASES = [links_both_ways, nobody_is_kept_waiting, killed_partway]
+if DAYS == 31:
+    CASES += [one_long_outage, rings_in_a_row, keys_on_both_sides, renames_meanwhile]
+    CASES += [small_corrections_elsewhere, frozen_partway]
 
 for name in sys.argv[1:] or [case.__name__ for case in CASES]:
     print(name, flush=True)
