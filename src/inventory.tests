@@ -169,3 +169,106 @@ test "a name that's added and given at once goes to one of them" {
     }
   })
 }
+
+// ## Moving a device into or out of the core
+
+// K (1) feeds X (2), which feeds A (1), and both were added to the core. On 3 December 2026, K is
+// down from 10:00 to 11:00, and X from 10:30 to 11:30.
+fn with_mistaken_core(then: fn()) {
+  with_server(() => {
+    (k, x) = (scene.add_device("K", is_core: true), scene.add_device("X", is_core: true))
+    _ = (
+      scene.add_link(k, "device_id", x),
+      scene.add_link(x, "customer_id", scene.add_customer("A")),
+    )
+
+    probe = signed_in("pip", :probe)
+    say(probe, k, [("down", "12-03T10:00"), ("up", "12-03T11:00")])
+    say(probe, x, [("down", "12-03T10:30"), ("up", "12-03T11:30")])
+    then()
+  })
+}
+
+// A's minutes, as in "90: K 60, X 30".
+fn charges(query: Str = "") -> Text {
+  reply = admin().get("/customers/1/downtime/2026-12{query}")
+  shares = List.filled_by(reply.int_at("devices.size"), i => {
+    "{reply.text_at("devices.{i}.name")} {reply.int_at("devices.{i}.minutes")}"
+  })
+
+  "{scene.downtime(1, query).0}: {shares.join(", ")}"
+}
+
+fn device_x() -> Text { admin().get("/devices").json_at("items.1") }
+
+test "a device that's taken out of the core stops hiding the failures above it" {
+  with_mistaken_core(() => {
+    before = admin().get("/customers/1/downtime/2026-12").body
+    expect charges() == "60: X 60"
+
+    patched = scene.set_core(2, false)
+    expect patched.status() == 200 and patched.body == `{"id":2,"name":"X","is_core":false}`
+    expect charges() == "90: K 60, X 30"
+
+    after = admin().get("/customers/1/downtime/2026-12")
+    expect after.json_at("stretches.0.device_ids") == "[1]"
+    expect after.text_at("stretches.0.start") == "2026-12-03T10:00:00.000Z"
+    expect after.text_at("stretches.0.end") == "2026-12-03T11:00:00.000Z"
+
+    expect scene.set_core(2, true).status() == 200
+    expect admin().get("/customers/1/downtime/2026-12").body == before
+  })
+}
+
+test "the last core device can be taken out, which leaves no recorded path" {
+  with_mistaken_core(() => {
+    expect scene.set_core(2, false).status() == 200 and scene.set_core(1, false).status() == 200
+    expect charges() == "60: X 60"
+  })
+}
+
+test "a change to the core leaves an issued version as it was, and a correction issues it" {
+  with_mistaken_core(() => {
+    expect scene.close().status() == 201 and scene.set_core(2, false).status() == 200
+    expect scene.downtime(1) == (60, 1) and scene.downtime(1, "?version=0") == (90, 0)
+    expect scene.changes() == ["A (30, 0, 30) K (60, 0) X (-30, 0)"]
+
+    expect scene.correct().int_at("version") == 2
+    expect scene.downtime(1) == (90, 2) and charges("?version=1") == "60: X 60"
+  })
+}
+
+test "a device's patch keeps what it leaves out, and one that's refused changes nothing" {
+  with_mistaken_core(() => {
+    for body in [`{}`, `{"is_core":null}`, `{"is_core":"no"}`, `{"name":null,"is_core":null}`] {
+      expect admin().patch("/devices/2", body).status() == 400
+    }
+
+    expect admin().patch("/devices/2", `{"name":"","is_core":false}`).status() == 400
+    expect refusal(admin().patch("/devices/2", `{"name":"K","is_core":false}`))
+      == (409, "name_taken")
+    expect signed_in("olga", :operator).patch("/devices/2", `{"is_core":false}`).status() == 403
+    expect scene.set_core(99, false).status() == 404
+    expect device_x() == `{"id":2,"name":"X","is_core":true}`
+
+    for (body, expected) in [
+      (`{"name":"Y"}`, `{"id":2,"name":"Y","is_core":true}`),
+      (`{"name":"Z","is_core":false}`, `{"id":2,"name":"Z","is_core":false}`),
+      (`{"name":null,"is_core":true}`, `{"id":2,"name":"Z","is_core":true}`),
+      (`{"name":"W","is_core":null}`, `{"id":2,"name":"W","is_core":true}`),
+    ] {
+      patched = admin().patch("/devices/2", body)
+      expect patched.status() == 200 and patched.body == expected and device_x() == expected
+    }
+
+    expect admin().patch("/customers/1", `{"name":"B","is_core":true}`).status() == 400
+  })
+}
+
+test "a rename and a change to the core that arrive together both hold" {
+  with_mistaken_core(() => {
+    (renamed, moved) = tasks.all(() => rename("/devices/2", "Y"), () => scene.set_core(2, false))
+    expect renamed.status() == 200 and moved.status() == 200
+    expect device_x() == `{"id":2,"name":"Y","is_core":false}`
+  })
+}

@@ -44,6 +44,10 @@ pub fn rename(path: Str, name: Str) -> Reply {
   admin().patch(path, json.object().put("name", name).finish())
 }
 
+pub fn set_core(device_id: Int, is_core: Bool) -> Reply {
+  admin().patch("/devices/{device_id}", json.object().put("is_core", is_core).finish())
+}
+
 pub const long_ago: Str = "2026-01-01T00:00:00Z"
 
 // `downstream` is "device_id" or "customer_id".
