@@ -191,6 +191,14 @@ fn rewire(edit world: World, edit rng: random.Rng, now: Int) {
   wires.push(Wire { upstream, downstream, since: at, until: never_ends })
 }
 
+// Puts a device into the core or takes it out. The model only knows which are in it now.
+fn reclassify(edit world: World, edit rng: random.Rng) {
+  (device, is_core) = (1 + rng.below(6), rng.below(2) == 0)
+  expect scene.set_core(device, is_core).status() == 200
+  world.cores.retain(core => core != device)
+  if is_core { world.cores.push(device) }
+}
+
 // The model isn't told, since a repeat should change nothing.
 fn repeat_a_report(world: World, edit rng: random.Rng, probes: [TestClient]) {
   said = rng.choice(world.reports) else return
@@ -262,6 +270,7 @@ test "the server agrees with the model on every customer, in two months" (seed: 
       }
 
       repeat_a_report(world, edit rng, probes)
+      if rng.below(2) == 0 { reclassify(edit world, edit rng) }
       wait(3m)
       now += 180
 
@@ -347,6 +356,7 @@ test "every version, and its changes, agree with the model" (seed: u64) {
       }
 
       rewire(edit world, edit rng, april - 180)
+      if rng.below(2) == 0 { reclassify(edit world, edit rng) }
       for _ in 0..2 { send_rename(edit labels.devices, edit rng, "/devices") }
       send_rename(edit labels.customers, edit rng, "/customers")
 
