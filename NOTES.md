@@ -38,6 +38,7 @@ None.
     together.
 19. A close or correction that's within README.md's limit is issued, whatever ordinary writes arrive
     meanwhile on any server, and probes don't wait for it.
+20. The live figures depend on which devices are in the core now, and never on when that was set.
 
 ## Other rules
 - A late report, or a link that's added or ended with a past date, changes a past month's live figures,
@@ -66,8 +67,8 @@ None.
 - A window may be of any length, and one that's declared during an outage excuses it from then on.
 - A month that's over keeps its cap. Changing the current month's cap applies to all of that month.
 - Accounts, devices and customers have unique names of 1 to 200 characters, which are compared exactly.
-  A device or a customer can be renamed, which frees the old name at once. Nothing else about them can
-  be changed, nor anything about an account, and none can be deleted.
+  A device or a customer can be renamed, which frees the old name at once. Apart from a device's
+  `is_core`, nothing else about them can be changed, nor anything about an account. None can be deleted.
 - A rename isn't a change to a closed month, so it's no ground for a correction. But a correction gives
   every customer that it covers the names of that instant, even one who hasn't changed.
 - A version's changes have that version's names, and those not yet issued have today's.

@@ -59,7 +59,8 @@ body gets 400 for any but `{}` or an empty one.
 | admin | `POST`, `DELETE /accounts/:id/token` | Replaces or revokes the account's token |
 | admin | `POST /devices` | `name`, `is_core?` |
 | admin | `POST /customers` | `name` |
-| admin | `PATCH /devices/:id`, `/customers/:id` | A new `name` |
+| admin | `PATCH /devices/:id` | A new `name`, `is_core` or both. What's left out or null is kept |
+| admin | `PATCH /customers/:id` | A new `name` |
 | admin | `POST /links` | `upstream_id`, the `device_id` or `customer_id` that it feeds, and `since?`, **which is now by default** |
 | admin | `DELETE /links/:id` | Ends the link now, or at `?at=` |
 | admin | `PUT /caps/:month` | `minutes`, from that month until the next that has its own cap |
@@ -89,6 +90,9 @@ body gets 400 for any but `{}` or an empty one.
   cancel out, whenever they arrive. Both are still listed. Different probes' reports never cancel.
 - **Downtime.** A customer is down while no path of working devices leads to them from a core device.
   If no such path is recorded at all, they're down only while all of their own devices are.
+- **The core** is the devices whose `is_core` is true now, for all time. So changing it changes the live
+  figures of every month at once, and a closed month needs a correction. Even the last core device may
+  be taken out.
 - **Blame.** A device that's down while a path to it survives is a failure of its own. On each lost
   path, the one of those that's nearest the customer is blamed.
 - **Shares.** The minutes of a customer's month that have exactly the same blamed devices go to those

@@ -98,11 +98,7 @@ pub Accounts is row_ids.Table {
 pub fn accounts(_: Admin) -> sql.Writable<Accounts, sql.Everyone> { Accounts.rows() }
 
 pub type Devices {}
-
-Devices is tables.Shared {
-  name = "device"
-  fixed = ["is_core"]
-}
+Devices is tables.Shared { name = "device" }
 
 pub Devices is row_ids.Table {
   Key = Int

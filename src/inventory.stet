@@ -12,7 +12,7 @@ import ./inputs { Name, NoQuery, Paging }
 
 pub fn add_routes(edit router: http.Router<Text>) {
   router.change("POST /devices", add_device)
-  router.change("PATCH /devices/:id", rename_device)
+  router.change("PATCH /devices/:id", edit_device)
   router.read("GET /devices", list_devices)
   router.change("POST /customers", add_customer)
   router.change("PATCH /customers/:id", rename_customer)
@@ -42,11 +42,16 @@ fn add_device(admin: Admin, edit tx: Tx, _: NoQuery, new: NewDevice) -> Created<
   Created(added else fail inputs.name_taken())
 }
 
-fn rename_device(admin: Admin, edit tx: Tx, id: Int, _: NoQuery, new: NewName) -> Device {
-  run_rename<Device>(
-    edit tx,
-    "update {access.devices_to_edit(admin)} set name = {new.name} where id = {id} returning *",
-  )
+data DeviceEdit is Json { name: Name? = none, is_core: Bool? = none }
+
+// Unlike a link, `is_core` has no dates. The new value holds for every month's live figures.
+fn edit_device(admin: Admin, edit tx: Tx, id: Int, _: NoQuery, new: DeviceEdit) -> Device {
+  error.check(new.name is not none or new.is_core is not none, "give a name, is_core or both")
+  run_rename<Device>(edit tx, """
+    update {access.devices_to_edit(admin)}
+    set name = coalesce({new.name}, name), is_core = coalesce({new.is_core}, is_core)
+    where id = {id} returning *
+    """)
 }
 
 fn list_devices(reader: Reader, paging: Paging) -> Page<Device> {

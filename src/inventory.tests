@@ -102,7 +102,7 @@ test "a customer may take any name but another customer's" {
 
 const lists: List<Text> = ["/devices", "/customers"]
 
-test "a rename takes a known id, and just a name of 1 to 200 characters" {
+test "a rename takes a known id, a name of 1 to 200 characters, and no unknown field" {
   with_network(_ => {
     for list in lists {
       before = names_at(list)
@@ -115,7 +115,7 @@ test "a rename takes a known id, and just a name of 1 to 200 characters" {
         `{"name":""}`,
         `{"name":null}`,
         `{"name":"a\u0000b"}`,
-        `{"name":"x","is_core":true}`,
+        `{"name":"x","id":9}`,
       ] {
         expect admin().patch("{list}/1", body).status() == 400
       }
