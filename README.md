@@ -195,13 +195,18 @@ The rest is only tested:
 - **Versions:** which customers a correction covers, saving their figures, and reading back each
   customer's in each version. Random late reports, links and corrections are compared with the model.
   Other tests race corrections on one server and on two, repeat keys, and crash one partway.
+- **Closing beside other requests:** that servers take turns, even if one is killed or frozen, and that
+  no other request waits while a version is saved, or makes that start again.
+- **Changing the core:** that the live figures follow it, and issued versions don't. Random changes are
+  part of both comparisons with the model.
 - **Renames:** that renaming moves no minute, and each version and its changes keep their names.
   Random renames are part of that comparison with the model. Other tests race for a name on one server
   and on two, rename while a version is saved, and rename in a database from before there were renames.
 - **How a reply looks:** its JSON, its month and version, and the order of a statement's devices.
 - **Who may do what,** on every route, and that a probe can't tell what another has reported.
 - **Writing:** refusals, stray queries and bodies, retries, simultaneous writes, and that a slow request can't backdate a window.
-- **Speed:** that failures and maintenance off a customer's path don't slow the search for causes.
+- **Speed:** that failures and maintenance off a customer's path don't slow the search for causes,
+  and that customers who are cut off together share one search.
 
 ## How long it takes
 Each live answer is worked out afresh, from the month's reports of every device that's upstream of its
@@ -223,14 +228,27 @@ page of live figures.
 **The limit on closing and correcting** is ten minutes and 1 GiB of memory for a request. That's enough
 for 3,000 customers on 1,000 devices that are polled every five minutes, with up to 27 million stretches
 among the customers who have changed, or about 9,000 each. A request that passes either limit fails, and
-issues nothing. A server works on one at a time, so probes don't wait for them, and time in that queue
-counts toward the ten minutes. Have your client wait that long, or repeat its `Idempotency-Key`.
+issues nothing. **Two kinds of month of that size can still run out of time:**
+- Dozens of devices are down together, and each of them is to blame for most of the network, thousands
+  of times or for many days. With 49 that failed every ten minutes, above a two-way mesh of the other
+  950, the work took about ten minutes. If they were down for two days while others failed, it took six.
+- There are tens of thousands of links, and some device fails in nearly every minute. With 19,000 links
+  the work took four minutes, and it grows with their number.
 
-| 3,000 customers on 1,000 devices, 8.9 million reports | Closing, or correcting everyone |
+A server works on one close or correction at a time, so probes don't wait for them. Those for the same
+month also take turns across servers, and one that dies holds up the others for ten seconds. Time in
+those queues counts toward the ten minutes. Have your client wait that long, or repeat its
+`Idempotency-Key`. No other write waits for one, or makes it fail. A build from before there were turns
+doesn't wait for its own, so upgrade every copy.
+
+| 3,000 customers on 1,000 devices | Closing, or correcting everyone |
 |-|-|
-| 18,000 outages | 20 s |
+| 8.9 million reports, with 18,000 outages | 20 s |
 | The same, with links that run both ways | 28 s |
 | The same as the first, with every link added in a different minute | 44 s |
 | Everyone is down at every poll, for alternating causes: 27 million stretches | 72 s, and 700 MB |
+| The core fails every ten minutes: 13 million stretches | 22 s |
+| The same, with links that run both ways | 50 s |
+| Two-way links or rings, and each device down in 2% of polls, even with the core down for two days | 150 s |
 
-slow/close_full_month.sh runs a month of that size through two copies of the server.
+slow/close_full_month.sh and slow/busy_full_month.sh run such months through two copies of the server.
