@@ -86,6 +86,7 @@ pub fn History.statements(self, customers: [Int]) -> List<Statement> {
   var statements = customers.map(_ => Statement(@period, @schedule, @cap))
   eras = @eras_for(customers)
   for e, era in eras {
+    // Each statement is whole up to the end of the last era.
     invariant @are_made_until(
       if e == 0 { @period.start } else { eras[e - 1].end },
       customers,

@@ -169,11 +169,8 @@ proof fn Instant.path_has_cause(self, served_by: [Device], path: [Device], devic
   require @snapshot().is_path(path, device)
   claim any cause: Device { @snapshot().is_nearest_failure(served_by, cause) }
 
-  prove @fed.has(path[0])
-
   last = path.find_last_where(step => @fed.has(step)) else return
   whole = Path { devices: path }
-  prove @down.has(path[last])
   prove @snapshot().is_last_failure(whole.devices, last)
   prove @snapshot().is_nearest_failure(served_by, path[last])
 }
@@ -276,7 +273,6 @@ proof fn Instant.cut_reaches(
   if at > last {
     @cut_reaches(behind, stops, cut, path, device, last, at - 1)
     @walk_reaches(behind, stops, path, device, last, at)
-    prove @snapshot().feeds(path[at - 1], path[at])
   }
 }
 
@@ -501,7 +497,7 @@ proof fn Snapshot.same_blame(self, other: Snapshot, behind: Set<Device>, served_
       other.is_nearest_failure(served_by, cause) and behind.has(cause) and @is_fed(cause)
     }
   } by {
-    @blame_carries_over(other, behind, served_by, cause)
+    @blame_carries_over(other, behind, served_by, cause)  // This is from here to `other`.
   }
 
   prove every cause: Device {
