@@ -3,7 +3,7 @@ import tasks
 import server/db
 import server/scenarios { Reply, wait }
 import server/test_db
-import ./scene { close, with_december }
+import ./scene { admin, close, with_december }
 
 with scenarios
 with Keys, keys.KeyChecks = scene.test_keys()
@@ -57,5 +57,34 @@ test "a request gives up its place, whether it's granted or refused" {
     refused = close()
     expect refused.status() == 409 and places_held() == 0
     expect not refused.contains("x-partly-done")
+  })
+}
+
+test "a correction is drafted afresh if a server whose turn has lapsed gets in first" {
+  with_december(probe => {
+    expect close().status() == 201
+    scene.say(probe, 1, [("down", "12-31T23:00")])
+
+    var database = test_db.of_scene()
+    database.idle_transaction_timeout = none
+    with db.Pool = db.new_pool(), db.Db = database {
+      // The other server's version is committed after this one's draft has been made.
+      (_, corrected) = tasks.all(
+        () => db.transaction_no_retry(tx => {
+          tx.execute("insert into month_version values ('2026-12', 2, now(), 1, 0, 'other', 240)")
+          wait(3s)
+        }),
+        () => {
+          wait(1s)
+          admin()
+            .with_header("idempotency-key", "a")
+            .post("/months/2026-12/corrections", `{"reason":"late"}`)
+        },
+      )
+
+      expect corrected.int_at("version") == 3 and corrected.int_at("changed_customers") == 2
+    }
+
+    expect scene.downtime(1, "?version=2") == (60, 2) and scene.downtime(1) == (120, 3)
   })
 }
