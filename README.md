@@ -238,8 +238,8 @@ issues nothing. **Two kinds of month of that size can still run out of time:**
 A server works on one close or correction at a time, so probes don't wait for them. Those for the same
 month also take turns across servers, and one that dies holds up the others for ten seconds. Time in
 those queues counts toward the ten minutes. Have your client wait that long, or repeat its
-`Idempotency-Key`. No other write waits for one, or makes it fail. A build from before there were turns
-doesn't wait for its own, so upgrade every copy.
+`Idempotency-Key`. Other writes can't make one fail, and a rename waits only for the moment of its commit.
+A build from before there were turns goes ahead without one, so upgrade every copy.
 
 | 3,000 customers on 1,000 devices | Closing, or correcting everyone |
 |-|-|
