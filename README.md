@@ -139,7 +139,7 @@ rename alone isn't a change, so it can't be issued by itself.
 A build from before renames would put a customer's new name in their old statements. So upgrade every
 copy before the first rename, and don't go back after it.
 
-[NOTES.md](NOTES.md) has the open questions, and the smaller rules.
+[NOTES.md](NOTES.md) has the rules that must always hold, and some smaller ones.
 
 ## What's proved, and what's tested
 These rules are proved of the code that works out the figures, for every input. Reading the database
