@@ -251,4 +251,4 @@ A build from before there were turns goes ahead without one, so upgrade every co
 | The same, with links that run both ways | 50 s |
 | Two-way links or rings, and each device down in 2% of polls, even with the core down for two days | 150 s |
 
-slow/close_full_month.sh and slow/busy_full_month.sh run such months through two copies of the server.
+slow/racing_closes.sh and slow/closing_under_stress.sh run such months through two copies of the server.

@@ -2,8 +2,8 @@
 """Closes and corrects a month of 3,000 customers on 1,000 devices, on two copies of the built server.
 
 Every device is polled each five minutes, for as many days as POLLED_DAYS says, and a probe goes on
-reporting meanwhile. The copies are asked for the same versions at once, so each has to notice when
-the other gets in first. Then everything is renamed, and the month is corrected again.
+reporting meanwhile. The copies are asked for the same versions at once, and have to take turns, so
+that each change is issued once. Then everything is renamed, and the month is corrected again.
 """
 import contextlib
 import datetime
