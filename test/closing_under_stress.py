@@ -7,23 +7,20 @@ Otherwise a whole month runs them all, and a shorter one as many as fit in a min
 """
 import contextlib
 import datetime
-import http.client
 import itertools
-import json
 import os
 import random
 import secrets
 import signal
-import subprocess
 import sys
 import threading
 import time
 from concurrent.futures import ThreadPoolExecutor
 
-ADMIN = secrets.token_hex(16)
-PORTS = [int(os.environ["PORT"]), int(os.environ["PORT"]) + 1]
-MONTH, START = "2026-12", datetime.datetime(2026, 12, 1, tzinfo=datetime.timezone.utc)
-CLOSE, CORRECT = f"/months/{MONTH}/close", f"/months/{MONTH}/corrections"
+import harness
+from harness import CLOSE, CORRECT, LONGEST_REQUEST, MINUTES, MONTH, PORTS, call, every_item, report
+from harness import running, send, signed_in, stamp, timed
+
 DEVICES, CUSTOMERS = 1000, 3000
 DAYS = int(os.environ.get("FLAPPING_DAYS", 2))
 POLLS = DAYS * 24 * 12
@@ -34,38 +31,9 @@ TREE = [(1, router) for router in range(2, 51)]
 TREE += [(2 + (edge + k) % 49, edge) for edge in range(51, DEVICES + 1) for k in (0, 1)]
 
 
-def send(path, body=None, token=ADMIN, port=PORTS[0], key=None, method="POST"):
-    headers = {"Authorization": f"Bearer {token}"} | ({} if key is None else {"Idempotency-Key": key})
-    method, data = ("GET", None) if body is None else (method, json.dumps(body).encode())
-    with contextlib.closing(http.client.HTTPConnection("127.0.0.1", port, timeout=630)) as server:
-        server.request(method, path, data, headers)
-        reply = server.getresponse()
-        return reply.status, json.load(reply)
-
-
-def call(path, body=None, **options):
-    status, reply = send(path, body, **options)
-    assert status < 300, f"{path}: {status} {reply}"
-    return reply
-
-
 def issue(path, **options):
-    """Closes the month, or corrects everyone. Returns the reply, with the `seconds` that it took."""
-    began = time.monotonic()
-    status, reply = send(path, {"reason": "late"} if path == CORRECT else {}, **options)
-    seconds = time.monotonic() - began
-    print(f"  {path}: {seconds:.1f} s", flush=True)
-    assert status == 201, f"{path}: {status} {reply}"
-    return reply | {"seconds": seconds}
-
-
-def every_item(path):
-    items, after = [], ""
-    while after is not None:
-        page = call(f"{path}?after={after}")
-        items += page["items"]
-        after = page.get("next")
-    return items
+    """Closes the month, or corrects everyone."""
+    return timed(path, {"reason": "late"} if path == CORRECT else {}, status=201, **options)
 
 
 def every_customer():
@@ -79,50 +47,17 @@ def expect_everyone_has(minutes):
     assert all(item["downtime_minutes"] == minutes and item["devices"] == [share] for item in every_customer())
 
 
-def signed_in(role):
-    account = call("/accounts", {"name": secrets.token_hex(), "role": role})["id"]
-    return call(f"/accounts/{account}/token", {})["token"]
-
-
-def stamp(minute):
-    return (START + datetime.timedelta(minutes=minute)).isoformat()
-
-
-def report(probe, reports):
-    """Each report is a device, a status, and a minute of the month."""
-    items = [{"device_id": device, "status": status, "at": stamp(at)} for device, status, at in reports]
-    batches = [{"reports": items[first : first + 1000]} for first in range(0, len(items), 1000)]
-    with ThreadPoolExecutor(4) as pool:
-        assert sum(pool.map(lambda batch: call("/reports", batch, token=probe)["added"], batches)) == len(items)
-
-
 class Site:
     """An empty schema, and two copies of the server."""
 
     def __init__(self, stack, schema):
         self.schema = schema
         self.sql(f"create schema {schema}")
-        self.servers = [self.start(stack, port) for port in PORTS]
+        self.servers = [stack.enter_context(running(port, schema)) for port in PORTS]
         self.probe = signed_in("probe")
 
     def sql(self, statements):
-        psql = ["psql", os.environ["DATABASE_URL"], "-qAt", "-v", "ON_ERROR_STOP=1"]
-        script = f"set search_path = {self.schema}; {statements}"
-        return subprocess.run(psql, input=script, stdout=subprocess.PIPE, text=True, check=True).stdout.strip()
-
-    def start(self, stack, port):
-        url = os.environ["DATABASE_URL"]
-        url += f"{'&' if '?' in url else '?'}schema={self.schema}"
-        settings = {**os.environ, "ADMIN_TOKEN": ADMIN, "PORT": str(port), "DATABASE_URL": url}
-        server = stack.enter_context(subprocess.Popen([os.environ["PROGRAM"]], env=settings))
-        stack.callback(server.terminate)
-        for _ in range(600):
-            assert server.poll() is None, "the server ended"
-            with contextlib.suppress(OSError):
-                call("/caps", port=port)
-                return server
-            time.sleep(0.1)
-        raise TimeoutError("the server didn't start")
+        return harness.sql(statements, self.schema)
 
     def add_network(self, links):
         pairs = ", ".join(f"({upstream}, {device}, '2026-01-01')" for upstream, device in links)
@@ -135,19 +70,15 @@ class Site:
 
     def add_flapping_month(self, links=TREE):
         self.add_network(links)
-        report(self.probe, [(1, "up" if poll % 2 else "down", 5 * poll) for poll in range(POLLS)])
+        report(self.probe, [(1, "up" if poll % 2 else "down", stamp(5 * poll)) for poll in range(POLLS)])
 
     def slow_down_saving(self):
         """Has a version take some seconds to save, as it would with the days that are left out."""
-        self.sql(f"""
-            create function pause() returns trigger language plpgsql
-              as $$ begin perform pg_sleep({(31 - DAYS) / 1000}); return null; end $$;
-            create trigger pause after insert on issued_statement execute function pause()
-            """)
+        harness.slow_down_saving((31 - DAYS) / 1000, self.schema)
 
     def report_late(self):
         """Has the core go down four minutes before a poll that found it down."""
-        report(self.probe, [(1, "down", 24 * 60 + 9 * 60 + 26)])
+        report(self.probe, [(1, "down", stamp(24 * 60 + 9 * 60 + 26))])
 
 
 @contextlib.contextmanager
@@ -177,9 +108,8 @@ def both_ways(links):
 
 def links_both_ways(site):
     site.add_flapping_month(both_ways(TREE))
-    closed = issue(CLOSE)
+    closed = issue(CLOSE, within=LONGEST_REQUEST * DAYS / 31)  # That's these days' share of the limit.
     assert closed["changed_customers"] == CUSTOMERS
-    assert closed["seconds"] < 600 * DAYS / 31  # That's these days' share of the limit.
     expect_everyone_has(MINUTES_DOWN)
     for customer in range(1, CUSTOMERS + 1, 100):
         stretches = call(f"/customers/{customer}/downtime/{MONTH}")["stretches"]
@@ -192,20 +122,20 @@ def fail_now_and_then(site):
     for device in range(2, DEVICES + 1):
         down = {poll for poll in range(POLLS - 2) if rng.random() < 0.02}
         changes = down ^ {poll + 1 for poll in down}
-        reports += [(device, "down" if poll in down else "up", 5 * poll + device % 5) for poll in changes]
+        reports += [(device, "down" if poll in down else "up", stamp(5 * poll + device % 5)) for poll in changes]
     report(site.probe, reports)
 
 
 def one_long_outage(site):
     site.add_network(both_ways(TREE))
     fail_now_and_then(site)
-    closed = issue(CLOSE)
+    began = time.monotonic()
+    issue(CLOSE)
+    seconds_to_close = time.monotonic() - began
 
     outage = 2 * 24 * 60 * DAYS // 31
-    report(site.probe, [(1, "down", 0), (1, "up", outage)])
-    corrected = issue(CORRECT)
-    assert corrected["changed_customers"] == CUSTOMERS
-    assert corrected["seconds"] < 2 * closed["seconds"] + 10
+    report(site.probe, [(1, "down", stamp(0)), (1, "up", stamp(outage))])
+    assert issue(CORRECT, within=2 * seconds_to_close + 10)["changed_customers"] == CUSTOMERS
     share = {"device_id": 1, "name": "d1", "minutes": outage, "exempt_minutes": 0}
     assert all(share in item["devices"] for item in every_customer())
 
@@ -241,7 +171,7 @@ def keys_on_both_sides(site):
     expect_everyone_has(MINUTES_DOWN + 4)
     repeats = [call(CLOSE, {}, key="close"), call(CORRECT, {"reason": "late"}, key="correct")]
     assert repeats == call(f"/months/{MONTH}/versions")["items"]
-    assert repeats[0].items() < closed.items() and repeats[1].items() < corrected.items()
+    assert repeats == [closed, corrected]
 
 
 def close_and_report_late(site):
@@ -257,7 +187,7 @@ def renames_meanwhile(site):
     def rename(customer):
         return lambda turn: call(f"/customers/{customer}", {"name": f"c{customer}.{turn}"}, method="PATCH")
 
-    def timed(request):
+    def noting_waits(request):
         def act(turn):
             began = time.monotonic()
             request(turn)
@@ -267,12 +197,12 @@ def renames_meanwhile(site):
 
     close_and_report_late(site)
     renamers = [(0.2, rename(125 * n + 1)) for n in range(24)]
-    probe = (0.05, timed(lambda turn: report(site.probe, [(2, "up", 31 * 24 * 60 + turn / 60)])))
-    reader = (0.05, timed(lambda _: call("/customers/1/downtime/2026-11")))
+    probe = (0.05, noting_waits(lambda turn: report(site.probe, [(2, "up", stamp(MINUTES + turn / 60))])))
+    reader = (0.05, noting_waits(lambda _: call("/customers/1/downtime/2026-11")))
     with repeating(*renamers, probe, reader):
         assert issue(CORRECT)["changed_customers"] == CUSTOMERS
 
-    print(f"  slowest report or read: {max(waits):.2f} s")
+    print(f"slowest report or read: {max(waits):.2f} s")
     assert max(waits) < 1
 
 
@@ -350,6 +280,6 @@ if DAYS == 31:
     CASES += [small_corrections_elsewhere, frozen_partway]
 
 for name in sys.argv[1:] or [case.__name__ for case in CASES]:
-    print(name, flush=True)
+    print(f"## {name}", flush=True)
     with contextlib.ExitStack() as stack:
         globals()[name](Site(stack, f"{name}_{secrets.token_hex(4)}"))

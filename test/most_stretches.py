@@ -6,46 +6,14 @@ page of customers, behind a ring of routers, after being reported in the largest
 first, by two probes at once. Each customer is connected two minutes after the one before, so no
 two have the same answer. Then the month is closed, and corrected.
 """
-import datetime
-import json
-import os
-import secrets
-import subprocess
-import time
-import urllib.request
-from concurrent.futures import ThreadPoolExecutor
+import functools
 
-ADMIN = secrets.token_hex(16)
-MONTH, MINUTES = "2024-01", 31 * 24 * 60
-START = datetime.datetime(2024, 1, 1, tzinfo=datetime.timezone.utc)
-ROUTERS, CUSTOMERS, BATCH = 20, 100, 1000
+import harness
+from harness import CLOSE, CORRECT, MINUTES, MONTH, at_once, call, report, running, signed_in, stamp
 
+ROUTERS, CUSTOMERS = 20, 100
 
-def call(path, body=None, token=ADMIN):
-    request = urllib.request.Request(
-        os.environ["URL"] + path,
-        data=None if body is None else json.dumps(body).encode(),
-        headers={"Authorization": f"Bearer {token}", "Content-Type": "application/json"},
-    )
-    with urllib.request.urlopen(request, timeout=150) as reply:
-        return json.load(reply)
-
-
-def timed(path, body=None):
-    began = time.monotonic()
-    reply = call(path, body)
-    print(f"{path}: {time.monotonic() - began:.1f} s")
-    return reply
-
-
-def wait_until_serving(server):
-    for _ in range(600):
-        assert server.poll() is None, "the server ended"
-        try:
-            return call("/caps")
-        except OSError:
-            time.sleep(0.1)
-    raise TimeoutError("the server didn't start")
+timed = functools.partial(harness.timed, within=150)
 
 
 def add_device(name, is_core=False):
@@ -53,8 +21,7 @@ def add_device(name, is_core=False):
 
 
 def link(upstream, minute=0, **downstream):
-    since = START + datetime.timedelta(minutes=minute)
-    call("/links", {"upstream_id": upstream, "since": since.isoformat(), **downstream})
+    call("/links", {"upstream_id": upstream, "since": stamp(minute), **downstream})
 
 
 def build_network():
@@ -72,23 +39,13 @@ def build_network():
 
 
 def report_flapping(device, turn):
-    account = call("/accounts", {"name": f"probe {turn}", "role": "probe"})["id"]
-    token = call(f"/accounts/{account}/token", {})["token"]
-    reports = [
-        {
-            "device_id": device,
-            "status": "down" if minute % 2 == turn else "up",
-            "at": (START + datetime.timedelta(minutes=minute)).isoformat(),
-        }
-        for minute in reversed(range(MINUTES))
-    ]
-    for first in range(0, MINUTES, BATCH):
-        batch = reports[first : first + BATCH]
-        assert call("/reports", {"reports": batch}, token)["added"] == len(batch)
-    return token
+    """Has a new probe report the device down in every second minute, and returns that probe."""
+    probe, minutes = signed_in("probe"), reversed(range(MINUTES))
+    report(probe, [(device, "down" if minute % 2 == turn else "up", stamp(minute)) for minute in minutes])
+    return probe
 
 
-def check(core, gateway, gateway_token):
+def check(core, gateway, gateway_probe):
     def shares(i):
         return [
             {"device_id": device, "name": name, "minutes": MINUTES // 2 - i, "exempt_minutes": 0}
@@ -104,26 +61,20 @@ def check(core, gateway, gateway_token):
         (f"customer {i}", MINUTES - 2 * i, shares(i)) for i in range(CUSTOMERS)
     ]
 
-    assert timed(f"/months/{MONTH}/close", {})["changed_customers"] == CUSTOMERS
+    assert timed(CLOSE, {})["changed_customers"] == CUSTOMERS
     assert timed(f"/customers/1/downtime/{MONTH}") == one | {"version": 1}
     assert timed(f"/downtime/{MONTH}")["items"] == [item | {"version": 1} for item in page["items"]]
 
     # A blip cancels the gateway's last "down", so everyone gets the month's last minute back.
-    last = (START + datetime.timedelta(minutes=MINUTES - 1)).isoformat()
-    call("/reports", {"reports": [{"device_id": gateway, "status": "up", "at": last}]}, gateway_token)
+    report(gateway_probe, [(gateway, "up", stamp(MINUTES - 1))])
     changes = timed(f"/months/{MONTH}/changes")
     assert [item["downtime_minutes"] for item in changes["items"]] == [-1] * CUSTOMERS
     correction = {"reason": "a blip", "customer_ids": [1, 2]}
-    assert timed(f"/months/{MONTH}/corrections", correction)["version"] == 2
+    assert timed(CORRECT, correction)["version"] == 2
     assert timed(f"/months/{MONTH}/changes?version=2")["items"] == changes["items"][:2]
 
 
-with subprocess.Popen([os.environ["PROGRAM"]], env={**os.environ, "ADMIN_TOKEN": ADMIN}) as server:
-    try:
-        wait_until_serving(server)
-        core, gateway = build_network()
-        with ThreadPoolExecutor() as pool:
-            _, gateway_token = pool.map(report_flapping, [core, gateway], [0, 1])
-        check(core, gateway, gateway_token)
-    finally:
-        server.terminate()
+with running():
+    core, gateway = build_network()
+    _, gateway_probe = at_once(lambda flapping: report_flapping(*flapping), [(core, 0), (gateway, 1)])
+    check(core, gateway, gateway_probe)
