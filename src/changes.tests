@@ -42,6 +42,39 @@ test "a page of changes may be empty, and still lead to more" {
   })
 }
 
+test "each change is its own customer's, in whichever batch or page it's listed" {
+  set_time_limit(120s)
+  scene.with_server(() => {
+    // Customer n hangs on device dn, which is down for n minutes if n is odd.
+    (probe, core) = (scene.signed_in("pip", :probe), scene.add_device("K", is_core: true))
+    for n in 1..=45 {
+      device = scene.add_device("d{n}")
+      _ = scene.add_link(core, "device_id", device)
+      _ = scene.add_link(device, "customer_id", scene.add_customer("c{n}"))
+    }
+
+    expect close().status() == 201
+    var expected = List<Text>()
+    for n in 1..=45 by 2 {
+      say(probe, core + n, [("down", "12-10T10:00"), ("up", "12-10T10:{n.zero_pad(2)}")])
+      (customer, device) = if n == 41 { ("late", "spur") } else { ("c{n}", "d{n}") }
+      expected.push("{customer} ({n}, 0, {n}) {device} ({n}, 0)")
+    }
+
+    expect scene.rename("/customers/41", "late").status() == 200
+    expect scene.rename("/devices/{core + 41}", "spur").status() == 200
+    expect changes() == expected and scene.correct().int_at("changed_customers") == 23
+
+    var query = "?version=2&limit=10"
+    for items in expected.chunks(10) {
+      expect changes(query) == items
+      next = json.parse(admin().get("/months/2026-12/changes{query}").body).at("next").opt_text()
+      expect (next is none) == (items.size == 3)
+      query = "?version=2&limit=10&after={next else ""}"
+    }
+  })
+}
+
 // Each share is a device, its minutes, and how many of those are exempt.
 fn shares(numbers: [(Int, Int, Int)]) -> List<Share> {
   numbers.map(((device_id, minutes, exempt_minutes)) => {

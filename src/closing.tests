@@ -156,6 +156,16 @@ test "a correction that names customers leaves the rest as they were" {
   })
 }
 
+test "a correction says which of its ids is unknown, and covers everyone if they're null" {
+  with_december(probe => {
+    expect issued(close()) == (1, 1)
+    say(probe, 1, [("down", "12-11T12:00"), ("up", "12-11T12:30")])
+    unknown = correct([1, 99])
+    expect unknown.status() == 400 and unknown.text_at("field") == "customer_ids[1]"
+    expect issued(admin().post(corrections, `{"reason":"late","customer_ids":null}`)) == (2, 2)
+  })
+}
+
 test "a customer has changed if their stretches have, even with equal totals" {
   with_december(probe => {
     expect issued(close()) == (1, 1)

@@ -268,6 +268,26 @@ test "devices that fail together each night are charged alike" {
   })
 }
 
+test "a device that nothing feeds is only blamed by a customer who has no other" {
+  scene.with_december(probe => {
+    (x, z) = (2, scene.add_device("Z"))
+    _ = scene.add_link(z, "customer_id", 1)
+    for (device, name) in [(z, "C"), (x, "D"), (x, "E")] {
+      _ = scene.add_link(device, "customer_id", scene.add_customer(name))
+    }
+
+    scene.say(probe, z, [("down", "12-10T10:30"), ("up", "12-10T11:30")])
+    expect [1, 2, 3, 4, 5].map(id => scene.downtime(id).0) == [60, 0, 60, 60, 60]
+    expect [1, 2, 3, 4, 5].map(id => {
+      admin().get("/customers/{id}/downtime/2026-12").int_at("devices.size")
+    }) == [1, 0, 1, 1, 1]
+
+    expect [1, 3, 4, 5].map(id => {
+      admin().get("/customers/{id}/downtime/2026-12").text_at("devices.0.name")
+    }) == ["X", "Z", "X", "X"]
+  })
+}
+
 test "an unknown customer or month isn't found" {
   with_diamond(_ => {
     expect admin().get("/customers/2/downtime/2027-02").status() == 404

@@ -265,6 +265,22 @@ test "a device's patch keeps what it leaves out, and one that's refused changes 
   })
 }
 
+test "a repeated change to the core gets the first reply, and doesn't undo a later one" {
+  scene.with_december(probe => {
+    say(probe, 1, [("down", "12-11T12:00"), ("up", "12-11T12:30")])
+    expect scene.downtime(1) == (90, 0)
+
+    keyed = admin().with_header("idempotency-key", "a")
+    first = keyed.patch("/devices/2", `{"is_core":true}`)
+    expect first.status() == 200 and scene.downtime(1) == (60, 0)
+    expect scene.set_core(2, false).status() == 200
+
+    again = keyed.patch("/devices/2", `{"is_core":true}`)
+    expect again.status() == 200 and again.body == first.body
+    expect device_x() == `{"id":2,"name":"X","is_core":false}` and scene.downtime(1) == (90, 0)
+  })
+}
+
 test "a rename and a change to the core that arrive together both hold" {
   with_mistaken_core(() => {
     (renamed, moved) = tasks.all(() => rename("/devices/2", "Y"), () => scene.set_core(2, false))

@@ -37,6 +37,21 @@ test "a link joins a device to one other device or customer" {
   })
 }
 
+test "a link with an unknown id isn't added, and the first such field is named" {
+  with_two_devices(() => {
+    for (body, field) in [
+      (`{"upstream_id":9,"device_id":8}`, "upstream_id"),
+      (`{"upstream_id":1,"device_id":9}`, "device_id"),
+      (`{"upstream_id":1,"customer_id":9}`, "customer_id"),
+    ] {
+      refused = admin().post("/links", body)
+      expect refused.status() == 400 and refused.text_at("field") == field
+    }
+
+    expect admin().get("/links").int_at("items.size") == 0
+  })
+}
+
 test "a link's end can be brought forward, as far as its start" {
   with_two_devices(() => {
     id = scene.add_link(1, "device_id", 2)

@@ -111,6 +111,19 @@ test "a customer who was added after a version keeps their first name in it" {
   })
 }
 
+test "a version shows two customers under one name, if it has passed from one to the other" {
+  with_december(_ => {
+    expect close().status() == 201
+    rename_all([("/customers/1", "A2")])
+    expect scene.add_customer("A") == 3
+    expect [1, 2, 3].map(id => names_in(id)) == ["A: X", "B:", "A:"]
+    expect [1, 2, 3].map(id => names_in(id, "?version=0")) == ["A2: X", "B:", "A:"]
+    for query in ["", "?version=0"] {
+      expect [1, 2, 3].map(id => scene.downtime(id, query).0) == [60, 0, 0]
+    }
+  })
+}
+
 // The steps up to the rule "version_is_whole".
 const steps_before_renaming = 18
 

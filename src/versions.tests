@@ -36,3 +36,12 @@ test "a closed month is read as it was issued, whatever arrives later" {
     expect admin().get("/downtime/2026-12?version=latest").status() == 400
   })
 }
+
+test "an empty version is the default" {
+  with_december(probe => {
+    expect close().status() == 201
+    say(probe, 1, [("down", "12-11T12:00"), ("up", "12-11T12:30")])
+    expect downtime(1, "?version=") == (60, 1)
+    expect scene.changes("?version=") == ["A (30, 0, 30) K (30, 0)", "B (30, 0, 30) K (30, 0)"]
+  })
+}

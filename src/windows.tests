@@ -38,6 +38,22 @@ test "declaring, editing and canceling a window each take effect from then on" {
   })
 }
 
+test "another operator may give a canceled window new times" {
+  with_operator(operator => {
+    body = `{"device_id":2,"start":"2099-01-01T10:00:00Z","end":"2099-01-01T11:00:00Z"}`
+    expect operator.post("/windows", body).status() == 201
+    canceled = operator.delete("/windows/1")
+    expect json.parse(canceled.body).at("start").opt_text() is none and excuses(canceled) == []
+
+    times = `{"start":"2099-01-01T14:00:00Z","end":"2099-01-01T15:00:00Z"}`
+    revived = signed_in("omar", :operator).put("/windows/1", times)
+    expect revived.status() == 200 and revived.int_at("device_id") == 2
+    expect revived.int_at("revisions.size") == 3
+    expect revived.json_at("excuses")
+      == `[{"start":"2099-01-01T14:00:00.000Z","end":"2099-01-01T15:00:00.000Z"}]`
+  })
+}
+
 // The database dates a revision by when its transaction began, so that mustn't be any earlier.
 test "a request that's sent slowly counts from when its last byte arrived" {
   with_operator(operator => {
