@@ -2,7 +2,6 @@
 // the live figures, and by how much.
 import error
 import json { Json }
-import sql { Row }
 import server/db { Page, Tx }
 import server/http
 import server/verbs { Verbs }
@@ -11,7 +10,7 @@ import ./blame { Device }
 import ./evidence { Evidence }
 import ./figures { Figures, Share, Totals, exempt_minutes_in, minutes_in }
 import ./inputs { Month, Paging }
-import ./inventory
+import ./inventory { Customer }
 import ./names { Names }
 import ./versions { Record, Version, Wanted }
 
@@ -22,8 +21,6 @@ pub fn add_routes(edit router: http.Router<Text>) {
   })
 }
 
-data Customer is Row { id: Int, name: Text }
-
 fn list_changes(
   reader: Reader,
   request: http.Request,
@@ -31,7 +28,9 @@ fn list_changes(
   wanted: Wanted,
   paging: Paging,
 ) -> Page<Change> {
-  if (wanted.version else 0) == 0 { return list_unissued(reader, request, month, paging) }
+  if wanted.version is none or wanted.version == versions.live_version {
+    return list_unissued(reader, request, month, paging)
+  }
 
   version = db.snapshot(tx => {
     _ = versions.require_closed(reader, edit tx, month)

@@ -6,7 +6,6 @@
 // version of the month has been issued since. If one has, it's drafted afresh.
 import error
 import json { Json }
-import sql { Row }
 import server/db { Tx }
 import server/http
 import server/repeats
@@ -16,12 +15,12 @@ import ./database
 import ./evidence
 import ./figures { Figures }
 import ./inputs { Month, NoQuery }
-import ./inventory
+import ./inventory { Customer }
 import ./keyed
 import ./minutes
 import ./names { Names }
 import ./turns
-import ./versions { Draft, Record }
+import ./versions { Draft, Record, Version }
 
 const time_limit = 10m
 
@@ -115,17 +114,16 @@ fn save_or_hold(admin: Admin, edit tx: Tx, key: repeats.Key?, draft: Draft?) -> 
 // one than a read does.
 const customers_at_once = 100
 
-data Customer is Row { id: Int, name: Text }
-
 fn draft_of(reader: Reader, request: http.Request, month: Month, action: Action) -> Draft {
-  (last, customers, device_names, found) = db.snapshot(tx => {
+  (latest, customers, device_names, found) = db.snapshot(tx => {
     version = version_to_follow(reader, edit tx, month, action)
     covered = customers_covered(reader, edit tx, action)
     gathered = evidence.gather(reader, edit tx, covered.map(customer => customer.id), month)
     (version, covered, inventory.device_names(reader, edit tx), gathered)
   })
 
-  record = Record { month, last, cap_minutes: found.history.cap }
+  cap_minutes = found.history.cap
+  record = latest?.record() else Record.empty(month, cap_minutes)
   var changed = List<(Int, Figures)>(), renamed = List<(Int, Names)>()
   for batch in customers.chunks(customers_at_once) {
     ids = batch.map(customer => customer.id)
@@ -145,14 +143,12 @@ fn draft_of(reader: Reader, request: http.Request, month: Month, action: Action)
   }
 
   reason: Text? = if action is :correct(correction) { correction.reason } else { none }
-  Draft { month, version: last + 1, reason, cap_minutes: record.cap_minutes, changed, renamed }
+  Draft { month, version: record.last + 1, reason, cap_minutes, changed, renamed }
 }
 
-// Returns the number of the month's latest version, or 0 if it's to be closed.
-fn version_to_follow(reader: Reader, edit tx: Tx, month: Month, action: Action) -> Int {
-  if action is :correct(_) {
-    return versions.require_closed(reader, edit tx, month).version
-  }
+// Returns the month's latest version, or none if it's to be closed.
+fn version_to_follow(reader: Reader, edit tx: Tx, month: Month, action: Action) -> Version? {
+  if action is :correct(_) { return versions.require_closed(reader, edit tx, month) }
 
   if database.now(edit tx) < minutes.start_of(minutes.of_month(month).end) {
     fail error.conflict("that month isn't over", code: "month_not_over")
@@ -162,7 +158,7 @@ fn version_to_follow(reader: Reader, edit tx: Tx, month: Month, action: Action) 
     fail error.conflict("that month is already closed", code: "already_closed")
   }
 
-  0
+  none
 }
 
 // Returns the customers who are named, each once, or else all of them.

@@ -3,7 +3,6 @@
 import error
 import format
 import json { Json }
-import sql { Row }
 import time { YearMonth }
 import server/db { Page, Tx }
 import server/http
@@ -13,10 +12,11 @@ import ./evidence { Evidence }
 import ./figures { Totals, statements_at_once }
 import ./history { History }
 import ./inputs { Month, Paging }
+import ./inventory { Customer }
 import ./minutes
 import ./names { Names }
 import ./statement { Statement, Stretch, Treatment }
-import ./versions { Record, Wanted }
+import ./versions { Record, Wanted, live_version }
 
 pub fn add_routes(edit router: http.Router<Text>) {
   // A month of a large network has millions of reports.
@@ -25,8 +25,6 @@ pub fn add_routes(edit router: http.Router<Text>) {
     group.read("GET /downtime/:month", list_customers)
   })
 }
-
-data Customer is Row { id: Int, name: Text }
 
 data Downtime is Json {
   customer_id: Int,
@@ -143,7 +141,7 @@ fn detail(found: Evidence, customer: Customer, month: YearMonth) -> Downtime {
   statements = found.history.statements([customer.id])
   stretches = statements[0].stretches.map(view_of)
   Downtime {
-    ..summary(customer, month, 0, Totals.of(statements[0], found.device_names)),
+    ..summary(customer, month, live_version, Totals.of(statements[0], found.device_names)),
     stretches,
   }
 }
@@ -161,7 +159,8 @@ fn summaries(found: Evidence, customers: [Customer], month: YearMonth) -> List<D
     for at, customer in batch {
       invariant items.size == first + at
 
-      items.push(summary(customer, month, 0, Totals.of(statements[at], found.device_names)))
+      totals = Totals.of(statements[at], found.device_names)
+      items.push(summary(customer, month, live_version, totals))
     }
   }
 

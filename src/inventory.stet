@@ -66,24 +66,28 @@ pub fn device_names(reader: Reader, edit tx: Tx) -> Map<Int, Text> {
 }
 
 data NewCustomer is Json { name: Name }
-data Customer is Json, Row { id: Id<Customers>, name: Text }
+pub data Customer { id: Int, name: Text }
+pub Customer is Row
 
-fn add_customer(admin: Admin, edit tx: Tx, _: NoQuery, new: NewCustomer) -> Created<Customer> {
-  added = tx.execute_one<Customer>("""
+// The reply to a write has to have an `Id`, so that it can be kept for a repeat.
+data CustomerView is Json, Row { id: Id<Customers>, name: Text }
+
+fn add_customer(admin: Admin, edit tx: Tx, _: NoQuery, new: NewCustomer) -> Created<CustomerView> {
+  added = tx.execute_one<CustomerView>("""
     insert into {access.customers_to_edit(admin)} (name) values ({new.name})
     on conflict (name) do nothing returning *
     """)
   Created(added else fail inputs.name_taken())
 }
 
-fn rename_customer(admin: Admin, edit tx: Tx, id: Int, _: NoQuery, new: NewName) -> Customer {
-  run_rename<Customer>(edit tx, """
+fn rename_customer(admin: Admin, edit tx: Tx, id: Int, _: NoQuery, new: NewName) -> CustomerView {
+  run_rename<CustomerView>(edit tx, """
     update {access.customers_to_edit(admin)}
     set name = {new.name}, first_name = nullif(coalesce(first_name, name), {new.name})
     where id = {id} returning *
     """)
 }
 
-fn list_customers(reader: Reader, paging: Paging) -> Page<Customer> {
-  db.page<Customer>(access.customers(reader), "id", paging.page())
+fn list_customers(reader: Reader, paging: Paging) -> Page<CustomerView> {
+  db.page<CustomerView>(access.customers(reader), "id", paging.page())
 }

@@ -47,13 +47,16 @@ pub fn require_closed(reader: Reader, edit tx: Tx, month: Month) -> Version {
     else fail error.conflict("that month isn't closed", code: "not_closed")
 }
 
-// A query's choice of version, where 0 stands for the live figures.
+// What a query or a reply calls the live figures. Issued versions count from 1.
+pub const live_version = 0
+
+// A query's choice of version.
 pub data Wanted is http.Query { version: Int? = none }
 
 // Returns the version that's wanted, or else the latest. It's none for the live figures.
 pub fn find(reader: Reader, edit tx: Tx, month: Month, wanted: Wanted) -> Version? {
   number = wanted.version else return latest(reader, edit tx, month)
-  if number == 0 { return none }
+  if number == live_version { return none }
   error.found(
     tx.one<Version>(
       "select * from {access.versions(reader)} where month = {month} and version = {number}"
@@ -63,8 +66,13 @@ pub fn find(reader: Reader, edit tx: Tx, month: Month, wanted: Wanted) -> Versio
 
 // ## Reading statements
 
-// Versions 1 to `last` of a month. With none of them, nobody has any downtime.
+// Versions 1 to `last` of a month.
 pub data Record { month: YearMonth, last: Int, cap_minutes: Int }
+
+// A record that has no version yet, in which nobody has any downtime.
+pub fn Record.empty(month: YearMonth, cap_minutes: Int) -> Record {
+  Record { month, last: 0, cap_minutes }
+}
 
 pub fn Version.record(self) -> Record {
   Record { month: @month, last: @version, cap_minutes: @cap_minutes }
