@@ -2,17 +2,17 @@
 // the live figures, and by how much.
 import error
 import json { Json }
-import server/db { Page, Tx }
+import server/db { Page }
 import server/http
 import server/verbs { Verbs }
 import ./access { Reader }
 import ./blame { Device }
-import ./evidence { Evidence }
-import ./figures { Figures, Share, Totals, exempt_minutes_in, minutes_in }
+import ./comparison { Live }
+import ./figures { Share, Totals, exempt_minutes_in, minutes_in }
 import ./inputs { Month, Paging }
 import ./inventory { Customer }
 import ./names { Names }
-import ./versions { Record, Version, Wanted }
+import ./versions { Wanted }
 
 pub fn add_routes(edit router: http.Router<Text>) {
   // This may work out a page of live figures, as the downtime routes do.
@@ -42,7 +42,7 @@ fn list_changes(
   (before, after) =
     (version.record_before().totals(reader, ids), version.record().totals(reader, ids))
   names = version.record().names(reader, ids)
-  items = List.filled_by(ids.size, at => Change.named(ids[at], names[at], before[at], after[at]))
+  items = ids.map(id => Change.named(id, names[id], before[id], after[id]))
   Page { items, next: page.next }
 }
 
@@ -53,27 +53,23 @@ fn list_unissued(
   month: Month,
   paging: Paging,
 ) -> Page<Change> {
-  (record, page, device_names, found) = db.snapshot(tx => {
+  (record, live, next) = db.snapshot(tx => {
     latest = versions.require_closed(reader, edit tx, month)
-    rows = tx.page<Customer>(access.customers(reader), "id", paging.page())
-    ids = rows.items.map(customer => customer.id)
-    gathered = evidence.gather(reader, edit tx, ids, month)
-    (latest.record(), rows, inventory.device_names(reader, edit tx), gathered)
+    page = tx.page<Customer>(access.customers(reader), "id", paging.page())
+    (latest.record(), Live.read(reader, edit tx, page.items, month), page.next)
   })
 
   var items = List<Change>()
-  for batch in page.items.chunks(figures.statements_at_once) {
-    ids = batch.map(customer => customer.id)
-    before = record.figures(reader, ids)
-    for at, revised in request.compute(() => figures.revised(found, ids, before)) {
-      if revised is some(live) {
-        names = Names.now(batch[at].name, before[at].totals, device_names)
-        items.push(Change.named(ids[at], names, before[at].totals, live.totals))
-      }
+  live.compare(reader, request, record, figures.statements_at_once, batch => {
+    for compared in batch {
+      revised = compared.revised else continue
+      items.push(
+        Change.named(compared.customer_id, compared.names, compared.issued, revised.totals)
+      )
     }
-  }
+  })
 
-  Page { items, next: page.next }
+  Page { items, next }
 }
 
 // ## One customer's change

@@ -11,8 +11,8 @@ import server/http
 import server/repeats
 import server/slots
 import ./access { Admin, Reader }
+import ./comparison { Live }
 import ./database
-import ./evidence
 import ./figures { Figures }
 import ./inputs { Month, NoQuery }
 import ./inventory { Customer }
@@ -115,28 +115,22 @@ fn save_or_hold(admin: Admin, edit tx: Tx, key: repeats.Key?, draft: Draft?) -> 
 const customers_at_once = 100
 
 fn draft_of(reader: Reader, request: http.Request, month: Month, action: Action) -> Draft {
-  (latest, customers, device_names, found) = db.snapshot(tx => {
+  (latest, live) = db.snapshot(tx => {
     version = version_to_follow(reader, edit tx, month, action)
-    covered = customers_covered(reader, edit tx, action)
-    gathered = evidence.gather(reader, edit tx, covered.map(customer => customer.id), month)
-    (version, covered, inventory.device_names(reader, edit tx), gathered)
+    (version, Live.read(reader, edit tx, customers_covered(reader, edit tx, action), month))
   })
 
-  cap_minutes = found.history.cap
+  cap_minutes = live.cap_minutes()
   record = latest?.record() else Record.empty(month, cap_minutes)
   var changed = List<(Int, Figures)>(), renamed = List<(Int, Names)>()
-  for batch in customers.chunks(customers_at_once) {
-    ids = batch.map(customer => customer.id)
-    before = record.figures(reader, ids)
-    for at, revised in take request.compute(() => figures.revised(found, ids, before)) {
-      if take revised is some(live) { changed.push((ids[at], live)) }
+  live.compare(reader, request, record, customers_at_once, batch => {
+    issued_names = record.names(reader, batch.map(compared => compared.customer_id))
+    for compared in take batch {
+      id = compared.customer_id
+      if take compared.revised is some(revised) { changed.push((id, revised)) }
+      if compared.names != issued_names[id] { renamed.push((id, compared.names)) }
     }
-
-    for at, had in record.names(reader, ids) {
-      live = Names.now(batch[at].name, before[at].totals, device_names)
-      if live != had { renamed.push((ids[at], live)) }
-    }
-  }
+  })
 
   if action is :correct(_) and changed.is_empty() {
     fail error.conflict("none of those customers has changed", code: "no_change")

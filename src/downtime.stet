@@ -77,7 +77,7 @@ fn show_customer(
     :issued(record) => {
       issued = record.figures(reader, [id])[0]
       stretches = issued.stretches().map(view_of)
-      names = record.names(reader, [id])[0]
+      names = record.names(reader, [id])[id]
       Downtime { ..issued_summary(id, record, issued.totals, names), stretches }
     }
   }
@@ -101,7 +101,7 @@ fn list_customers(
     :issued(record) => {
       ids = page.items.map(customer => customer.id)
       (totals, names) = (record.totals(reader, ids), record.names(reader, ids))
-      List.filled_by(ids.size, at => issued_summary(ids[at], record, totals[at], names[at]))
+      ids.map(id => issued_summary(id, record, totals[id], names[id]))
     }
   }
 
@@ -141,7 +141,7 @@ fn detail(found: Evidence, customer: Customer, month: YearMonth) -> Downtime {
   statements = found.history.statements([customer.id])
   stretches = statements[0].stretches.map(view_of)
   Downtime {
-    ..summary(customer, month, live_version, Totals.of(statements[0], found.device_names)),
+    ..summary(customer, month, live_version, Totals.of(statements[0], found.upstream_names)),
     stretches,
   }
 }
@@ -159,7 +159,7 @@ fn summaries(found: Evidence, customers: [Customer], month: YearMonth) -> List<D
     for at, customer in batch {
       invariant items.size == first + at
 
-      totals = Totals.of(statements[at], found.device_names)
+      totals = Totals.of(statements[at], found.upstream_names)
       items.push(summary(customer, month, live_version, totals))
     }
   }

@@ -11,7 +11,8 @@ import ./inputs { Month }
 import ./minutes { Span }
 import ./windows
 
-pub data Evidence { history: History, device_names: Map<Device, Text> }
+// `upstream_names` has the name of each device in `history`, so of any that could be blamed.
+pub data Evidence { history: History, upstream_names: Map<Device, Text> }
 
 // `downstream_id` is a device's or a customer's.
 data LinkRow is Row { upstream_id: Int, downstream_id: Int, since: Moment, until: Moment? }
@@ -57,7 +58,7 @@ pub fn gather(reader: Reader, edit tx: Tx, customer_ids: [Int], month: Month) ->
     cap: caps.in_month(reader, edit tx, month),
   }
 
-  Evidence { history, device_names: Map.of(devices, device => (device.id, device.name)) }
+  Evidence { history, upstream_names: Map.of(devices, device => (device.id, device.name)) }
 }
 
 fn LinkRow.as_link(self, period: Span) -> DatedLink? {

@@ -122,7 +122,7 @@ pub fn revised(found: Evidence, customers: [Int], before: [Figures]) -> List<Fig
   for at, statement in statements {
     invariant revisions.size == at
 
-    revisions.push(revision_of(before[at], statement, found.device_names))
+    revisions.push(revision_of(before[at], statement, found.upstream_names))
   }
 
   revisions

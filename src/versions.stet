@@ -109,18 +109,18 @@ pub fn Record.figures(self, reader: Reader, customers: [Int]) -> List<Figures> {
   customers.map(id => found.get(id) else Figures.without_downtime(@cap_minutes))
 }
 
-// Like `figures`, but it doesn't read the stretches.
-pub fn Record.totals(self, reader: Reader, customers: [Int]) -> List<Totals> {
+// Like `figures`, but by customer, and it doesn't read the stretches.
+pub fn Record.totals(self, reader: Reader, customers: [Int]) -> Map<Int, Totals> {
   rows = db.all<StoredTotals>("select customer_id, totals from {@rows(reader, customers)}")
   found = Map.of(rows, row => (row.customer_id, row.totals.value))
-  customers.map(id => found.get(id) else Totals { cap_minutes: @cap_minutes })
+  Map.of(customers, id => (id, found.get(id) else Totals { cap_minutes: @cap_minutes }))
 }
 
 data StoredNames is Row { id: Int, first_name: Text, names: json.AsText<Names>? }
 
-// Returns the names that go with each of `customers`' figures, in that order. Until a version
-// issues others, a customer has the name that they were added with.
-pub fn Record.names(self, reader: Reader, customers: [Int]) -> List<Names> {
+// Returns the names that go with each of `customers`' figures. Until a version issues others, a
+// customer has the name that they were added with.
+pub fn Record.names(self, reader: Reader, customers: [Int]) -> Map<Int, Names> {
   rows = db.all<StoredNames>("""
     select id, coalesce(first_name, name) as first_name, (
         select names from {access.issued_names(reader)}
@@ -129,8 +129,7 @@ pub fn Record.names(self, reader: Reader, customers: [Int]) -> List<Names> {
     from {access.customers(reader)} where id = any({customers})
     """)
 
-  found = Map.of(rows, row => (row.id, row.names?.value else Names { customer: row.first_name }))
-  customers.map(id => found.get(id) else panic("no customer is ever deleted"))
+  Map.of(rows, row => (row.id, row.names?.value else Names { customer: row.first_name }))
 }
 
 // ## Issuing
