@@ -177,7 +177,32 @@ pub spec fn Snapshot.has_causes(self, served_by: [Device], causes: [Device]) -> 
     and is_ascending(causes)
 }
 
-// ## Finding the causes
+// What must never happen, whatever `blames` says.
+pub spec fn Snapshot.is_fair(self, served_by: [Device], causes: [Device]) -> Bool {
+  opaque
+
+  // A customer with a working path has no downtime.
+  spares_the_online = if @is_online(served_by) { causes.is_empty() }
+
+  // While a path to it survives, a device's downtime is its own.
+  spares_upstream = if every device in served_by { @is_fed(device) } {
+    every cause in causes { served_by.has(cause) }
+  }
+
+  // No working device is blamed, and nor is one upstream that was only cut off by another.
+  blames_only_failures = every cause in causes {
+    @down.has(cause) and (served_by.has(cause) or @is_fed(cause))
+  }
+
+  // No outage goes unexplained: the blamed devices account for every lost path.
+  explains_every_path = if not @is_online(served_by) {
+    every device in served_by { @is_cut_by(causes, device) }
+  }
+
+  spares_the_online and spares_upstream and blames_only_failures and explains_every_path
+}
+
+// ## What the core still feeds
 
 pub spec fn Network.snapshot(self, down: Set<Device>) -> Snapshot {
   Snapshot { cores: @cores, links: @links, down: down.keys() }
@@ -217,89 +242,64 @@ pub fn Network.with_down(self, down: Set<Device>) -> Instant {
 
 pub spec fn Instant.snapshot(self) -> Snapshot { @network.snapshot(@down) }
 
-// Goes upstream from `starts` along every path, as far as the first device on each that the core
-// still feeds. Whatever has failed beyond such a device makes no difference to it.
-fn Instant.walk_up(self, starts: [Device]) -> Set<Device> {
-  graph.reachable(starts, device => {
-    if @fed.has(device) { [] } else { neighbors_of(@network.upstreams, device) }
-  })
-}
-
-// The devices at which that walk ends.
-fn Instant.nearest_fed(self, starts: [Device]) -> List<Device> {
-  spec now = @snapshot()
-  claim every device in result { @fed.has(device) }
-  claim every device in result { starts.has(device) or @down.has(device) }
-  claim if every start in starts { @fed.has(start) } {
-    every device in result { starts.has(device) }
-  }
-
-  claim every start in starts { now.is_cut_by(result, start) }
-  claim if not now.is_online(starts) {
-    every device: Device { result.has(device) == now.is_nearest_failure(starts, device) }
-  }
-
-  behind = @walk_up(starts)
-  nearest = behind.keys().filter(device => @fed.has(device))
-  prove @is_walk_up(starts, behind.keys())
-  prove every at in 0..behind.size {
-    if every start in starts { @fed.has(start) } { starts.has(behind.keys()[at]) }
-  } by {
-    @walk_stays(starts, behind.keys(), at)
-  }
-
-  prove @stops_only_at(behind, nearest)
-  prove every start in starts { now.is_cut_by(nearest, start) } by {
-    @stops_cut(behind, nearest, start)
-  }
-
-  prove every at in 0..behind.size {
-    if now.is_own_failure(behind.keys()[at]) { now.is_nearest_failure(starts, behind.keys()[at]) }
-  } by {
-    @found_is_nearest(starts, behind.keys(), at)
-  }
-
-  prove every device: Device {
-    if not now.is_online(starts) and now.is_nearest_failure(starts, device) { nearest.has(device) }
-  } by {
-    @nearest_is_found(starts, behind, nearest, device)
-  }
-
-  nearest
-}
-
-// Returns the devices to blame for a customer's downtime. There are none if they're not offline.
-pub fn Instant.causes(self, served_by: [Device]) -> List<Device> {
-  spec now = @snapshot()
-  claim every device: Device { result.has(device) == now.blames(served_by, device) }
-  claim result.is_empty() == not now.is_offline(served_by)
-  claim is_ascending(result)
-
-  // The rest say what must never happen, whatever `blames` says.
-  claim if now.is_online(served_by) { result.is_empty() }
-
-  // While a path to it survives, a device's downtime is its own.
-  claim if every device in served_by { now.is_fed(device) } {
-    every cause in result { served_by.has(cause) }
-  }
-
-  // No working device is blamed, and nor is one upstream that was only cut off by another.
-  claim every cause in result { @down.has(cause) }
-  claim every cause in result { served_by.has(cause) or now.is_fed(cause) }
-
-  // No outage goes unexplained: the blamed devices account for every lost path.
-  claim if not now.is_online(served_by) {
-    every device in served_by { now.is_cut_by(result, device) }
-  }
-
-  if @is_online(served_by) { return [] }
-  @causes_given(served_by, @nearest_fed(served_by))
-}
-
 fn Instant.is_online(self, served_by: [Device]) -> Bool {
   claim result == @snapshot().is_online(served_by)
 
   served_by.any(device => @fed.has(device) and not @down.has(device))
+}
+
+// ## Finding the causes
+
+// `deciding` has devices that settle the causes: as long as none of these goes down or comes up, it
+// doesn't matter what the rest of the network does. They're the customers' own devices, the
+// failures that cut those off, and one surviving path to each that has any.
+pub data Survey { causes: List<List<Device>>, deciding: Set<Device> }
+
+// Finds the causes of each of `customers`, in that order, and what those depend on. It's the only
+// way to get causes from this module, so its claims hold whichever search finds them.
+pub fn Instant.survey(self, customers: [List<Device>]) -> Survey {
+  spec now = @snapshot()
+  claim result.causes.size == customers.size
+  claim every i, served_by in customers { now.has_causes(served_by, result.causes[i]) }
+  claim every i, served_by in customers { now.is_fair(served_by, result.causes[i]) }
+  claim every served_by in customers { now.is_decided_by(result.deciding, served_by) }
+
+  starts = customers.flat_map(served_by => served_by)
+  walk = @walk_up(starts)
+  paths = @paths_to(walk.stops)
+  deciding = Set.of(starts).union(paths)
+  prove every served_by in customers {
+    every device in served_by { starts.has(device) }
+  }
+
+  prove every served_by in customers { now.is_decided_by(deciding, served_by) } by {
+    walk.decides(paths, deciding, served_by)
+  }
+
+  causes = walk.causes_of_each(customers)
+  prove every i, served_by in customers { now.is_fair(served_by, causes[i]) } by {
+    @causes_are_fair(served_by, causes[i])
+  }
+
+  Survey { causes, deciding }
+}
+
+// There are two searches, which find the same causes. One walks up from each customer who isn't
+// online, and the other walks down from each failure. Any walk may cover most of the network, so
+// this picks the search that takes fewer.
+fn WalkUp.causes_of_each(self, customers: [List<Device>]) -> List<List<Device>> {
+  spec now = @instant.snapshot()
+  proved require every served_by in customers { @has_reached(served_by) }
+  claim result.size == customers.size
+  claim every i, served_by in customers { now.has_causes(served_by, result[i]) }
+
+  failure_count = @stops.count(stop => @instant.down.has(stop))
+  if customers.count(served_by => not @instant.is_online(served_by)) <= failure_count {
+    return customers.map(served_by => @instant.causes(served_by))
+  }
+
+  walks = @walks_down()
+  customers.map(served_by => walks.causes(served_by))
 }
 
 // The causes of a customer who isn't online, given the failures that are nearest to them.
@@ -329,140 +329,122 @@ fn ascending(devices: [Device]) -> List<Device> {
   sorted
 }
 
-// ## Many customers at once
+// ## The search up from a customer
 
-// `deciding` has devices that settle the causes: as long as none of these goes down or comes up, it
-// doesn't matter what the rest of the network does. They're the customers' own devices, the
-// failures that cut those off, and one surviving path to each that has any.
-pub data Survey { causes: List<List<Device>>, deciding: Set<Device> }
-
-// Finds the causes of each of `customers`, in that order, and what those depend on.
-pub fn Instant.survey(self, customers: [List<Device>]) -> Survey {
-  spec now = @snapshot()
-  claim result.causes.size == customers.size
-  claim every i, served_by in customers { now.has_causes(served_by, result.causes[i]) }
-  claim every served_by in customers { now.is_decided_by(result.deciding, served_by) }
-
-  starts = customers.flat_map(served_by => served_by)
-  behind = @walk_up(starts)
-  nearest = behind.keys().filter(device => @fed.has(device))
-  paths = @paths_to(nearest)
-  deciding = Set.of(starts).union(paths)
-  prove @stops_only_at(behind, nearest)
-  prove every served_by in customers {
-    every device in served_by { starts.has(device) }
+// A walk upstream along every path, as far as the first device on each that the core still feeds.
+// Whatever has failed beyond such a stop makes no difference to the devices below it.
+type WalkUp { instant: read Instant, reached: Set<Device>, stops: List<Device> }
+  claim every stop in @stops { @reached.has(stop) and @instant.fed.has(stop) }
+  claim every device in @reached {
+    if @instant.fed.has(device) { @stops.has(device) }
+  }
+  claim every link in @instant.network.links {
+    if @passes(link.downstream) { @reached.has(link.upstream) }
   }
 
-  prove every served_by in customers { now.is_decided_by(deciding, served_by) } by {
-    @walk_decides(behind, nearest, paths, deciding, served_by)
-  }
-
-  Survey { causes: @causes_of_each(customers, behind, nearest), deciding }
+// Whether the walk goes through `device`, and doesn't stop there.
+fn WalkUp.passes(self, device: Device) -> Bool {
+  @reached.has(device) and not @instant.fed.has(device)
 }
 
-// One failure can cut off most of the network, and it's too slow to walk up through all of that
-// from each customer. So if there are fewer failures than customers who aren't online, this walks
-// down from each of those instead. `behind` and `stops` are from one walk up for all of the
-// customers.
-fn Instant.causes_of_each(
-  self,
-  customers: [List<Device>],
-  behind: Set<Device>,
-  stops: [Device],
-) -> List<List<Device>> {
-  spec now = @snapshot()
-  proved require @stops_only_at(behind, stops), every stop in stops { @fed.has(stop) }
-  proved require every served_by in customers {
-    every device in served_by { behind.has(device) }
-  }
-
-  claim result.size == customers.size
-  claim every i, served_by in customers { now.has_causes(served_by, result[i]) }
-
-  failures = stops.filter(stop => @down.has(stop))
-  if customers.count(served_by => not @is_online(served_by)) <= failures.size {
-    return customers.map(served_by => @causes(served_by))
-  }
-
-  cuts = failures.map(failure => @walk_down(failure, behind))
-  prove every stop in stops {
-    if @down.has(stop) {
-      any cut in cuts { cut.failure == stop }
-    }
-  }
-
-  customers.map(served_by => @causes_among(served_by, cuts, behind, stops))
+spec fn WalkUp.has_reached(self, devices: [Device]) -> Bool {
+  every device in devices { @reached.has(device) }
 }
 
-// A failure of a device's own, and the devices to which it's the nearest failure on some path.
-data Cut { failure: Device, devices: Set<Device> }
+fn Instant.walk_up(self, starts: [Device]) -> WalkUp {
+  claim identical(result.instant, self) and result.has_reached(starts)
+  claim @is_upward_order(starts, result.reached.keys())
 
-// Goes downstream from `failure` along every path, through those of `behind` that aren't fed.
-fn Instant.walk_down(self, failure: Device, behind: Set<Device>) -> Cut {
-  proved require @fed.has(failure), @down.has(failure)
-  claim result.failure == failure and @is_cut(result, behind)
-
-  devices = graph.reachable([failure], device => {
-    neighbors_of(@network.downstreams, device)
-      .filter(next => behind.has(next) and not @fed.has(next))
+  reached = graph.reachable(starts, device => {
+    if @fed.has(device) { [] } else { neighbors_of(@network.upstreams, device) }
   })
 
-  prove @is_walk_down(failure, devices.keys())
-  prove every link in @network.links {
-    if devices.has(link.upstream)
-        and behind.has(link.downstream)
-        and not @fed.has(link.downstream) {
-      devices.has(link.downstream)
-    }
-  } by {
-    prove lists(@network.downstreams, link.upstream, link.downstream)
-    prove neighbors_of(@network.downstreams, link.upstream)
-      .filter(next => behind.has(next) and not @fed.has(next))
-      .has(link.downstream)
-  }
-
-  Cut { failure, devices }
+  WalkUp { instant: self, reached, stops: reached.keys().filter(device => @fed.has(device)) }
 }
 
-fn Instant.causes_among(
-  self,
-  served_by: [Device],
-  cuts: [Cut],
-  behind: Set<Device>,
-  stops: [Device],
-) -> List<Device> {
-  spec now = @snapshot()
-  proved require @stops_only_at(behind, stops), every device in served_by { behind.has(device) }
-  proved require every cut in cuts { @is_cut(cut, behind) }
-  proved require every stop in stops {
-    if @down.has(stop) {
-      any cut in cuts { cut.failure == stop }
-    }
-  }
-
-  claim now.has_causes(served_by, result)
+// Returns the devices to blame for a customer's downtime. There are none if they're not offline.
+fn Instant.causes(self, served_by: [Device]) -> List<Device> {
+  claim @snapshot().has_causes(served_by, result)
 
   if @is_online(served_by) { return [] }
 
+  walk = @walk_up(served_by)
+  proof walk.stops_at_nearest_failures(served_by)
+  @causes_given(served_by, walk.stops)
+}
+
+// ## The search down from the failures
+
+// A failure of a device's own, and the devices to which it's the nearest failure on some path.
+data WalkDown { failure: Device, reached: Set<Device> }
+
+// A walk down from each failure at which `up` stopped, back through the devices that it passed.
+type WalksDown { up: read WalkUp, walks: List<WalkDown> }
+  claim every walk in @walks { @up.is_walked_back_by(walk) }
+  claim every stop in @up.stops {
+    if @up.instant.down.has(stop) {
+      any walk in @walks { walk.failure == stop }
+    }
+  }
+
+fn WalkUp.walks_down(self) -> WalksDown {
+  claim identical(result.up, self)
+
+  failures = @stops.filter(stop => @instant.down.has(stop))
+  WalksDown { up: self, walks: failures.map(failure => @walk_down(failure)) }
+}
+
+fn WalkUp.walk_down(self, failure: Device) -> WalkDown {
+  spec network = @instant.network
+  proved require @instant.fed.has(failure), @instant.down.has(failure)
+  claim result.failure == failure and @is_walked_back_by(result)
+
+  reached = graph.reachable([failure], device => {
+    neighbors_of(@instant.network.downstreams, device).filter(next => @passes(next))
+  })
+
+  prove @instant.is_downward_order(failure, reached.keys())
+  prove every link in network.links {
+    if reached.has(link.upstream) and @passes(link.downstream) { reached.has(link.downstream) }
+  } by {
+    prove lists(network.downstreams, link.upstream, link.downstream)
+    prove neighbors_of(network.downstreams, link.upstream)
+      .filter(next => @passes(next))
+      .has(link.downstream)
+  }
+
+  WalkDown { failure, reached }
+}
+
+// Returns what `Instant.causes` would, without another walk.
+fn WalksDown.causes(self, served_by: [Device]) -> List<Device> {
+  spec now = @up.instant.snapshot()
+  proved require @up.has_reached(served_by)
+  claim now.has_causes(served_by, result)
+
+  if @up.instant.is_online(served_by) { return [] }
+
   var nearest = List<Device>()
-  for at, cut in cuts {
+  for at, walk in @walks {
     invariant every cause in nearest { now.is_nearest_failure(served_by, cause) }
-    invariant every done in cuts[..at] {
+    invariant every done in @walks[..at] {
       if now.is_nearest_failure(served_by, done.failure) { nearest.has(done.failure) }
     }
 
-    proof @cut_is_exact(behind, stops, cut, served_by)
-    if served_by.any(device => cut.devices.has(device)) { nearest.push(cut.failure) }
+    proof @up.walk_down_is_exact(walk, served_by)
+    if served_by.any(device => walk.reached.has(device)) { nearest.push(walk.failure) }
   }
 
   prove every cause: Device {
     if now.is_nearest_failure(served_by, cause) { nearest.has(cause) }
   } by {
-    @nearest_is_found(served_by, behind, stops, cause)
+    @up.nearest_is_found(served_by, cause)
   }
 
-  @causes_given(served_by, nearest)
+  @up.instant.causes_given(served_by, nearest)
 }
+
+// ## What the causes depend on
 
 // The devices on one surviving path to each of `ends`.
 fn Instant.paths_to(self, ends: [Device]) -> Set<Device> {

@@ -102,7 +102,7 @@ pub fn History.statements(self, customers: [Int]) -> List<Statement> {
       down = @down_at(start)
       instant = network.with_down(down)
       proof @same_links(era, start)
-      prove identical(instant.snapshot(), @snapshot(start))  // So `causes` speaks of that.
+      prove identical(instant.snapshot(), @snapshot(start))  // So `survey` speaks of that.
 
       // This minute stands for the later ones, until something happens that could matter. Most of
       // what happens in a large network can't, and it's too slow to search it again for each.

@@ -46,39 +46,12 @@ proof fn Snapshot.search_is_exact(self, fed: Set<Device>) {
 
 // ## The search up from a customer
 
-spec fn Instant.is_walk_up(self, starts: [Device], order: [Device]) -> Bool {
+spec fn Instant.is_upward_order(self, starts: [Device], order: [Device]) -> Bool {
   every at, device in order {
     starts.has(device) or any earlier in 0..at {
       not @fed.has(order[earlier]) and @snapshot().feeds(device, order[earlier])
     }
   }
-}
-
-proof fn Instant.walk_stays(self, starts: [Device], order: [Device], at: Int) {
-  require @is_walk_up(starts, order), 0 <= at < order.size
-  claim if every start in starts { @fed.has(start) } { starts.has(order[at]) }
-  decreases at
-
-  prove every earlier in 0..at {
-    if every start in starts { @fed.has(start) } { starts.has(order[earlier]) }
-  } by {
-    @walk_stays(starts, order, earlier)
-  }
-}
-
-spec fn Instant.stops_only_at(self, behind: Set<Device>, stops: [Device]) -> Bool {
-  (every device in behind {
-    if @fed.has(device) { stops.has(device) }
-  })
-    and every link in @network.links {
-      if behind.has(link.downstream) and not @fed.has(link.downstream) { behind.has(link.upstream) }
-    }
-}
-
-// Going back along any path, the search carries on until it meets a fed device. The core is one.
-proof fn Instant.stops_cut(self, behind: Set<Device>, stops: [Device], device: Device) {
-  require @stops_only_at(behind, stops), behind.has(device)
-  claim @snapshot().is_cut_by(stops, device)
 }
 
 // A path to a device that the search found goes on to a start, through devices that aren't fed.
@@ -90,7 +63,7 @@ proof fn Instant.path_goes_on(
   path: [Device],
   last: Int,
 ) {
-  require @is_walk_up(starts, order), 0 <= at < order.size
+  require @is_upward_order(starts, order), 0 <= at < order.size
   require @snapshot().is_path(path, order[at]), @snapshot().is_last_failure(path, last)
   claim @snapshot().is_nearest_failure(starts, path[last])
   decreases at
@@ -103,7 +76,9 @@ proof fn Instant.path_goes_on(
 }
 
 proof fn Instant.found_is_nearest(self, starts: [Device], order: [Device], at: Int) {
-  require @is_walk_up(starts, order), 0 <= at < order.size, @snapshot().is_own_failure(order[at])
+  require @is_upward_order(starts, order),
+    0 <= at < order.size,
+    @snapshot().is_own_failure(order[at])
   claim @snapshot().is_nearest_failure(starts, order[at])
 
   prove every path: Path {
@@ -117,57 +92,90 @@ proof fn Instant.found_is_nearest(self, starts: [Device], order: [Device], at: I
 
 // Nothing after the last failure on a lost path is fed, or the customer would be online. So the
 // search goes back along that path as far as the failure.
-proof fn Instant.walk_reaches(
-  self,
-  behind: Set<Device>,
-  stops: [Device],
-  path: [Device],
-  device: Device,
-  last: Int,
-  at: Int,
-) {
-  require @stops_only_at(behind, stops),
-    behind.has(device),
-    @down.has(device) or not @fed.has(device)
-  require @snapshot().is_path(path, device),
-    @snapshot().is_last_failure(path, last),
-    last <= at < path.size
-  claim behind.has(path[at]) and (at == last or not @fed.has(path[at]))
+proof fn WalkUp.reaches(self, path: [Device], device: Device, last: Int, at: Int) {
+  spec now = @instant.snapshot()
+
+  require @reached.has(device), @instant.down.has(device) or not @instant.fed.has(device)
+  require now.is_path(path, device), now.is_last_failure(path, last), last <= at < path.size
+
+  claim @reached.has(path[at]) and (at == last or not @instant.fed.has(path[at]))
+
   decreases path.size - at
 
-  if at + 1 < path.size { @walk_reaches(behind, stops, path, device, last, at + 1) }
+  if at + 1 < path.size { @reaches(path, device, last, at + 1) }
 }
 
-proof fn Instant.nearest_is_found(
-  self,
-  starts: [Device],
-  behind: Set<Device>,
-  stops: [Device],
-  cause: Device,
-) {
-  require @stops_only_at(behind, stops), every start in starts { behind.has(start) }
-  require not @snapshot().is_online(starts), @snapshot().is_nearest_failure(starts, cause)
-  claim stops.has(cause)
+proof fn WalkUp.nearest_is_found(self, served_by: [Device], cause: Device) {
+  spec now = @instant.snapshot()
 
-  prove every start in starts {
+  require @has_reached(served_by), not now.is_online(served_by)
+  require now.is_nearest_failure(served_by, cause)
+
+  claim @stops.has(cause)
+
+  prove every device in served_by {
     every path: Path {
       every at in 0..path.devices.size {
-        if @snapshot().is_path(path.devices, start)
-            and @snapshot().is_last_failure(path.devices, at) {
-          stops.has(path.devices[at])
+        if now.is_path(path.devices, device) and now.is_last_failure(path.devices, at) {
+          @stops.has(path.devices[at])
         }
       }
     }
   } by {
-    @walk_reaches(behind, stops, path.devices, start, at, at)
+    @reaches(path.devices, device, at, at)
   }
 }
+
+// If a stop were up, then the device below it would be fed, or the customer would be online.
+proof fn Instant.stop_is_down(self, served_by: [Device], order: [Device], at: Int) {
+  require @is_upward_order(served_by, order), 0 <= at < order.size, @fed.has(order[at])
+  require not @snapshot().is_online(served_by)
+  claim @down.has(order[at])
+
+  if served_by.has(order[at]) { return }
+  below = order[..at].first_where(next => not @fed.has(next) and @snapshot().feeds(order[at], next))
+    else return
+  if not @down.has(order[at]) { @snapshot().feeding_goes_on(order[at], below) }
+}
+
+// This is for a walk that began at just one customer's devices.
+proof fn WalkUp.stops_at_nearest_failures(self, served_by: [Device]) {
+  spec now = @instant.snapshot()
+  spec order = @reached.keys()
+
+  require @has_reached(served_by), @instant.is_upward_order(served_by, order)
+  require not now.is_online(served_by)
+
+  claim every device: Device {
+    @stops.has(device) == now.is_nearest_failure(served_by, device)
+  }
+
+  prove every at in 0..order.size {
+    if @instant.fed.has(order[at]) { @instant.down.has(order[at]) }
+  } by {
+    @instant.stop_is_down(served_by, order, at)
+  }
+
+  prove every at in 0..order.size {
+    if now.is_own_failure(order[at]) { now.is_nearest_failure(served_by, order[at]) }
+  } by {
+    @instant.found_is_nearest(served_by, order, at)
+  }
+
+  prove every device: Device {
+    if now.is_nearest_failure(served_by, device) { @stops.has(device) }
+  } by {
+    @nearest_is_found(served_by, device)
+  }
+}
+
+// ## What follows from the rules
 
 // On a path to a customer who isn't online, the last device that's fed has to be down.
 proof fn Instant.path_has_cause(self, served_by: [Device], path: [Device], device: Device) {
   require not @snapshot().is_online(served_by), served_by.has(device)
   require @snapshot().is_path(path, device)
-  claim any cause: Device { @snapshot().is_nearest_failure(served_by, cause) }
+  claim any cause in path { @snapshot().is_nearest_failure(served_by, cause) }
 
   last = path.find_last_where(step => @fed.has(step)) else return
   whole = Path { devices: path }
@@ -192,9 +200,28 @@ proof fn Instant.outage_has_cause(self, served_by: [Device]) {
   }
 }
 
+proof fn Instant.causes_are_fair(self, served_by: [Device], causes: [Device]) {
+  spec now = @snapshot()
+
+  require now.has_causes(served_by, causes)
+
+  claim now.is_fair(served_by, causes)
+
+  if now.is_online(served_by) { return }
+  prove every device in served_by {
+    every path: Path {
+      if now.is_path(path.devices, device) {
+        any step in path.devices { causes.has(step) }
+      }
+    }
+  } by {
+    @path_has_cause(served_by, path.devices, device)
+  }
+}
+
 // ## The search down from a failure
 
-spec fn Instant.is_walk_down(self, failure: Device, order: [Device]) -> Bool {
+spec fn Instant.is_downward_order(self, failure: Device, order: [Device]) -> Bool {
   every at, device in order {
     device == failure
       or (not @fed.has(device)
@@ -202,16 +229,15 @@ spec fn Instant.is_walk_down(self, failure: Device, order: [Device]) -> Bool {
   }
 }
 
-spec fn Instant.is_cut(self, cut: Cut, behind: Set<Device>) -> Bool {
-  @fed.has(cut.failure)
-    and @down.has(cut.failure)
-    and cut.devices.has(cut.failure)
-    and @is_walk_down(cut.failure, cut.devices.keys())
-    and every link in @network.links {
-      if cut.devices.has(link.upstream)
-          and behind.has(link.downstream)
-          and not @fed.has(link.downstream) {
-        cut.devices.has(link.downstream)
+// Whether `walk` begins at a failure, and goes on to all that it can of what this one passed.
+spec fn WalkUp.is_walked_back_by(self, walk: WalkDown) -> Bool {
+  @instant.fed.has(walk.failure)
+    and @instant.down.has(walk.failure)
+    and walk.reached.has(walk.failure)
+    and @instant.is_downward_order(walk.failure, walk.reached.keys())
+    and every link in @instant.network.links {
+      if walk.reached.has(link.upstream) and @passes(link.downstream) {
+        walk.reached.has(link.downstream)
       }
     }
 }
@@ -224,7 +250,7 @@ spec fn Instant.path_down(
   order: [Device],
   at: Int,
 ) -> [Device] {
-  require @is_walk_down(failure, order), 0 <= at < order.size
+  require @is_downward_order(failure, order), 0 <= at < order.size
   require @snapshot().is_path(lead, failure), @snapshot().is_own_failure(failure)
   claim @snapshot().is_path(result, order[at])
   claim @snapshot().is_last_failure(result, lead.size - 1) and result[lead.size - 1] == failure
@@ -243,7 +269,7 @@ proof fn Instant.found_is_below(
   at: Int,
   served_by: [Device],
 ) {
-  require @is_walk_down(failure, order), 0 <= at < order.size, served_by.has(order[at])
+  require @is_downward_order(failure, order), 0 <= at < order.size, served_by.has(order[at])
   require @snapshot().is_path(lead, failure), @snapshot().is_own_failure(failure)
   claim @snapshot().is_nearest_failure(served_by, failure)
 
@@ -253,54 +279,49 @@ proof fn Instant.found_is_below(
 }
 
 // The search up went along a lost path as far as its last failure, so the search down goes back.
-proof fn Instant.cut_reaches(
+proof fn WalkUp.walk_down_reaches(
   self,
-  behind: Set<Device>,
-  stops: [Device],
-  cut: Cut,
+  walk: WalkDown,
   path: [Device],
   device: Device,
   last: Int,
   at: Int,
 ) {
-  require @stops_only_at(behind, stops), @is_cut(cut, behind)
-  require behind.has(device), @down.has(device) or not @fed.has(device)
-  require @snapshot().is_path(path, device), @snapshot().is_last_failure(path, last)
-  require path[last] == cut.failure, last <= at < path.size
-  claim cut.devices.has(path[at])
+  spec now = @instant.snapshot()
+
+  require @is_walked_back_by(walk)
+  require @reached.has(device), @instant.down.has(device) or not @instant.fed.has(device)
+  require now.is_path(path, device), now.is_last_failure(path, last)
+  require path[last] == walk.failure, last <= at < path.size
+
+  claim walk.reached.has(path[at])
+
   decreases at
 
   if at > last {
-    @cut_reaches(behind, stops, cut, path, device, last, at - 1)
-    @walk_reaches(behind, stops, path, device, last, at)
+    @walk_down_reaches(walk, path, device, last, at - 1)
+    @reaches(path, device, last, at)
   }
 }
 
-proof fn Instant.cut_is_exact(
-  self,
-  behind: Set<Device>,
-  stops: [Device],
-  cut: Cut,
-  served_by: [Device],
-) {
-  spec now = @snapshot()
+proof fn WalkUp.walk_down_is_exact(self, walk: WalkDown, served_by: [Device]) {
+  spec now = @instant.snapshot()
 
-  require @stops_only_at(behind, stops), @is_cut(cut, behind), not now.is_online(served_by)
-  require every device in served_by { behind.has(device) }
+  require @is_walked_back_by(walk), @has_reached(served_by), not now.is_online(served_by)
 
-  claim now.is_nearest_failure(served_by, cut.failure)
-    == any device in served_by { cut.devices.has(device) }
+  claim now.is_nearest_failure(served_by, walk.failure)
+    == any device in served_by { walk.reached.has(device) }
 
-  order = cut.devices.keys()
-  prove now.is_fed(cut.failure)
+  order = walk.reached.keys()
+  prove now.is_fed(walk.failure)
   prove every at in 0..order.size {
     every lead: Path {
-      if served_by.has(order[at]) and now.survives(lead.devices, cut.failure) {
-        now.is_nearest_failure(served_by, cut.failure)
+      if served_by.has(order[at]) and now.survives(lead.devices, walk.failure) {
+        now.is_nearest_failure(served_by, walk.failure)
       }
     }
   } by {
-    @found_is_below(cut.failure, lead.devices, order, at, served_by)
+    @instant.found_is_below(walk.failure, lead.devices, order, at, served_by)
   }
 
   prove every device in served_by {
@@ -308,13 +329,13 @@ proof fn Instant.cut_is_exact(
       every at in 0..path.devices.size {
         if now.is_path(path.devices, device)
             and now.is_last_failure(path.devices, at)
-            and path.devices[at] == cut.failure {
-          cut.devices.has(device)
+            and path.devices[at] == walk.failure {
+          walk.reached.has(device)
         }
       }
     }
   } by {
-    @cut_reaches(behind, stops, cut, path.devices, device, at, path.devices.size - 1)
+    @walk_down_reaches(walk, path.devices, device, at, path.devices.size - 1)
   }
 }
 
@@ -379,27 +400,22 @@ proof fn Instant.stays_fed(self, other: Snapshot, paths: Set<Device>, device: De
 }
 
 // A device stays cut off as long as the failures at which the walk stopped stay down.
-proof fn Instant.stays_cut_off(
-  self,
-  other: Snapshot,
-  behind: Set<Device>,
-  stops: [Device],
-  path: [Device],
-  device: Device,
-  at: Int,
-) {
-  require @stops_only_at(behind, stops), other.survives(path, device), 0 <= at < path.size
-  require identical(other.cores, @network.cores), identical(other.links, @network.links)
-  require every stop in stops { other.down.has(stop) == @down.has(stop) }
-  require behind.has(path[at])
-  claim @fed.has(path[at])
+proof fn WalkUp.stays_cut_off(self, other: Snapshot, path: [Device], device: Device, at: Int) {
+  spec network = @instant.network
+
+  require identical(other.cores, network.cores), identical(other.links, network.links)
+  require every stop in @stops { other.down.has(stop) == @instant.down.has(stop) }
+  require other.survives(path, device), 0 <= at < path.size, @reached.has(path[at])
+
+  claim @instant.fed.has(path[at])
+
   decreases at
 
-  if at > 0 and not @fed.has(path[at]) {
-    prove @network.links.has(Link { upstream: path[at - 1], downstream: path[at] })
-    @stays_cut_off(other, behind, stops, path, device, at - 1)
-    prove stops.has(path[at - 1]) and not other.down.has(path[at - 1])
-    prove not @down.has(path[at - 1])
+  if at > 0 and not @instant.fed.has(path[at]) {
+    prove network.links.has(Link { upstream: path[at - 1], downstream: path[at] })
+    @stays_cut_off(other, path, device, at - 1)
+    prove @stops.has(path[at - 1]) and not other.down.has(path[at - 1])
+    prove not @instant.down.has(path[at - 1])
   }
 }
 
@@ -407,42 +423,44 @@ proof fn Instant.stays_cut_off(
 spec fn Snapshot.looks_like(
   self,
   other: Snapshot,
-  behind: Set<Device>,
+  reached: Set<Device>,
   served_by: [Device],
 ) -> Bool {
   identical(other.cores, @cores)
     and identical(other.links, @links)
     and (every device in served_by {
-      behind.has(device) and other.down.has(device) == @down.has(device)
+      reached.has(device) and other.down.has(device) == @down.has(device)
     })
-    and (every device in behind {
+    and (every device in reached {
       other.is_fed(device) == @is_fed(device)
         and if @is_fed(device) { other.down.has(device) == @down.has(device) }
     })
     and every link in @links {
-      if behind.has(link.downstream) and not @is_fed(link.downstream) { behind.has(link.upstream) }
+      if reached.has(link.downstream) and not @is_fed(link.downstream) {
+        reached.has(link.upstream)
+      }
     }
 }
 
 // Going back along a lost path, nothing is fed in either until the last failure.
-proof fn Snapshot.failure_is_behind(
+proof fn Snapshot.failure_is_reached(
   self,
   other: Snapshot,
-  behind: Set<Device>,
+  reached: Set<Device>,
   served_by: [Device],
   path: [Device],
   device: Device,
   last: Int,
   at: Int,
 ) {
-  require @looks_like(other, behind, served_by), not @is_online(served_by), served_by.has(device)
+  require @looks_like(other, reached, served_by), not @is_online(served_by), served_by.has(device)
   require @is_path(path, device), @is_last_failure(path, last), last <= at < path.size
-  claim behind.has(path[at]) and (at == last or not @is_fed(path[at]))
+  claim reached.has(path[at]) and (at == last or not @is_fed(path[at]))
   claim every later in at + 1..path.size { not other.is_fed(path[later]) }
   decreases path.size - at
 
   if at + 1 < path.size {
-    @failure_is_behind(other, behind, served_by, path, device, last, at + 1)
+    @failure_is_reached(other, reached, served_by, path, device, last, at + 1)
     if @is_fed(path[at]) and not @down.has(path[at]) { @feeding_goes_on(path[at], path[at + 1]) }
   }
 }
@@ -450,31 +468,31 @@ proof fn Snapshot.failure_is_behind(
 proof fn Snapshot.blame_carries_over(
   self,
   other: Snapshot,
-  behind: Set<Device>,
+  reached: Set<Device>,
   served_by: [Device],
   cause: Device,
 ) {
-  require @looks_like(other, behind, served_by), not @is_online(served_by)
+  require @looks_like(other, reached, served_by), not @is_online(served_by)
   require @is_nearest_failure(served_by, cause)
-  claim other.is_nearest_failure(served_by, cause) and behind.has(cause) and @is_fed(cause)
+  claim other.is_nearest_failure(served_by, cause) and reached.has(cause) and @is_fed(cause)
 
   prove every device in served_by {
     every path: Path {
       every at in 0..path.devices.size {
         if @is_path(path.devices, device) and @is_last_failure(path.devices, at) {
-          behind.has(path.devices[at])
+          reached.has(path.devices[at])
             and other.is_path(path.devices, device)
             and other.is_last_failure(path.devices, at)
         }
       }
     }
   } by {
-    @failure_is_behind(other, behind, served_by, path.devices, device, at, at)
+    @failure_is_reached(other, reached, served_by, path.devices, device, at, at)
   }
 }
 
-proof fn Snapshot.same_blame(self, other: Snapshot, behind: Set<Device>, served_by: [Device]) {
-  require @looks_like(other, behind, served_by)
+proof fn Snapshot.same_blame(self, other: Snapshot, reached: Set<Device>, served_by: [Device]) {
+  require @looks_like(other, reached, served_by)
   claim other.is_offline(served_by) == @is_offline(served_by)
   claim every device: Device {
     other.blames(served_by, device) == @blames(served_by, device)
@@ -482,7 +500,7 @@ proof fn Snapshot.same_blame(self, other: Snapshot, behind: Set<Device>, served_
 
   claim every device: Device {
     if @blames(served_by, device) {
-      served_by.has(device) or (behind.has(device) and @is_fed(device))
+      served_by.has(device) or (reached.has(device) and @is_fed(device))
     }
   }
 
@@ -494,70 +512,57 @@ proof fn Snapshot.same_blame(self, other: Snapshot, behind: Set<Device>, served_
   // Each looks like the other, so blame carries over both ways.
   prove every cause: Device {
     if @is_nearest_failure(served_by, cause) {
-      other.is_nearest_failure(served_by, cause) and behind.has(cause) and @is_fed(cause)
+      other.is_nearest_failure(served_by, cause) and reached.has(cause) and @is_fed(cause)
     }
   } by {
-    @blame_carries_over(other, behind, served_by, cause)  // This is from here to `other`.
+    @blame_carries_over(other, reached, served_by, cause)  // This is from here to `other`.
   }
 
   prove every cause: Device {
     if other.is_nearest_failure(served_by, cause) { @is_nearest_failure(served_by, cause) }
   } by {
-    other.blame_carries_over(self, behind, served_by, cause)
+    other.blame_carries_over(self, reached, served_by, cause)
   }
 }
 
-proof fn Instant.walk_is_the_same(
-  self,
-  other: Snapshot,
-  behind: Set<Device>,
-  stops: [Device],
-  paths: Set<Device>,
-  served_by: [Device],
-) {
-  require @stops_only_at(behind, stops), @has_feeders(paths), @snapshot().agrees_on(other, paths)
-  require every stop in stops { paths.has(stop) }
-  require every device in served_by {
-    behind.has(device) and other.down.has(device) == @down.has(device)
-  }
+proof fn WalkUp.is_the_same(self, other: Snapshot, paths: Set<Device>, served_by: [Device]) {
+  spec now = @instant.snapshot()
 
-  claim @snapshot().looks_like(other, behind, served_by)
+  require @instant.has_feeders(paths), every stop in @stops { paths.has(stop) }
+  require now.agrees_on(other, paths), @has_reached(served_by)
+  require every device in served_by { other.down.has(device) == @instant.down.has(device) }
 
-  prove every device in behind {
-    if @fed.has(device) { other.is_fed(device) }
+  claim now.looks_like(other, @reached, served_by)
+
+  prove every device in @reached {
+    if @instant.fed.has(device) { other.is_fed(device) }
   } by {
-    @stays_fed(other, paths, device)
+    @instant.stays_fed(other, paths, device)
   }
 
-  prove every device in behind {
+  prove every device in @reached {
     every path: Path {
-      if other.survives(path.devices, device) { @fed.has(device) }
+      if other.survives(path.devices, device) { @instant.fed.has(device) }
     }
   } by {
-    @stays_cut_off(other, behind, stops, path.devices, device, path.devices.size - 1)
+    @stays_cut_off(other, path.devices, device, path.devices.size - 1)
   }
 }
 
-proof fn Instant.walk_decides(
-  self,
-  behind: Set<Device>,
-  stops: [Device],
-  paths: Set<Device>,
-  deciding: Set<Device>,
-  served_by: [Device],
-) {
-  require @stops_only_at(behind, stops), @has_feeders(paths)
-  require every stop in stops { paths.has(stop) }
-  require every device in paths { deciding.has(device) }
-  require every device in served_by { behind.has(device) and deciding.has(device) }
-  claim @snapshot().is_decided_by(deciding, served_by)
+proof fn WalkUp.decides(self, paths: Set<Device>, deciding: Set<Device>, served_by: [Device]) {
+  spec now = @instant.snapshot()
 
-  now = @snapshot()
+  require @instant.has_feeders(paths), every stop in @stops { paths.has(stop) }
+  require every device in paths { deciding.has(device) }
+  require @has_reached(served_by), every device in served_by { deciding.has(device) }
+
+  claim now.is_decided_by(deciding, served_by)
+
   prove every device: Device {
     if now.blames(served_by, device) { deciding.has(device) }
   } by {
-    now.same_blame(now, behind, served_by)
-    prove served_by.has(device) or stops.has(device)
+    now.same_blame(now, @reached, served_by)
+    prove served_by.has(device) or @stops.has(device)
   }
 
   prove every other: Snapshot {
@@ -568,7 +573,7 @@ proof fn Instant.walk_decides(
     }
   } by {
     prove now.agrees_on(other, paths)
-    @walk_is_the_same(other, behind, stops, paths, served_by)
-    now.same_blame(other, behind, served_by)
+    @is_the_same(other, paths, served_by)
+    now.same_blame(other, @reached, served_by)
   }
 }
