@@ -54,7 +54,7 @@ fn set_up_requests() -> List<TestClient> {
   scene.add_diamond()
   clients = [signed_in("pip", :probe), signed_in("olga", :operator), admin()]
   expect scene.close("2027-01").status() == 201
-  scene.report_outage(clients[0], 4, "01-10T10:00", "01-10T11:00")
+  scene.report_outage(clients[0], 4, "2027-01-10T10:00", "2027-01-10T11:00")
   clients
 }
 
@@ -188,9 +188,9 @@ fn set_up_team(name: Str) -> Customer {
   device = scene.add_device(name, is_core: true)
   _ = scene.add_link(device, "customer_id", scene.add_customer(name))
   _ = scene.add_link(device, "device_id", scene.add_device("{name} edge"))
-  _ = scene.declare(operator, device, "03-02T08:00", "03-02T09:00")
+  _ = scene.declare(operator, device, "2027-03-02T08:00", "2027-03-02T09:00")
   _ = admin().put("/caps/2027-03", `{"minutes":5}`)
-  scene.report_outage(probe, device, "02-10T10:00", "02-10T11:00")
+  scene.report_outage(probe, device, "2027-02-10T10:00", "2027-02-10T11:00")
   for path in ["/downtime/2027-02", "/customers/1/downtime/2027-02"] { _ = operator.get(path) }
 
   Customer {

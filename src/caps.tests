@@ -24,7 +24,10 @@ test "the cap covers all of a customer's windows, and begins again each month" {
   with_server(() => {
     scene.add_diamond()
     (probe, operator) = (signed_in("pip", :probe), signed_in("olga", :operator))
-    work = [(1, "03-02T00:00", "03-02T03:00"), (4, "03-31T22:00", "04-01T02:00")]
+    work = [
+      (1, "2027-03-02T00:00", "2027-03-02T03:00"),
+      (4, "2027-03-31T22:00", "2027-04-01T02:00"),
+    ]
     for (device, from, to) in work { _ = declare(operator, device, from, to) }
     skip_days(32)
     for (device, from, to) in work { report_outage(probe, device, from, to) }

@@ -1,6 +1,6 @@
 import keys
 import server/scenarios
-import ./scene { admin, changes, close, downtime, say, with_december }
+import ./scene { admin, changes, close, downtime, report_outage, say, with_december }
 
 with scenarios
 with Keys, keys.KeyChecks = scene.test_keys()
@@ -25,7 +25,7 @@ test "an open month has no changes, and version 1's are from no downtime" {
 test "a late report is a change in the closed month, and counts at once in an open one" {
   with_december(probe => {
     expect close("2026-11").int_at("changed_customers") == 0
-    say(probe, 3, [("down", "11-30T23:30"), ("up", "12-01T00:15")])
+    report_outage(probe, 3, "2026-11-30T23:30", "2026-12-01T00:15")
     expect downtime(2, month: "2026-11") == (0, 1)
     expect changes(month: "2026-11") == ["B (30, 0, 30) Y (30, 0)"]
     expect downtime(2) == (15, 0)
@@ -35,7 +35,7 @@ test "a late report is a change in the closed month, and counts at once in an op
 test "a page of changes may be empty, and still lead to more" {
   with_december(probe => {
     expect close().status() == 201
-    say(probe, 3, [("down", "12-31T23:00")])
+    say(probe, 3, "down", "2026-12-31T23:00")
     first = admin().get("/months/2026-12/changes?limit=1")
     expect first.int_at("items.size") == 0
     expect changes("?after={first.text_at("next")}") == ["B (60, 0, 60) Y (60, 0)"]
@@ -56,7 +56,7 @@ test "each change is its own customer's, in whichever batch or page it's listed"
     expect close().status() == 201
     var expected = List<Text>()
     for n in 1..=45 by 2 {
-      say(probe, core + n, [("down", "12-10T10:00"), ("up", "12-10T10:{n.zero_pad(2)}")])
+      report_outage(probe, core + n, "2026-12-10T10:00", "2026-12-10T10:{n.zero_pad(2)}")
       (customer, device) = if n == 41 { ("late", "spur") } else { ("c{n}", "d{n}") }
       expected.push("{customer} ({n}, 0, {n}) {device} ({n}, 0)")
     }

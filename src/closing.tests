@@ -6,7 +6,9 @@ import tasks
 import server/db
 import server/scenarios { Reply, TestClient, wait }
 import server/test_db
-import ./scene { admin, changes, close, correct, downtime, say, signed_in, with_december }
+import ./scene {
+  admin, changes, close, correct, downtime, report_outage, say, signed_in, stretches, with_december,
+}
 
 with scenarios
 with Keys, keys.KeyChecks = scene.test_keys()
@@ -95,7 +97,7 @@ test "the database refuses to alter a version, or to keep part of one" {
 test "the database refuses to alter a version's names, or to add to them" {
   with_december(probe => {
     expect close().status() == 201 and scene.rename("/devices/2", "X2").status() == 200
-    say(probe, 3, [("down", "12-31T23:00")])
+    say(probe, 3, "down", "2026-12-31T23:00")
     expect correct().status() == 201
     expect is_refused("update issued_names set names = '[]'")
     expect is_refused("delete from issued_names")
@@ -112,20 +114,11 @@ fn issued(reply: Reply) -> (Int, Int) {
   (reply.int_at("version"), reply.int_at("changed_customers"))
 }
 
-// Each of A's stretches, as in "12-10T10:00 to 12-10T11:00 exempt".
-fn stretches(query: Str = "") -> List<Text> {
-  reply = admin().get("/customers/1/downtime/2026-12{query}")
-  List.filled_by(reply.int_at("stretches.size"), i => {
-    (start, end) = (reply.text_at("stretches.{i}.start"), reply.text_at("stretches.{i}.end"))
-    "{start[5..16]} to {end[5..16]} {reply.text_at("stretches.{i}.treatment")}"
-  })
-}
-
 test "a correction issues the changes, and leaves the earlier version as it was" {
   with_december(probe => {
     expect scene.refusal(correct()) == (409, "not_closed")
     closed = close()
-    say(probe, 2, [("up", "12-10T10:20")])
+    say(probe, 2, "up", "2026-12-10T10:20")
     expect changes() == ["A (-40, 0, -40) X (-40, 0)"]
 
     corrected = correct()
@@ -143,7 +136,7 @@ test "a correction issues the changes, and leaves the earlier version as it was"
 test "a correction that names customers leaves the rest as they were" {
   with_december(probe => {
     expect issued(close()) == (1, 1)
-    say(probe, 1, [("down", "12-11T12:00"), ("up", "12-11T12:30")])
+    report_outage(probe, 1, "2026-12-11T12:00", "2026-12-11T12:30")
     expect changes() == ["A (30, 0, 30) K (30, 0)", "B (30, 0, 30) K (30, 0)"]
 
     expect issued(correct([2, 2])) == (2, 1)
@@ -159,7 +152,7 @@ test "a correction that names customers leaves the rest as they were" {
 test "a correction says which of its ids is unknown, and covers everyone if they're null" {
   with_december(probe => {
     expect issued(close()) == (1, 1)
-    say(probe, 1, [("down", "12-11T12:00"), ("up", "12-11T12:30")])
+    report_outage(probe, 1, "2026-12-11T12:00", "2026-12-11T12:30")
     unknown = correct([1, 99])
     expect unknown.status() == 400 and unknown.text_at("field") == "customer_ids[1]"
     expect issued(admin().post(corrections, `{"reason":"late","customer_ids":null}`)) == (2, 2)
@@ -169,11 +162,12 @@ test "a correction says which of its ids is unknown, and covers everyone if they
 test "a customer has changed if their stretches have, even with equal totals" {
   with_december(probe => {
     expect issued(close()) == (1, 1)
-    say(probe, 1, [("down", "12-10T10:00"), ("up", "12-10T10:30")])
+    report_outage(probe, 1, "2026-12-10T10:00", "2026-12-10T10:30")
     expect changes() == ["A (0, 0, 0) K (30, 0) X (-30, 0)", "B (30, 0, 30) K (30, 0)"]
     expect issued(correct()) == (2, 2)
 
-    say(probe, 2, [("up", "12-10T10:50"), ("down", "12-10T14:00"), ("up", "12-10T14:10")])
+    say(probe, 2, "up", "2026-12-10T10:50")
+    report_outage(probe, 2, "2026-12-10T14:00", "2026-12-10T14:10")
     expect changes() == ["A (0, 0, 0)"]
     expect issued(correct()) == (3, 1) and changes("?version=3") == ["A (0, 0, 0)"]
   })
@@ -183,13 +177,12 @@ test "a correction applies the cap to the whole month afresh" {
   with_december(probe => {
     operator = signed_in("olga", :operator)
     scenarios.move_clock(-110 * 24h)
-    times = `"start":"2026-12-01T00:00:00Z","end":"2026-12-31T00:00:00Z"`
-    window = operator.post("/windows", "\{\"device_id\":2,{times}}")
+    window = scene.declare(operator, 2, "2026-12-01T00:00", "2026-12-31T00:00")
     expect window.text_at("revisions.0.declared_at").starts_with("2026-11")
     scenarios.move_clock(110 * 24h)
 
     expect issued(close()) == (1, 1) and changes("?version=1") == ["A (60, 60, 0) X (60, 60)"]
-    say(probe, 2, [("down", "12-05T00:00"), ("up", "12-05T04:00")])
+    report_outage(probe, 2, "2026-12-05T00:00", "2026-12-05T04:00")
     expect changes() == ["A (240, 180, 60) X (240, 180)"]
 
     expect issued(correct()) == (2, 1) and downtime(1) == (300, 2)
@@ -220,7 +213,7 @@ test "a backdated link is a change, and a new customer has nothing in earlier ve
 test "a correction has a reason of 1 to 500 characters, and names 1 to 1,000 customers or none" {
   with_december(probe => {
     expect issued(close()) == (1, 1)
-    say(probe, 1, [("down", "12-31T23:00")])
+    say(probe, 1, "down", "2026-12-31T23:00")
     path = "/months/2026-12/corrections"
     for body in [
       "",
@@ -257,10 +250,8 @@ test "a repeat gets the first reply, even if there's more to issue by then" {
       twins = tasks.map_index(2, _ => with_key(path).post(path, body))
       expect twins[0].status() == 201 and twins[1].body == twins[0].body
 
-      say(probe, 1, [
-        ("down", "12-2{version_count()}T10:00"),
-        ("up", "12-2{version_count()}T11:00"),
-      ])
+      day = "2026-12-2{version_count()}"
+      report_outage(probe, 1, "{day}T10:00", "{day}T11:00")
       again = with_key(path).post(path, body)
       expect again.status() == 201 and again.body == twins[0].body
     }
@@ -276,7 +267,7 @@ test "a key is for one request on any route, and a refusal doesn't use it up" {
 
     expect issued(close()) == (1, 1)
     expect scene.refusal(with_key("b").post(corrections, `{"reason":"late"}`)) == (409, "no_change")
-    say(probe, 1, [("down", "12-31T23:00")])
+    say(probe, 1, "down", "2026-12-31T23:00")
     expect issued(with_key("b").post(corrections, `{"reason":"late"}`)) == (2, 2)
     expect scene.refusal(with_key("b").post(corrections, `{"reason":"new"}`)) == (409, "key_reused")
   })
@@ -285,7 +276,7 @@ test "a key is for one request on any route, and a refusal doesn't use it up" {
 test "simultaneous corrections issue each change once" {
   with_december(probe => {
     expect issued(close()) == (1, 1)
-    say(probe, 1, [("down", "12-31T23:00")])
+    say(probe, 1, "down", "2026-12-31T23:00")
     named: List<List<Int>> = [[1], [2], [], [1], [1, 2]]
     for reply in tasks.map(named, ids => correct(ids)) {
       expect reply.status() == 201 or scene.refusal(reply) == (409, "no_change")
@@ -301,7 +292,7 @@ test "whatever fails, a version is issued whole or not at all, and once for its 
   set_time_limit(120s)
   with_december(probe => {
     expect issued(close()) == (1, 1)
-    say(probe, 1, [("down", "12-31T23:00")])
+    say(probe, 1, "down", "2026-12-31T23:00")
     simulate(() => {
       _ = tasks.all(
         () => with_key("a").post(corrections, `{"reason":"late"}`),

@@ -1,6 +1,8 @@
 import keys
 import server/scenarios { Reply, TestClient, wait }
-import ./scene { admin, declare, report, report_outage, signed_in, with_server }
+import ./scene {
+  admin, charges, declare, downtime, report, report_outage, say, signed_in, stretches, with_server,
+}
 
 with scenarios
 with Keys, keys.KeyChecks = scene.test_keys()
@@ -16,12 +18,12 @@ fn downtime_in(month: Str) -> Reply { admin().get("/customers/1/downtime/{month}
 
 test "late reports move the blame upstream, but only while both paths were lost" {
   with_diamond(probe => {
-    report_outage(probe, 4, "02-10T10:00", "02-10T11:00")
-    report_outage(probe, 2, "02-10T09:00", "02-10T10:50")
+    report_outage(probe, 4, "2027-02-10T10:00", "2027-02-10T11:00")
+    report_outage(probe, 2, "2027-02-10T09:00", "2027-02-10T10:50")
     expect downtime_in("2027-02").json_at("devices")
       == `[{"device_id":4,"name":"edge","minutes":60,"exempt_minutes":0}]`
 
-    report_outage(probe, 3, "02-10T10:30", "02-10T12:00")
+    report_outage(probe, 3, "2027-02-10T10:30", "2027-02-10T12:00")
     february = downtime_in("2027-02")
     expect february.int_at("downtime_minutes") == 60 and february.int_at("stretches.size") == 3
     expect [0, 1, 2].map(i => february.int_at("devices.{i}.minutes")) == [40, 10, 10]
@@ -54,7 +56,10 @@ test "votes from the end of one month count in the next" {
 
 test "rewiring the network today leaves last month as it was" {
   with_diamond(probe => {
-    for device in [2, 3] { report_outage(probe, device, "02-10T10:00", "02-10T11:00") }
+    for device in [2, 3] {
+      report_outage(probe, device, "2027-02-10T10:00", "2027-02-10T11:00")
+    }
+
     before = downtime_in("2027-02")
     expect before.int_at("downtime_minutes") == 60
 
@@ -80,7 +85,7 @@ test "a month is listed for every customer" {
   with_diamond(probe => {
     _ = scene.add_link(2, "customer_id", scene.add_customer("Bolt"))
     _ = scene.add_customer("Not connected yet")
-    report_outage(probe, 2, "02-10T10:00", "02-10T10:25")
+    report_outage(probe, 2, "2027-02-10T10:00", "2027-02-10T10:25")
 
     listed = admin().get("/downtime/2027-02")
     expect [0, 1, 2].map(i => listed.int_at("items.{i}.downtime_minutes")) == [0, 25, 0]
@@ -113,7 +118,8 @@ test "each customer has their own figures, in whichever batch or page they're li
     for n in 1..=103 {
       device = scene.add_device("device {n}", is_core: true)
       _ = scene.add_link(device, "customer_id", scene.add_customer("customer {n}"))
-      report_outage(probe, device, "02-10T00:00", "02-10T0{n / 60}:{(n % 60).zero_pad(2)}")
+      end = "2027-02-10T0{n / 60}:{(n % 60).zero_pad(2)}"
+      report_outage(probe, device, "2027-02-10T00:00", end)
 
       share = json.object()
         .put("device_id", n)
@@ -152,64 +158,46 @@ fn with_one_path(then: fn(TestClient, TestClient, TestClient)) {
   })
 }
 
-// Each probe sends a batch of its own. The time is like "12-10T10:00:20", in 2026.
-fn say(probes: [TestClient], status: Str, at: Str) {
-  for probe in probes {
-    expect report(probe, [(2, status, "2026-{at}Z")]).int_at("added") == 1
-  }
-}
-
-// December's downtime, and its stretches, as in "12-10T10:00 to 12-10T16:00".
-fn december() -> (Int, List<Text>) {
-  reply = downtime_in("2026-12")
-  spans = List.filled_by(reply.int_at("stretches.size"), i => {
-    (start, end) = (reply.text_at("stretches.{i}.start"), reply.text_at("stretches.{i}.end"))
-    "{start[5..16]} to {end[5..16]}"
-  })
-
-  (reply.int_at("downtime_minutes"), spans)
-}
-
 test "an outvoted probe doesn't begin an outage when all fall silent" {
   with_one_path((a, b, c) => {
-    say([a, b], "up", "12-10T10:00:00")
-    say([c], "down", "12-10T10:00:20")
-    expect december() == (0, [])
+    for probe in [a, b] { say(probe, 2, "up", "2026-12-10T10:00") }
+    say(c, 2, "down", "2026-12-10T10:00:20")
+    expect downtime(1).0 == 0 and stretches() == []
   })
 }
 
 test "an outvoted probe doesn't end an outage when all fall silent" {
   with_one_path((a, b, c) => {
-    say([a, b], "down", "12-10T10:00:00")
-    say([c], "up", "12-10T10:00:20")
-    say([a, b], "up", "12-10T16:00:00")
-    expect december() == (360, ["12-10T10:00 to 12-10T16:00"])
+    for probe in [a, b] { say(probe, 2, "down", "2026-12-10T10:00") }
+    say(c, 2, "up", "2026-12-10T10:00:20")
+    for probe in [a, b] { say(probe, 2, "up", "2026-12-10T16:00") }
+    expect downtime(1).0 == 360 and stretches() == ["12-10T10:00 to 12-10T16:00 unplanned"]
   })
 }
 
 test "a tie stands until the next report, though one of its votes runs out" {
   with_one_path((a, b, _) => {
-    say([a], "down", "12-10T10:00:00")
-    say([b], "up", "12-10T10:05:00")
-    say([b], "up", "12-10T10:15:00")
-    expect december() == (15, ["12-10T10:00 to 12-10T10:15"])
+    say(a, 2, "down", "2026-12-10T10:00")
+    say(b, 2, "up", "2026-12-10T10:05")
+    say(b, 2, "up", "2026-12-10T10:15")
+    expect downtime(1).0 == 15 and stretches() == ["12-10T10:00 to 12-10T10:15 unplanned"]
   })
 }
 
 test "a verdict stands into the next month" {
   with_one_path((a, b, c) => {
-    say([a, b], "down", "11-30T20:00:00")
-    say([c], "up", "11-30T20:09:00")
-    say([a], "up", "12-01T01:00:00")
-    expect december() == (60, ["12-01T00:00 to 12-01T01:00"])
+    for probe in [a, b] { say(probe, 2, "down", "2026-11-30T20:00") }
+    say(c, 2, "up", "2026-11-30T20:09")
+    say(a, 2, "up", "2026-12-01T01:00")
+    expect downtime(1).0 == 60 and stretches() == ["12-01T00:00 to 12-01T01:00 unplanned"]
   })
 }
 
 test "a blip within one second is listed, and isn't downtime" {
   statuses = each(["down", "up"], ["up", "down"])
   with_one_path((a, _, _) => {
-    for status in statuses { say([a], status, "12-10T10:00:05") }
-    expect december() == (0, [])
+    for status in statuses { say(a, 2, status, "2026-12-10T10:00:05") }
+    expect downtime(1).0 == 0 and stretches() == []
 
     listed = admin().get("/devices/2/reports")
     expect listed.int_at("items.size") == 2
@@ -219,29 +207,11 @@ test "a blip within one second is listed, and isn't downtime" {
 
 test "a blip doesn't hide the report before it from the next month" {
   with_one_path((a, _, _) => {
-    say([a], "down", "11-30T22:00:00")
-    for status in ["up", "down"] { say([a], status, "11-30T23:00:00") }
-    say([a], "up", "12-01T00:30:00")
-    expect december() == (30, ["12-01T00:00 to 12-01T00:30"])
+    say(a, 2, "down", "2026-11-30T22:00")
+    for status in ["up", "down"] { say(a, 2, status, "2026-11-30T23:00") }
+    say(a, 2, "up", "2026-12-01T00:30")
+    expect downtime(1).0 == 30 and stretches() == ["12-01T00:00 to 12-01T00:30 unplanned"]
   })
-}
-
-// Each device in a customer's December, with its minutes. The month's list has to say the same.
-fn december_shares() -> List<(Text, Int)> {
-  reply = downtime_in("2026-12")
-  item = admin().get("/downtime/2026-12")
-  expect item.json_at("items.0.devices") == reply.json_at("devices")
-  expect item.int_at("items.0.downtime_minutes") == reply.int_at("downtime_minutes")
-  List.filled_by(reply.int_at("devices.size"), i => {
-    (reply.text_at("devices.{i}.name"), reply.int_at("devices.{i}.minutes"))
-  })
-}
-
-fn fail_together(probe: TestClient, devices: [Int], day: Int) {
-  (down_at, up_at) = ("2026-12-{day.zero_pad(2)}T02:00:00Z", "2026-12-{day.zero_pad(2)}T02:01:00Z")
-  for device in devices {
-    expect report(probe, [(device, "down", down_at), (device, "up", up_at)]).status() == 200
-  }
 }
 
 test "devices that fail together each night are charged alike" {
@@ -256,14 +226,19 @@ test "devices that fail together each night are charged alike" {
       )
     }
 
-    fail_together(probe, devices, 1)
-    expect december().0 == 1 and december_shares() == [("X", 1), ("Y", 0)]
+    for day in 1..=31 {
+      night = "2026-12-{day.zero_pad(2)}T02"
+      for device in devices { report_outage(probe, device, "{night}:00", "{night}:01") }
+      if day == 1 { expect charges(1) == "1: X 1, Y 0" }
+    }
 
-    for day in 2..=31 { fail_together(probe, devices, day) }
-    expect december().0 == 31 and december_shares() == [("X", 16), ("Y", 15)]
+    expect charges(1) == "31: X 16, Y 15"
 
     // It would be Y's turn, but January has a round of its own.
-    for device in devices { report_outage(probe, device, "01-01T02:00", "01-01T02:01") }
+    for device in devices {
+      report_outage(probe, device, "2027-01-01T02:00", "2027-01-01T02:01")
+    }
+
     expect downtime_in("2027-01").text_at("devices.0.name") == "X"
   })
 }
@@ -276,15 +251,9 @@ test "a device that nothing feeds is only blamed by a customer who has no other"
       _ = scene.add_link(device, "customer_id", scene.add_customer(name))
     }
 
-    scene.say(probe, z, [("down", "12-10T10:30"), ("up", "12-10T11:30")])
-    expect [1, 2, 3, 4, 5].map(id => scene.downtime(id).0) == [60, 0, 60, 60, 60]
-    expect [1, 2, 3, 4, 5].map(id => {
-      admin().get("/customers/{id}/downtime/2026-12").int_at("devices.size")
-    }) == [1, 0, 1, 1, 1]
-
-    expect [1, 3, 4, 5].map(id => {
-      admin().get("/customers/{id}/downtime/2026-12").text_at("devices.0.name")
-    }) == ["X", "Z", "X", "X"]
+    report_outage(probe, z, "2026-12-10T10:30", "2026-12-10T11:30")
+    expect [1, 2, 3, 4, 5].map(id => charges(id))
+      == ["60: X 60", "0:", "60: Z 60", "60: X 60", "60: X 60"]
   })
 }
 
@@ -295,35 +264,30 @@ test "an unknown customer or month isn't found" {
   })
 }
 
-// Each stretch of the first of March, as in "09:01-10:00 exempt".
-fn stretches() -> List<Text> {
-  march = downtime_in("2027-03")
-  List.filled_by(march.int_at("stretches.size"), i => {
-    (start, end) = (march.text_at("stretches.{i}.start"), march.text_at("stretches.{i}.end"))
-    "{start[11..16]}-{end[11..16]} {march.text_at("stretches.{i}.treatment")}"
-  })
-}
-
 test "no window or edit excuses the past, or takes back what it excused" {
   with_diamond(probe => {
     operator = signed_in("olga", :operator)
     _ = report(probe, [(4, "down", "2027-03-01T08:30:00Z")])
-    _ = declare(operator, 4, "03-01T08:00", "03-01T09:10")
+    _ = declare(operator, 4, "2027-03-01T08:00", "2027-03-01T09:10")
     wait(20m)
-    before = stretches()
-    expect before == ["08:30-09:01 unplanned", "09:01-09:10 exempt", "09:10-09:20 unplanned"]
+    before = stretches(month: "2027-03")
+    expect before == [
+      "03-01T08:30 to 03-01T09:01 unplanned",
+      "03-01T09:01 to 03-01T09:10 exempt",
+      "03-01T09:10 to 03-01T09:20 unplanned",
+    ]
 
-    _ = scene.reschedule(operator, 1, "03-01T08:00", "03-01T12:00")
-    expect stretches() == before
+    _ = scene.reschedule(operator, 1, "2027-03-01T08:00", "2027-03-01T12:00")
+    expect stretches(month: "2027-03") == before
 
     wait(10m)
     _ = operator.delete("/windows/1")
     wait(10m)
-    expect stretches()[1..] == [
-      "09:01-09:10 exempt",
-      "09:10-09:21 unplanned",
-      "09:21-09:31 exempt",
-      "09:31-09:40 unplanned",
+    expect stretches(month: "2027-03")[1..] == [
+      "03-01T09:01 to 03-01T09:10 exempt",
+      "03-01T09:10 to 03-01T09:21 unplanned",
+      "03-01T09:21 to 03-01T09:31 exempt",
+      "03-01T09:31 to 03-01T09:40 unplanned",
     ]
   })
 }
@@ -331,13 +295,19 @@ test "no window or edit excuses the past, or takes back what it excused" {
 test "a window excuses only the downtime that's blamed on its device" {
   with_diamond(probe => {
     operator = signed_in("olga", :operator)
-    for device in [1, 2] { _ = declare(operator, device, "03-01T09:05", "03-01T09:15") }
-    _ = declare(operator, 4, "03-01T09:15", "03-01T09:20")
-    wait(30m)
-    report_outage(probe, 1, "03-01T09:05", "03-01T09:10")
-    for device in [2, 3, 4] { report_outage(probe, device, "03-01T09:05", "03-01T09:20") }
+    for device in [1, 2] {
+      _ = declare(operator, device, "2027-03-01T09:05", "2027-03-01T09:15")
+    }
 
-    expect stretches() == ["09:05-09:10 exempt", "09:10-09:20 unplanned"]
+    _ = declare(operator, 4, "2027-03-01T09:15", "2027-03-01T09:20")
+    wait(30m)
+    report_outage(probe, 1, "2027-03-01T09:05", "2027-03-01T09:10")
+    for device in [2, 3, 4] {
+      report_outage(probe, device, "2027-03-01T09:05", "2027-03-01T09:20")
+    }
+
+    expect stretches(month: "2027-03")
+      == ["03-01T09:05 to 03-01T09:10 exempt", "03-01T09:10 to 03-01T09:20 unplanned"]
     march = downtime_in("2027-03")
     expect march.int_at("exempt_minutes") == 5 and march.int_at("unexcused_minutes") == 10
     expect march.json_at("devices.0")

@@ -2,7 +2,7 @@ import keys
 import tasks
 import server/scenarios { TestClient }
 import server/test_db
-import ./scene { admin, refusal, rename, say, signed_in, with_server }
+import ./scene { admin, charges, refusal, rename, report_outage, signed_in, with_server }
 
 with scenarios
 with Keys, keys.KeyChecks = scene.test_keys()
@@ -55,7 +55,7 @@ test "a renamed device keeps its id, its links and its reports" {
     expect hub.status() == 200 and hub.body == `{"id":1,"name":"hub","is_core":true}`
     expect names_at("/devices") == ["hub", "leeds-1", "sw-2"]
 
-    say(probe, 2, [("down", "12-10T14:00"), ("up", "12-10T14:10")])
+    report_outage(probe, 2, "2026-12-10T14:00", "2026-12-10T14:10")
     expect scene.downtime(1) == (70, 0)
     expect admin().get("/customers/1/downtime/2026-12").json_at("devices")
       == `[{"device_id":2,"name":"leeds-1","minutes":70,"exempt_minutes":0}]`
@@ -183,20 +183,10 @@ fn with_mistaken_core(then: fn()) {
     )
 
     probe = signed_in("pip", :probe)
-    say(probe, k, [("down", "12-03T10:00"), ("up", "12-03T11:00")])
-    say(probe, x, [("down", "12-03T10:30"), ("up", "12-03T11:30")])
+    report_outage(probe, k, "2026-12-03T10:00", "2026-12-03T11:00")
+    report_outage(probe, x, "2026-12-03T10:30", "2026-12-03T11:30")
     then()
   })
-}
-
-// A's minutes, as in "90: K 60, X 30".
-fn charges(query: Str = "") -> Text {
-  reply = admin().get("/customers/1/downtime/2026-12{query}")
-  shares = List.filled_by(reply.int_at("devices.size"), i => {
-    "{reply.text_at("devices.{i}.name")} {reply.int_at("devices.{i}.minutes")}"
-  })
-
-  "{scene.downtime(1, query).0}: {shares.join(", ")}"
 }
 
 fn device_x() -> Text { admin().get("/devices").json_at("items.1") }
@@ -204,11 +194,11 @@ fn device_x() -> Text { admin().get("/devices").json_at("items.1") }
 test "a device that's taken out of the core stops hiding the failures above it" {
   with_mistaken_core(() => {
     before = admin().get("/customers/1/downtime/2026-12").body
-    expect charges() == "60: X 60"
+    expect charges(1) == "60: X 60"
 
     patched = scene.set_core(2, false)
     expect patched.status() == 200 and patched.body == `{"id":2,"name":"X","is_core":false}`
-    expect charges() == "90: K 60, X 30"
+    expect charges(1) == "90: K 60, X 30"
 
     after = admin().get("/customers/1/downtime/2026-12")
     expect after.json_at("stretches.0.device_ids") == "[1]"
@@ -223,7 +213,7 @@ test "a device that's taken out of the core stops hiding the failures above it" 
 test "the last core device can be taken out, which leaves no recorded path" {
   with_mistaken_core(() => {
     expect scene.set_core(2, false).status() == 200 and scene.set_core(1, false).status() == 200
-    expect charges() == "60: X 60"
+    expect charges(1) == "60: X 60"
   })
 }
 
@@ -234,7 +224,7 @@ test "a change to the core leaves an issued version as it was, and a correction 
     expect scene.changes() == ["A (30, 0, 30) K (60, 0) X (-30, 0)"]
 
     expect scene.correct().int_at("version") == 2
-    expect scene.downtime(1) == (90, 2) and charges("?version=1") == "60: X 60"
+    expect scene.downtime(1) == (90, 2) and charges(1, "?version=1") == "60: X 60"
   })
 }
 
@@ -267,7 +257,7 @@ test "a device's patch keeps what it leaves out, and one that's refused changes 
 
 test "a repeated change to the core gets the first reply, and doesn't undo a later one" {
   scene.with_december(probe => {
-    say(probe, 1, [("down", "12-11T12:00"), ("up", "12-11T12:30")])
+    report_outage(probe, 1, "2026-12-11T12:00", "2026-12-11T12:30")
     expect scene.downtime(1) == (90, 0)
 
     keyed = admin().with_header("idempotency-key", "a")

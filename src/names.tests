@@ -35,15 +35,15 @@ test "a correction gives today's device names to those it covers, even if they h
   with_december(probe => {
     expect close().status() == 201
     rename_all([("/devices/2", "X2")])
-    say(probe, 3, [("down", "12-31T23:00")])
+    say(probe, 3, "down", "2026-12-31T23:00")
     expect correct([2]).int_at("version") == 2
 
-    say(probe, 3, [("up", "12-31T23:30")])
+    say(probe, 3, "up", "2026-12-31T23:30")
     expect correct().int_at("changed_customers") == 1
     expect changes("?version=3") == ["B (-30, 0, -30) Y (-30, 0)"]
 
     rename_all([("/devices/2", "X")])
-    say(probe, 3, [("up", "12-31T23:20")])
+    say(probe, 3, "up", "2026-12-31T23:20")
     expect correct().int_at("version") == 4
     expect [1, 2, 3, 4].map(n => names_in(1, "?version={n}")) == ["A: X", "A: X", "A: X2", "A: X"]
   })
@@ -60,7 +60,7 @@ test "a change has the name of its own time, even for a device that has left the
 
     rename_all([("/devices/2", "X3")])
     _ = scene.add_link(2, "customer_id", 1)
-    say(probe, 2, [("up", "12-10T10:20")])
+    say(probe, 2, "up", "2026-12-10T10:20")
     expect correct().int_at("version") == 3
     expect changes("?version=2") == ["A (-60, 0, -60) X2 (-60, 0)"]
     expect changes("?version=3") == ["A (20, 0, 20) X3 (20, 0)"] and names_in(1) == "A: X3"
@@ -87,12 +87,12 @@ test "a correction gives today's names to just the customers that it covers" {
   with_december(probe => {
     expect close().status() == 201
     rename_all([("/customers/1", "A2"), ("/customers/2", "B2")])
-    say(probe, 2, [("up", "12-10T10:20")])
+    say(probe, 2, "up", "2026-12-10T10:20")
     expect changes() == ["A2 (-40, 0, -40) X (-40, 0)"]
     expect correct([1]).int_at("version") == 2
 
     rename_all([("/customers/1", "A")])
-    say(probe, 2, [("up", "12-10T10:10")])
+    say(probe, 2, "up", "2026-12-10T10:10")
     expect correct().int_at("changed_customers") == 1
     expect [1, 2, 3].map(n => names_in(1, "?version={n}")) == ["A: X", "A2: X", "A: X"]
     expect [1, 2, 3].map(n => names_in(2, "?version={n}")) == ["B:", "B:", "B2:"]

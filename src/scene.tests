@@ -76,15 +76,23 @@ pub fn add_diamond() {
   _ = add_link(4, "customer_id", add_customer("Acme"))
 }
 
-// The times are like "03-01T10:00", in 2027.
-pub fn report_outage(probe: TestClient, device_id: Int, start: Str, end: Str) {
-  (down_at, up_at) = ("2027-{start}:00Z", "2027-{end}:00Z")
-  expect report(probe, [(device_id, "down", down_at), (device_id, "up", up_at)]).status() == 200
+// These helpers take a time in UTC, like "2026-12-10T10:00", or with seconds after that.
+fn utc(time: Str) -> Text {
+  if time.count(":") == 1 { "{time}:00Z" } else { "{time}Z" }
 }
 
-// The times are like "03-01T10:00", in 2027.
+// Sends one report, which has to be new. The status is "up" or "down".
+pub fn say(probe: TestClient, device_id: Int, status: Str, at: Str) {
+  expect report(probe, [(device_id, status, utc(at))]).int_at("added") == 1
+}
+
+pub fn report_outage(probe: TestClient, device_id: Int, start: Str, end: Str) {
+  say(probe, device_id, "down", start)
+  say(probe, device_id, "up", end)
+}
+
 fn times(start: Str, end: Str) -> json.Writer {
-  json.object().put("start", "2027-{start}:00Z").put("end", "2027-{end}:00Z")
+  json.object().put("start", utc(start)).put("end", utc(end))
 }
 
 pub fn declare(operator: TestClient, device_id: Int, start: Str, end: Str) -> Reply {
@@ -112,16 +120,9 @@ pub fn with_december(
     }
 
     probe = signed_in("pip", :probe)
-    say(probe, 2, [("down", "12-10T10:00"), ("up", "12-10T11:00")])
+    report_outage(probe, 2, "2026-12-10T10:00", "2026-12-10T11:00")
     then(probe)
   })
-}
-
-// Each report is "up" or "down", and a time like "12-10T10:00", in 2026.
-pub fn say(probe: TestClient, device_id: Int, reports: [(Str, Str)]) {
-  for (status, at) in reports {
-    expect report(probe, [(device_id, status, "2026-{at}:00Z")]).status() == 200
-  }
 }
 
 pub fn close(month: Str = "2026-12") -> Reply { admin().post("/months/{month}/close", "") }
@@ -134,6 +135,32 @@ pub fn downtime(customer: Int, query: Str = "", month: Str = "2026-12") -> (Int,
   listed = admin().get("/downtime/{month}{query}")
   expect reply.body.starts_with(listed.json_at("items.{customer - 1}").trim_suffix("}"))
   (reply.int_at("downtime_minutes"), reply.int_at("version"))
+}
+
+// The list of spans at `path` in a reply, each as in "12-10T10:00 to 12-10T11:00".
+pub fn spans(reply: Reply, path: Str) -> List<Text> {
+  List.filled_by(reply.int_at("{path}.size"), i => {
+    (start, end) = (reply.text_at("{path}.{i}.start"), reply.text_at("{path}.{i}.end"))
+    "{start[5..16]} to {end[5..16]}"
+  })
+}
+
+// Customer 1's stretches, each as in "12-10T10:00 to 12-10T11:00 exempt".
+pub fn stretches(query: Str = "", month: Str = "2026-12") -> List<Text> {
+  reply = admin().get("/customers/1/downtime/{month}{query}")
+  texts = spans(reply, "stretches")
+  List.filled_by(texts.size, i => "{texts[i]} {reply.text_at("stretches.{i}.treatment")}")
+}
+
+// A customer's downtime and each device's share of it, as in "90: K 60, X 30". Both routes have to
+// agree.
+pub fn charges(customer: Int, query: Str = "") -> Text {
+  reply = admin().get("/customers/{customer}/downtime/2026-12{query}")
+  shares = List.filled_by(reply.int_at("devices.size"), i => {
+    "{reply.text_at("devices.{i}.name")} {reply.int_at("devices.{i}.minutes")}"
+  })
+
+  "{downtime(customer, query).0}: {shares.join(", ")}".trim()
 }
 
 // A page of changes, as in "A (-40, 0, -40) X (-40, 0)". A customer has their downtime, exempt and

@@ -63,7 +63,7 @@ test "a request gives up its place, whether it's granted or refused" {
 test "a correction is drafted afresh if a server whose turn has lapsed gets in first" {
   with_december(probe => {
     expect close().status() == 201
-    scene.say(probe, 1, [("down", "12-31T23:00")])
+    scene.say(probe, 1, "down", "2026-12-31T23:00")
 
     var database = test_db.of_scene()
     database.idle_transaction_timeout = none

@@ -1,6 +1,6 @@
 import keys
 import server/scenarios
-import ./scene { admin, close, downtime, say, with_december }
+import ./scene { admin, close, downtime, report_outage, say, with_december }
 
 with scenarios
 with Keys, keys.KeyChecks = scene.test_keys()
@@ -24,8 +24,8 @@ test "a closed month is read as it was issued, whatever arrives later" {
     live = paths.map(path => admin().get(path).body)
     expect close().status() == 201
 
-    say(probe, 2, [("up", "12-10T10:20")])
-    say(probe, 3, [("down", "12-31T23:00")])
+    say(probe, 2, "up", "2026-12-10T10:20")
+    say(probe, 3, "down", "2026-12-31T23:00")
     expect admin().put("/caps/2027-03", `{"minutes":5}`).status() == 200
     expect paths.map(path => admin().get(path).body)
       == live.map(body => body.replace(`"version":0`, `"version":1`))
@@ -40,7 +40,7 @@ test "a closed month is read as it was issued, whatever arrives later" {
 test "an empty version is the default" {
   with_december(probe => {
     expect close().status() == 201
-    say(probe, 1, [("down", "12-11T12:00"), ("up", "12-11T12:30")])
+    report_outage(probe, 1, "2026-12-11T12:00", "2026-12-11T12:30")
     expect downtime(1, "?version=") == (60, 1)
     expect scene.changes("?version=") == ["A (30, 0, 30) K (30, 0)", "B (30, 0, 30) K (30, 0)"]
   })
