@@ -1,6 +1,5 @@
 import tasks
 import server/access_test { Customer }
-import server/db
 import server/scenarios { Reply, TestClient, anonymous, becomes_true, wait }
 import server/test_db
 import server/two_worlds
@@ -125,37 +124,32 @@ test "each write refuses a query or a body that it doesn't read, and changes not
 // The last step of saving a version is its new names. That counts a try, and then waits for
 // advisory lock 1.
 fn add_gate() {
-  _ = db.execute("create sequence tries")
-  _ = db.execute("""
+  _ = scene.execute("create sequence tries")
+  _ = scene.execute("""
     create function gate() returns trigger language plpgsql
       as $$ begin perform nextval('tries'), pg_advisory_xact_lock(1); return null; end $$
     """)
-  _ = db.execute("create trigger gate after insert on issued_names execute function gate()")
+  _ = scene.execute("create trigger gate after insert on issued_names execute function gate()")
 }
 
 fn tries() -> Text? { test_db.rows("select pg_sequence_last_value('tries')")[0][0] }
 
 // Runs `meanwhile` after `issue` has written a version that has new names, and before it commits.
 fn while_saving(issue: concurrent fn() -> Reply, meanwhile: fn()) -> Reply {
-  var database = test_db.of_scene()
-  database.idle_transaction_timeout = none
-  with db.Pool = db.new_pool(), db.Db = database {
-    add_gate()
-    _ = db.execute("analyze")  // Postgres then scans these small tables, which conflicts the most.
-    (_, reply) = tasks.all(
-      () => db.transaction_no_retry(tx => {
-        _ = tx.execute_and_count("select pg_advisory_xact_lock(1)")
-        expect becomes_true(10s, () => tries() is not none)
-        meanwhile()
-      }),
-      () => {
-        wait(1s)
-        issue()
-      },
-    )
+  add_gate()
+  _ = scene.execute("analyze")  // Postgres then scans these small tables, which conflicts the most.
+  (_, reply) = tasks.all(
+    () => scene.while_uncommitted("select pg_advisory_xact_lock(1)", () => {
+      expect becomes_true(10s, () => tries() is not none)
+      meanwhile()
+    }),
+    () => {
+      wait(1s)
+      issue()
+    },
+  )
 
-    reply
-  }
+  reply
 }
 
 test "a version is saved at the first try, and no other request waits for it" {

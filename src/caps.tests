@@ -1,5 +1,5 @@
 import keys
-import server/scenarios { Reply, day, kill, start, wait }
+import server/scenarios { Reply, day }
 import ./scene { admin, declare, report_outage, signed_in, with_server }
 
 with scenarios
@@ -13,13 +13,6 @@ fn exempt_in(month: Str) -> Int {
   admin().get("/customers/1/downtime/{month}").int_at("exempt_minutes")
 }
 
-// Time passes quickest while the server is off.
-fn skip_days(count: Int) {
-  kill()
-  wait(day * count)
-  start([])
-}
-
 test "the cap covers all of a customer's windows, and begins again each month" {
   with_server(() => {
     scene.add_diamond()
@@ -29,7 +22,7 @@ test "the cap covers all of a customer's windows, and begins again each month" {
       (4, "2027-03-31T22:00", "2027-04-01T02:00"),
     ]
     for (device, from, to) in work { _ = declare(operator, device, from, to) }
-    skip_days(32)
+    scene.skip_time(32 * day)
     for (device, from, to) in work { report_outage(probe, device, from, to) }
 
     march = admin().get("/customers/1/downtime/2027-03")

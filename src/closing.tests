@@ -1,13 +1,10 @@
-import error
 import json
 import keys
-import sql
 import tasks
-import server/db
 import server/scenarios { Reply, TestClient, wait }
-import server/test_db
 import ./scene {
-  admin, changes, close, correct, downtime, report_outage, say, signed_in, stretches, with_december,
+  admin, changes, close, correct, downtime, is_refused, report_outage, say, signed_in, stretches,
+  with_december,
 }
 
 with scenarios
@@ -44,10 +41,7 @@ test "months close in any order, once they're over" {
 
     expect admin().get("/months/2026-12/versions").int_at("items.size") == 0
 
-    // Time passes quickest while the server is off.
-    scenarios.kill()
-    wait(30 * 24h + 14h + 59m)
-    scenarios.start([])
+    scene.skip_time(30 * 24h + 14h + 59m)
     expect scene.refusal(close("2027-03")) == (409, "month_not_over")
     wait(1m)
     expect close("2027-03").status() == 201
@@ -69,13 +63,6 @@ test "a month that several close at once is closed by one" {
       == List.filled(3, (409, "already_closed"))
     expect admin().get("/months/2026-12/versions").int_at("items.size") == 1
   })
-}
-
-fn is_refused(statement: sql.Statement) -> Bool {
-  with db.Pool = db.new_pool(), db.Db = test_db.of_scene() {
-    _ = db.execute(statement) catch error.Error { status: 500, .. } { return true }
-    false
-  }
 }
 
 test "the database refuses to alter a version, or to keep part of one" {

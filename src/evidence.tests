@@ -2,7 +2,6 @@ import keys
 import random
 import time
 import server/scenarios { TestClient }
-import server/test_db
 import ./scene { admin, report, signed_in, with_server }
 
 with scenarios
@@ -64,16 +63,14 @@ test "no vote is lost when a read ends among the reports of one instant" {
     }
 
     // Earlier reports fill the first read, until it has room for none of those.
-    with db.Pool = db.new_pool(), db.Db = test_db.of_scene() {
-      for room in reverse 0..=5 {
-        _ = db.execute("""
-          insert into report (device_id, at, is_down, probe_id)
-          select device.id, timestamptz '2027-02-02T00:00:00Z' + n * interval '1s', false, 2
-          from device, generate_series(1, {reports_per_read - room}::bigint) as n
-          on conflict do nothing
-          """)
-        expect [tied, outvoted].map(minutes_down_in_february) == [60, 0]
-      }
+    for room in reverse 0..=5 {
+      _ = scene.execute("""
+        insert into report (device_id, at, is_down, probe_id)
+        select device.id, timestamptz '2027-02-02T00:00:00Z' + n * interval '1s', false, 2
+        from device, generate_series(1, {reports_per_read - room}::bigint) as n
+        on conflict do nothing
+        """)
+      expect [tied, outvoted].map(minutes_down_in_february) == [60, 0]
     }
   })
 }
@@ -82,13 +79,11 @@ test "a blip cancels out when a read ends between its two reports" {
   with_server(() => {
     (probes, site) = (add_probes(1), add_site("site"))
     _ = report(probes[0], ["up", "down"].map(status => (site, status, "2027-02-28T23:00:00Z")))
-    with db.Pool = db.new_pool(), db.Db = test_db.of_scene() {
-      _ = db.execute("""
-        insert into report (device_id, at, is_down, probe_id)
-        select {site}, timestamptz '2027-02-02T00:00:00Z' + n * interval '1s', false, 2
-        from generate_series(1, {reports_per_read - 1}::bigint) as n
-        """)
-    }
+    _ = scene.execute("""
+      insert into report (device_id, at, is_down, probe_id)
+      select {site}, timestamptz '2027-02-02T00:00:00Z' + n * interval '1s', false, 2
+      from generate_series(1, {reports_per_read - 1}::bigint) as n
+      """)
 
     expect minutes_down_in_february(site) == 0
   })

@@ -3,7 +3,7 @@ import json
 import random
 import tasks
 import time
-import server/scenarios { Reply, TestClient, kill, start, wait }
+import server/scenarios { Reply, TestClient, wait }
 import ./model { Difference, DownMinute, Labels, Notice, Outcome, Said, Wire, World }
 import ./scene { admin, signed_in, with_server }
 
@@ -255,11 +255,8 @@ test "the server agrees with the model on every customer, in two months" (seed: 
     probes = ["pip", "pam", "pat"].map(name => signed_in(name, :probe))
     operator = signed_in("olga", :operator)
 
-    // Time passes quickest while the server is off.
     began = april - 12 * 60
-    kill()
-    wait(Duration.from_seconds(began - scene_start))
-    start([])
+    scene.skip_time(Duration.from_seconds(began - scene_start))
 
     var now = began
     for _ in 0..8 {
@@ -332,9 +329,7 @@ test "every version, and its changes, agree with the model" (seed: u64) {
     operator = signed_in("olga", :operator)
 
     // Windows are declared ten minutes before the month ends, and all else is recorded late.
-    kill()
-    wait(Duration.from_seconds(april - 600 - scene_start))
-    start([])
+    scene.skip_time(Duration.from_seconds(april - 600 - scene_start))
     for _ in 0..6 {
       send_notice(edit world, edit rng, operator, april - 600, devices: 6)
     }

@@ -1,7 +1,9 @@
 // Helpers for the tests that run the real server beside an empty database, on a simulated network
 // and clock. The clock starts on 2027-03-01, just after 09:00 UTC.
+import error
 import json
 import keys { FakeKeys }
+import sql
 import server/db { Schema }
 import server/scenarios { Reply, TestClient, as_user }
 import server/test_db
@@ -17,6 +19,39 @@ pub fn test_keys() -> FakeKeys {
 }
 
 pub fn with_server(scene: fn()) { test_db.run(main.main, database.Migrations.steps, scene) }
+
+// Time passes quickest while the server is off.
+pub fn skip_time(time: Duration) {
+  scenarios.kill()
+  scenarios.wait(time)
+  scenarios.start([])
+}
+
+// ## Reaching the database, as another server would
+
+// Returns how many rows the statement wrote.
+pub fn execute(statement: sql.Statement) -> Int {
+  with db.Db = test_db.of_scene() { db.execute(statement) }
+}
+
+pub fn is_refused(statement: sql.Statement) -> Bool {
+  _ = execute(statement) catch error.Error { status: 500, .. } { return true }
+  false
+}
+
+// Runs the statement, and doesn't commit it or free its locks until `meanwhile` has returned.
+pub fn while_uncommitted(statement: sql.Statement, meanwhile: fn()) {
+  var opened = test_db.of_scene()
+  opened.idle_transaction_timeout = none
+  with db.Db = opened {
+    db.transaction_no_retry(tx => {
+      _ = tx.execute_and_count(statement)
+      meanwhile()
+    })
+  }
+}
+
+// ## Requests
 
 pub fn with_token(name: Str, token: Str) -> TestClient {
   as_user(name).with_header("authorization", "Bearer {token}")

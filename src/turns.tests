@@ -1,6 +1,5 @@
 import keys
 import tasks
-import server/db
 import server/scenarios { Reply, wait }
 import server/test_db
 import ./scene { admin, close, with_december }
@@ -10,9 +9,9 @@ with Keys, keys.KeyChecks = scene.test_keys()
 
 // Does what another copy of the server would, to take a place in line that lasts for `time`.
 fn join_elsewhere(month: Str, time: Duration) {
-  with db.Pool = db.new_pool(), db.Db = test_db.of_scene() {
-    _ = db.execute("insert into issuing_place (month, held_until) values ({month}, now() + {time})")
-  }
+  _ = scene.execute(
+    "insert into issuing_place (month, held_until) values ({month}, now() + {time})"
+  )
 }
 
 // The seconds until the reply, and its status.
@@ -65,26 +64,21 @@ test "a correction is drafted afresh if a server whose turn has lapsed gets in f
     expect close().status() == 201
     scene.say(probe, 1, "down", "2026-12-31T23:00")
 
-    var database = test_db.of_scene()
-    database.idle_transaction_timeout = none
-    with db.Pool = db.new_pool(), db.Db = database {
-      // The other server's version is committed after this one's draft has been made.
-      (_, corrected) = tasks.all(
-        () => db.transaction_no_retry(tx => {
-          tx.execute("insert into month_version values ('2026-12', 2, now(), 1, 0, 'other', 240)")
-          wait(3s)
-        }),
-        () => {
-          wait(1s)
-          admin()
-            .with_header("idempotency-key", "a")
-            .post("/months/2026-12/corrections", `{"reason":"late"}`)
-        },
-      )
+    // The other server's version is committed after this one's draft has been made.
+    (_, corrected) = tasks.all(
+      () => scene.while_uncommitted(
+        "insert into month_version values ('2026-12', 2, now(), 1, 0, 'other', 240)",
+        () => wait(3s),
+      ),
+      () => {
+        wait(1s)
+        admin()
+          .with_header("idempotency-key", "a")
+          .post("/months/2026-12/corrections", `{"reason":"late"}`)
+      },
+    )
 
-      expect corrected.int_at("version") == 3 and corrected.int_at("changed_customers") == 2
-    }
-
+    expect corrected.int_at("version") == 3 and corrected.int_at("changed_customers") == 2
     expect scene.downtime(1, "?version=2") == (60, 2) and scene.downtime(1) == (120, 3)
   })
 }

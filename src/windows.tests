@@ -1,8 +1,7 @@
 import keys
 import tasks
 import server/scenarios { Reply, TestClient, wait }
-import server/test_db
-import ./scene { add_device, admin, declare, reschedule, signed_in, with_server }
+import ./scene { add_device, admin, declare, is_refused, reschedule, signed_in, with_server }
 
 with scenarios
 with Keys, keys.KeyChecks = scene.test_keys()
@@ -119,23 +118,15 @@ test "the database refuses to backdate, alter, delete or move a revision" {
   with_operator(operator => {
     _ = declare(operator, 1, "2027-03-02T08:00", "2027-03-02T09:00")
     before = operator.get("/windows/1").body
-    with db.Pool = db.new_pool(), db.Db = test_db.of_scene() {
-      expect db.execute("""
-        insert into revision (window_id, operator_id, declared_at) values (1, 2, now() - interval '1s')
-        """) fails error.Error { status: 500, .. }
-      expect db.execute(
-        "update revision set starts_at = starts_at - interval '1h'"
-      ) fails error.Error { status: 500, .. }
-      expect db.execute("delete from revision") fails error.Error { status: 500, .. }
-      expect db.execute("update maintenance_window set device_id = 2") fails error.Error {
-        status: 500,
-        ..,
-      }
+    expect is_refused("""
+      insert into revision (window_id, operator_id, declared_at) values (1, 2, now() - interval '1s')
+      """)
+    expect is_refused("update revision set starts_at = starts_at - interval '1h'")
+    expect is_refused("delete from revision")
+    expect is_refused("update maintenance_window set device_id = 2")
+    expect operator.get("/windows/1").body == before
 
-      expect operator.get("/windows/1").body == before
-
-      expect db.execute("insert into revision (window_id, operator_id) values (1, 2)") == 1
-    }
+    expect scene.execute("insert into revision (window_id, operator_id) values (1, 2)") == 1
   })
 }
 
