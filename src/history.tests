@@ -138,15 +138,14 @@ test "statements agree with the model" (seed: u64) {
 
 // ## Large networks
 
-type Shape = rings | grid | fan
+type Shape = rings | grid | fan | one_way_grid | one_way_chain
 type Trouble = failures | planned_work | failures_in_a_blackout
 
 const device_count = 2000
 const month = Span { start: 0, end: 30_000 }
 
-// Devices 0 and 1 are the core, and the last is the customer's. Each other device has a way round
-// it, and is upstream of the customer.
-fn links_of(shape: Shape) -> List<(Device, Device)> {
+// Devices 0 and 1 are the core, and every other device is upstream of the last.
+fn links_of(shape: Shape) -> List<DatedLink> {
   last = device_count - 1
   var pairs = List<(Device, Device)>()
   for device in 0..device_count {
@@ -158,15 +157,19 @@ fn links_of(shape: Shape) -> List<(Device, Device)> {
         if device % 10 == 0 { pairs.push((device / 10 % 20, device)) }
         pairs.push((device, if device % 10 == 9 { (device / 10 + 1) % 20 } else { device + 1 }))
       }
-      :grid => {
+      :grid | :one_way_grid => {
         if device % 40 > 0 { pairs.push((device - 1, device)) }
         if device >= 40 { pairs.push((device - 40, device)) }
       }
       :fan => if 1 < device < last { pairs.extend([(0, device), (1, device), (device, last)]) }
+      :one_way_chain => if device < last { pairs.push((device, max(device + 1, 2))) }
     }
   }
 
-  if shape == :fan { pairs } else { pairs + pairs.map(((a, b)) => (b, a)) }
+  if shape is :rings | :grid { pairs += pairs.map(((a, b)) => (b, a)) }
+  pairs.map(((upstream, downstream)) => {
+    DatedLink { link: Link { upstream, downstream }, span: month }
+  })
 }
 
 fn down_in(spans: [Span]) -> Outages {
@@ -190,9 +193,7 @@ fn troubled_history(shape: Shape, trouble: Trouble, blackout: Span) -> History {
   var history = History {
     period: month,
     cores: [0, 1],
-    links: links_of(shape).map(((upstream, downstream)) => {
-      DatedLink { link: Link { upstream, downstream }, span: month }
-    }),
+    links: links_of(shape),
     lines: [Line { customer: 0, device: device_count - 1, span: month }],
     outages: Map.of([0, 1], core => (core, down_in([blackout]))),
     schedule: Schedule {},
@@ -214,7 +215,10 @@ fn troubled_history(shape: Shape, trouble: Trouble, blackout: Span) -> History {
 test "trouble elsewhere in a large network doesn't hold up a customer's statement" {
   trouble = each(Trouble.all)
   blackout = Span { start: 100, end: if trouble == :failures_in_a_blackout { 29_900 } else { 110 } }
-  history = troubled_history(each(Shape.all), trouble, blackout)
+
+  // In these shapes, there's a way round each device that has the trouble.
+  shape: Shape = each(:rings, :grid, :fan)
+  history = troubled_history(shape, trouble, blackout)
 
   stretches = tasks.isolated(limits: tasks.Limits { cpu: :total(1s) }, () => {
     history.statements([0])[0].stretches
@@ -223,23 +227,14 @@ test "trouble elsewhere in a large network doesn't hold up a customer's statemen
   expect stretches == [statement.Stretch { span: blackout, causes: [0, 1], treatment: :unplanned }]
 }
 
-// The network is in one piece while it's cut off, however many customers are on it.
-type Layout = two_way_rings | two_way_grid | one_way_grid | one_way_chain
-type Cut = flapping_cores | long_blackout | no_core
-
-fn links_in(layout: Layout) -> List<(Device, Device)> {
-  match layout {
-    :two_way_rings => links_of(:rings)
-    :two_way_grid => links_of(:grid)
-    :one_way_grid => links_of(:grid).filter(((a, b)) => a < b)
-    :one_way_chain => List.filled_by(device_count - 2, i => (i + 1, i + 2)) + [(0, 2)]
-  }
-}
+type Loss = flapping_cores | long_blackout | no_core
 
 test "customers who are cut off together don't each need a search of the network" {
-  (layout, cut) = (each(Layout.all), each(Cut.all))
+  // In these shapes, the network is in one piece while it's cut off.
+  shape: Shape = each(:rings, :grid, :one_way_grid, :one_way_chain)
+  loss = each(Loss.all)
   flaps = List.filled_by(200, i => Span { start: 100 + 10 * i, end: 105 + 10 * i })
-  blackouts: List<Span> = match cut {
+  blackouts: List<Span> = match loss {
     :flapping_cores => flaps
     :long_blackout => [Span { start: 0, end: 3000 }]
     :no_core => []
@@ -251,10 +246,8 @@ test "customers who are cut off together don't each need a search of the network
   outages[device_count - 1] = down_in(flaps)
   history = History {
     period: month,
-    cores: if cut == :no_core { [] } else { [0, 1] },
-    links: links_in(layout).map(((upstream, downstream)) => {
-      DatedLink { link: Link { upstream, downstream }, span: month }
-    }),
+    cores: if loss == :no_core { [] } else { [0, 1] },
+    links: links_of(shape),
     lines: customers.map(customer => {
       Line { customer, device: device_count - 1 - customer, span: month }
     }),
@@ -267,6 +260,6 @@ test "customers who are cut off together don't each need a search of the network
     history.statements(customers).map(statement => statement.downtime)
   })
 
-  expect downtimes[0] == if cut == :long_blackout { 3000 } else { 1000 }
+  expect downtimes[0] == if loss == :long_blackout { 3000 } else { 1000 }
   expect downtimes[1..].all(downtime => downtime == blackouts.sum(span => span.size()))
 }
