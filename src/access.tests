@@ -1,61 +1,12 @@
-import tasks
 import server/access_test { Customer }
-import server/scenarios { Reply, TestClient, anonymous, becomes_true, wait }
+import server/scenarios { anonymous }
 import server/test_db
 import server/two_worlds
+import ./every_route { requests, set_up_requests }
 import ./scene { admin, signed_in, with_server }
 
 with scenarios
 with Keys, keys.KeyChecks = scene.test_keys()
-
-const times: Str = `"start":"2027-03-02T08:00:00Z","end":"2027-03-02T09:00:00Z"`
-const readers: List<Role> = [:operator, :admin]
-
-// A request that works for each route, and the roles that may send it.
-const requests: List<(Text, Text, Text, List<Role>)> = [
-  ("POST", "/accounts", `{"name":"new","role":"probe"}`, [:admin]),
-  ("GET", "/accounts", "", [:admin]),
-  ("POST", "/accounts/4/token", "", [:admin]),
-  ("DELETE", "/accounts/4/token", "", [:admin]),
-  ("POST", "/devices", `{"name":"new"}`, [:admin]),
-  ("PATCH", "/devices/1", `{"name":"hub"}`, [:admin]),
-  ("GET", "/devices", "", readers),
-  ("POST", "/customers", `{"name":"new"}`, [:admin]),
-  ("PATCH", "/customers/1", `{"name":"Acme Ltd"}`, [:admin]),
-  ("GET", "/customers", "", readers),
-  ("POST", "/links", `{"upstream_id":1,"device_id":4}`, [:admin]),
-  ("DELETE", "/links/1", "", [:admin]),
-  ("GET", "/links", "", readers),
-  ("PUT", "/caps/2027-03", `{"minutes":5}`, [:admin]),
-  ("GET", "/caps", "", readers),
-  (
-    "POST",
-    "/reports",
-    `{"reports":[{"device_id":1,"status":"up","at":"2027-03-01T08:00:00Z"}]}`,
-    [:probe],
-  ),
-  ("GET", "/devices/1/reports", "", readers),
-  ("POST", "/windows", "\{\"device_id\":1,{times}}", [:operator]),
-  ("PUT", "/windows/1", "\{{times}}", [:operator]),
-  ("DELETE", "/windows/1", "", [:operator]),
-  ("GET", "/windows/1", "", readers),
-  ("GET", "/windows", "", readers),
-  ("GET", "/customers/1/downtime/2027-03", "", readers),
-  ("GET", "/downtime/2027-03", "", readers),
-  ("POST", "/months/2027-02/close", "", [:admin]),
-  ("GET", "/months/2027-02/versions", "", readers),
-  ("GET", "/months/2027-02/changes", "", readers),
-  ("POST", "/months/2027-01/corrections", `{"reason":"late"}`, [:admin]),
-]
-
-// Adds what those requests need, and returns a client for each role.
-fn set_up_requests() -> List<TestClient> {
-  scene.add_diamond()
-  clients = [signed_in("pip", :probe), signed_in("olga", :operator), admin()]
-  expect scene.close("2027-01").status() == 201
-  scene.report_outage(clients[0], 4, "2027-01-10T10:00", "2027-01-10T11:00")
-  clients
-}
 
 test "each route is for its own roles alone" {
   with_server(() => {
@@ -121,62 +72,6 @@ test "each write refuses a query or a body that it doesn't read, and changes not
   })
 }
 
-// The last step of saving a version is its new names. That counts a try, and then waits for
-// advisory lock 1.
-fn add_gate() {
-  _ = scene.execute("create sequence tries")
-  _ = scene.execute("""
-    create function gate() returns trigger language plpgsql
-      as $$ begin perform nextval('tries'), pg_advisory_xact_lock(1); return null; end $$
-    """)
-  _ = scene.execute("create trigger gate after insert on issued_names execute function gate()")
-}
-
-fn tries() -> Text? { test_db.rows("select pg_sequence_last_value('tries')")[0][0] }
-
-// Runs `meanwhile` after `issue` has written a version that has new names, and before it commits.
-fn while_saving(issue: concurrent fn() -> Reply, meanwhile: fn()) -> Reply {
-  add_gate()
-  _ = scene.execute("analyze")  // Postgres then scans these small tables, which conflicts the most.
-  (_, reply) = tasks.all(
-    () => scene.while_uncommitted("select pg_advisory_xact_lock(1)", () => {
-      expect becomes_true(10s, () => tries() is not none)
-      meanwhile()
-    }),
-    () => {
-      wait(1s)
-      issue()
-    },
-  )
-
-  reply
-}
-
-test "a version is saved at the first try, and no other request waits for it" {
-  with_server(() => {
-    clients = set_up_requests()
-    expect scene.rename("/customers/1", "Acme plc").status() == 200
-    has_keys = each(true, false)
-
-    // This is account 4, whose token those requests replace and revoke.
-    keyed = signed_in("ada", :admin).with_header("idempotency-key", "correction")
-    corrected = while_saving(
-      () => keyed.post("/months/2027-01/corrections", `{"reason":"late"}`),
-      () => for index, (method, path, body, roles) in requests {
-        if path.starts_with("/months") { continue }
-        var client = clients[Int(roles[0])]
-        if has_keys {
-          client = client.with_header("idempotency-key", "key-{index}")
-        }
-
-        expect client.call(method, path, body).status() < 300
-      },
-    )
-
-    expect corrected.status() == 201 and tries() == "1"
-  })
-}
-
 fn set_up_team(name: Str) -> Customer {
   (probe, operator) = (signed_in("{name} probe", :probe), signed_in("{name} operator", :operator))
   device = scene.add_device(name, is_core: true)
@@ -196,7 +91,7 @@ fn set_up_team(name: Str) -> Customer {
   }
 }
 
-// This finds each route by itself, so it covers one that's missing from the list above.
+// This finds each route by itself, so it covers one that's missing from every_route.tests.
 test "a probe can only report, and an operator can only change windows" {
   set_time_limit(5m)
   access_test.run(with_server, set_up_team, [:shared("/*")])

@@ -1,7 +1,9 @@
 import json
 import keys
 import tasks
-import server/scenarios { Reply, TestClient, wait }
+import server/scenarios { Reply, TestClient, becomes_true, wait }
+import server/test_db
+import ./every_route
 import ./scene {
   admin, changes, close, correct, downtime, is_refused, report_outage, say, signed_in, stretches,
   with_december,
@@ -291,5 +293,63 @@ test "whatever fails, a version is issued whole or not at all, and once for its 
     expect [downtime(1), downtime(2)] is [(60, 1), (0, 1)] | [(120, 2), (60, 2)]
     expect issued(with_key("a").post(corrections, `{"reason":"late"}`)) == (2, 2)
     expect version_count() == 2 and changes() == []
+  })
+}
+
+// ## Other requests, while a version is saved
+
+// The last step of saving a version is its new names. That counts a try, and then waits for
+// advisory lock 1.
+fn add_gate() {
+  _ = scene.execute("create sequence tries")
+  _ = scene.execute("""
+    create function gate() returns trigger language plpgsql
+      as $$ begin perform nextval('tries'), pg_advisory_xact_lock(1); return null; end $$
+    """)
+  _ = scene.execute("create trigger gate after insert on issued_names execute function gate()")
+}
+
+fn tries() -> Text? { test_db.rows("select pg_sequence_last_value('tries')")[0][0] }
+
+// Runs `meanwhile` after `issue` has written a version that has new names, and before it commits.
+fn while_saving(issue: concurrent fn() -> Reply, meanwhile: fn()) -> Reply {
+  add_gate()
+  _ = scene.execute("analyze")  // Postgres then scans these small tables, which conflicts the most.
+  (_, reply) = tasks.all(
+    () => scene.while_uncommitted("select pg_advisory_xact_lock(1)", () => {
+      expect becomes_true(10s, () => tries() is not none)
+      meanwhile()
+    }),
+    () => {
+      wait(1s)
+      issue()
+    },
+  )
+
+  reply
+}
+
+test "a version is saved at the first try, and no other request waits for it" {
+  scene.with_server(() => {
+    clients = every_route.set_up_requests()
+    expect scene.rename("/customers/1", "Acme plc").status() == 200
+    has_keys = each(true, false)
+
+    // This is account 4, whose token the other requests replace and revoke.
+    keyed = signed_in("ada", :admin).with_header("idempotency-key", "correction")
+    corrected = while_saving(
+      () => keyed.post("/months/2027-01/corrections", `{"reason":"late"}`),
+      () => for index, (method, path, body, roles) in every_route.requests {
+        if path.starts_with("/months") { continue }
+        var client = clients[Int(roles[0])]
+        if has_keys {
+          client = client.with_header("idempotency-key", "key-{index}")
+        }
+
+        expect client.call(method, path, body).status() < 300
+      },
+    )
+
+    expect corrected.status() == 201 and tries() == "1"
   })
 }
