@@ -3,7 +3,9 @@
 //
 // A version takes too long to work out inside a transaction, and one that read a month's reports
 // would conflict with every probe. So it's drafted from a snapshot, and then saved only if no other
-// version of the month has been issued since. If one has, it's drafted afresh.
+// version of the month has been issued since. Requests take turns at a month (turns.stet), so as
+// not to spoil each other's drafts. If a turn lapses and another gets in first, it's drafted
+// afresh.
 import error
 import json { Json }
 import server/db { Tx }
@@ -48,7 +50,7 @@ fn close_month(
   body: http.Body,
 ) -> http.Response {
   inputs.check_is_empty(body)
-  issue(admin, key, request, month, :close)
+  in_turn(admin, month, () => issue(admin, key, request, month, :close))
 }
 
 fn correct_month(
@@ -59,12 +61,29 @@ fn correct_month(
   _: NoQuery,
   correction: Correction,
 ) -> http.Response {
-  issue(admin, key, request, month, :correct(correction))
+  in_turn(admin, month, () => issue(admin, key, request, month, :correct(correction)))
 }
 
-// A server works on one request at a time, so as not to use up the connections that probes need.
-// The servers take turns at a month, so as not to spoil each other's drafts. So the loop only
-// drafts twice if a turn has lapsed.
+// Waits for this server's other closes and corrections, and then for other servers' of this month.
+// A server works on one at a time, so as not to use up the connections that probes need.
+fn in_turn(
+  admin: Admin,
+  month: Month,
+  work: fn() -> http.Response fails error.Error | json.Error,
+) -> http.Response {
+  slots.run_when_free("issuing", () => 1, time_limit, () => turns.take_turn(admin, month, work))
+    else fail error.new(503, code: "busy")
+}
+
+// ## Issuing a version once for its key
+
+// A held key makes a repeat wait. `db.while_holding` keeps renewing the hold, so this needn't cover
+// a draft. It's what the library asks for, and is how soon a repeat takes over if this server dies.
+const key_hold = 5s
+
+// These transactions are at read committed, since a long serializable one would keep losing to
+// other writes, over the table of keys. They need no more: the key is locked, and only one version
+// can have each number.
 fn issue(
   admin: Admin,
   key: repeats.Key?,
@@ -72,40 +91,47 @@ fn issue(
   month: Month,
   action: Action,
 ) -> http.Response {
-  reader = access.admin_as_reader(admin)
-  slots.run_when_free("issuing", () => 1, time_limit, () => turns.take_turn(admin, month, () => {
-    var draft: Draft? = none
-    loop {
-      // A long serializable transaction would keep losing to other writes, over the table of keys.
-      // This one needs no more: the key is locked, and only one version can have each number.
-      if db.read_committed(tx => save_or_hold(admin, edit tx, key, draft)) is some(reply) {
-        return reply
-      }
+  if db.read_committed(tx => hold_unless_repeat(edit tx, key)) is some(earlier) { return earlier }
 
-      draft = none  // This frees its memory for the next.
-      draft = db.while_holding(key, () => draft_of(reader, request, month, action))
-    }
-  })) else fail error.new(503, code: "busy")
+  reader = access.admin_as_reader(admin)
+  loop {
+    draft = db.while_holding(key, () => draft_of(reader, request, month, action))
+    if db.read_committed(tx => save(admin, edit tx, key, draft)) is some(reply) { return reply }
+  }
 }
 
-// Returns the reply, unless a new draft is needed. Then it holds the key, so that a repeat waits.
-fn save_or_hold(admin: Admin, edit tx: Tx, key: repeats.Key?, draft: Draft?) -> http.Response? {
+// Returns the first reply to a repeat. Otherwise it holds the key, and returns none.
+fn hold_unless_repeat(edit tx: Tx, key: repeats.Key?) -> http.Response? {
+  if claim_key(edit tx, key) is some(earlier) { return earlier }
+
+  tx.hold_key(key_hold)
+  none
+}
+
+// Returns the reply. If another version got in first, it holds the key again, and returns none.
+fn save(admin: Admin, edit tx: Tx, key: repeats.Key?, draft: Draft) -> http.Response? {
+  if claim_key(edit tx, key) is some(earlier) { return earlier }
+
+  issued = versions.issue(admin, edit tx, draft) else {
+    tx.hold_key(key_hold)
+    return none
+  }
+
+  reply = http.json(201, json.encode(issued))
+  tx.remember(json.encode(repeats.SavedResponse.of(reply)))
+  reply
+}
+
+// Takes the key for this transaction, or returns the reply that this request has already had under
+// it. Each transaction has to ask, since a repeat may have taken over if the hold lapsed.
+fn claim_key(edit tx: Tx, key: repeats.Key?) -> http.Response? {
   match tx.claim_key(key) {
-    :first | :lapsed => {}
-    :same(kept) => return json.decode<repeats.SavedResponse>(kept.text()).replay()
+    :first | :lapsed => none
+    :same(kept) => json.decode<repeats.SavedResponse>(kept.text()).replay()
     :different(refusal) => fail refusal
     :running => fail repeats.still_running()
     :unsettled => fail repeats.unsettled()
   }
-
-  if draft is some(ready) and versions.issue(admin, edit tx, ready) is some(issued) {
-    reply = http.json(201, json.encode(issued))
-    tx.remember(json.encode(repeats.SavedResponse.of(reply)))
-    return reply
-  }
-
-  tx.hold_key(5s)
-  none
 }
 
 // ## Drafting

@@ -51,7 +51,8 @@ fn main() {
   http_config.validate(host)
 
   // Transactions behave as if they ran one at a time, across all copies of the server. So what a
-  // handler has checked is still true when it commits. Only closing a month uses another level.
+  // handler has checked is still true when it commits. Closes, corrections and their turns write
+  // at read committed instead, and closing.stet and turns.stet say why that's safe.
   var opened = db.open_from_settings(db.all_serializable())
   opened.migrate<database.Migrations>()
 
