@@ -19,17 +19,18 @@ pub fn add_routes(edit router: http.Router<Text>) {
   router.read("GET /customers", list_customers)
 }
 
-data NewName is Json { name: Name }
-
-// A name's unique index decides whether it's free, since a look beforehand could miss a row that
-// another request is adding.
-fn run_rename<R: Row>(edit tx: Tx, update: sql.Statement<sql.Returning<R>>) -> R {
-  renamed = tx.execute_one<R>(update) catch error.Error { cause: :duplicate(_), .. } {
+// Runs an update of one device or customer, and fails if there's none or its new name is taken. The
+// unique index decides that, since a look beforehand could miss a row that another request is
+// adding.
+fn run_update<R: Row>(edit tx: Tx, update: sql.Statement<sql.Returning<R>>) -> R {
+  updated = tx.execute_one<R>(update) catch error.Error { cause: :duplicate(_), .. } {
     fail inputs.name_taken()
   }
 
-  error.found(renamed)
+  error.found(updated)
 }
+
+// ## Devices
 
 data NewDevice is Json { name: Name, is_core: Bool = false }
 data Device is Json, Row { id: Id<Devices>, name: Text, is_core: Bool }
@@ -47,7 +48,7 @@ data DeviceEdit is Json { name: Name? = none, is_core: Bool? = none }
 // Unlike a link, `is_core` has no dates. The new value holds for every month's live figures.
 fn edit_device(admin: Admin, edit tx: Tx, id: Int, _: NoQuery, new: DeviceEdit) -> Device {
   error.check(new.name is not none or new.is_core is not none, "give a name, is_core or both")
-  run_rename<Device>(edit tx, """
+  run_update<Device>(edit tx, """
     update {access.devices_to_edit(admin)}
     set name = coalesce({new.name}, name), is_core = coalesce({new.is_core}, is_core)
     where id = {id} returning *
@@ -58,6 +59,15 @@ fn list_devices(reader: Reader, paging: Paging) -> Page<Device> {
   db.page<Device>(access.devices(reader), "id", paging.page())
 }
 
+pub fn find_device(reader: Reader, edit tx: Tx, id: Int) -> Int? {
+  tx.one<Int>("select id from {access.devices(reader)} where id = {id}")
+}
+
+// Fails with 400 if the id that a request has in `field` isn't a device's.
+pub fn check_device(reader: Reader, edit tx: Tx, field: Str, id: Int) {
+  _ = error.check_field(field, find_device(reader, edit tx, id), "isn't a device")
+}
+
 data NamedDevice is Row { id: Int, name: Text }
 
 pub fn device_names(reader: Reader, edit tx: Tx) -> Map<Int, Text> {
@@ -65,14 +75,16 @@ pub fn device_names(reader: Reader, edit tx: Tx) -> Map<Int, Text> {
   Map.of(devices, device => (device.id, device.name))
 }
 
-data NewCustomer is Json { name: Name }
+// ## Customers
+
+data CustomerName is Json { name: Name }
 pub data Customer { id: Int, name: Text }
 pub Customer is Row
 
 // The reply to a write has to have an `Id`, so that it can be kept for a repeat.
 data CustomerView is Json, Row { id: Id<Customers>, name: Text }
 
-fn add_customer(admin: Admin, edit tx: Tx, _: NoQuery, new: NewCustomer) -> Created<CustomerView> {
+fn add_customer(admin: Admin, edit tx: Tx, _: NoQuery, new: CustomerName) -> Created<CustomerView> {
   added = tx.execute_one<CustomerView>("""
     insert into {access.customers_to_edit(admin)} (name) values ({new.name})
     on conflict (name) do nothing returning *
@@ -80,8 +92,16 @@ fn add_customer(admin: Admin, edit tx: Tx, _: NoQuery, new: NewCustomer) -> Crea
   Created(added else fail inputs.name_taken())
 }
 
-fn rename_customer(admin: Admin, edit tx: Tx, id: Int, _: NoQuery, new: NewName) -> CustomerView {
-  run_rename<CustomerView>(edit tx, """
+// `first_name` is the name that they were added with, or null while that's their name. So the first
+// rename saves the old name there, later ones leave it, and one back to that name clears it.
+fn rename_customer(
+  admin: Admin,
+  edit tx: Tx,
+  id: Int,
+  _: NoQuery,
+  new: CustomerName,
+) -> CustomerView {
+  run_update<CustomerView>(edit tx, """
     update {access.customers_to_edit(admin)}
     set name = {new.name}, first_name = nullif(coalesce(first_name, name), {new.name})
     where id = {id} returning *
@@ -90,4 +110,10 @@ fn rename_customer(admin: Admin, edit tx: Tx, id: Int, _: NoQuery, new: NewName)
 
 fn list_customers(reader: Reader, paging: Paging) -> Page<CustomerView> {
   db.page<CustomerView>(access.customers(reader), "id", paging.page())
+}
+
+// Fails with 400 if the id that a request has in `field` isn't a customer's.
+pub fn check_customer(reader: Reader, edit tx: Tx, field: Str, id: Int) {
+  customer = tx.one<Int>("select id from {access.customers(reader)} where id = {id}")
+  _ = error.check_field(field, customer, "isn't a customer")
 }

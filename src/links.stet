@@ -8,6 +8,7 @@ import server/http { Created }
 import server/verbs { Verbs }
 import ./access { Admin, Reader }
 import ./inputs { NoQuery, Paging, Time }
+import ./inventory
 
 pub fn add_routes(edit router: http.Router<Text>) {
   router.change("POST /links", add_link)
@@ -38,18 +39,10 @@ fn add_link(admin: Admin, edit tx: Tx, _: NoQuery, new: NewLink) -> Created<Link
   )
   error.check(new.device_id != new.upstream_id, "a device can't feed itself")
 
-  devices = access.devices_to_edit(admin)
-  upstream = tx.one<Int>("select id from {devices} where id = {new.upstream_id}")
-  _ = error.check_field("upstream_id", upstream, "isn't a device")
-  if new.device_id is some(id) {
-    device = tx.one<Int>("select id from {devices} where id = {id}")
-    _ = error.check_field("device_id", device, "isn't a device")
-  }
-
-  if new.customer_id is some(id) {
-    customer = tx.one<Int>("select id from {access.customers_to_edit(admin)} where id = {id}")
-    _ = error.check_field("customer_id", customer, "isn't a customer")
-  }
+  reader = access.admin_as_reader(admin)
+  inventory.check_device(reader, edit tx, "upstream_id", new.upstream_id)
+  if new.device_id is some(id) { inventory.check_device(reader, edit tx, "device_id", id) }
+  if new.customer_id is some(id) { inventory.check_customer(reader, edit tx, "customer_id", id) }
 
   added = tx.execute_one<Link>("""
     insert into {access.links_to_edit(admin)} (upstream_id, device_id, customer_id, since)

@@ -9,6 +9,7 @@ import server/verbs { Verbs }
 import ./access { Probe, Reader }
 import ./database
 import ./inputs { NoQuery, Paging, Time }
+import ./inventory
 
 pub fn add_routes(edit router: http.Router<Text>) {
   router.with(http.Options { max_body: 256 << 10 }, group => {
@@ -73,7 +74,7 @@ fn list_reports(
   filter: Filter,
   paging: Paging,
 ) -> Page<ReportView> {
-  _ = error.found(tx.one<Int>("select id from {access.devices(reader)} where id = {id}"))
+  _ = error.found(inventory.find_device(reader, edit tx, id))
   var rows = access.reports(reader).where("device_id = {id}")
   if filter.since is some(since) { rows = rows.where("at >= {since}") }
 

@@ -9,6 +9,7 @@ import server/row
 import server/verbs { Verbs }
 import ./access { Operator, Reader }
 import ./inputs { NoQuery, Paging, Time }
+import ./inventory
 import ./maintenance { Plan, Revision, Schedule }
 import ./minutes { Span }
 
@@ -32,14 +33,10 @@ fn declare_window(
   new: NewWindow,
 ) -> Created<WindowView> {
   plan = plan_of(new.start, new.end)
-  devices = access.devices(operator.as_reader())
-  device = tx.one<Int>("select id from {devices} where id = {new.device_id}")
-  device_id = error.check_field("device_id", device, "isn't a device")
-  window = row.required(
-    tx.execute_one<Window>(
-      "insert into {access.windows_to_edit(operator)} (device_id) values ({device_id}) returning *"
-    )
-  )
+  inventory.check_device(operator.as_reader(), edit tx, "device_id", new.device_id)
+  window = row.required(tx.execute_one<Window>("""
+    insert into {access.windows_to_edit(operator)} (device_id) values ({new.device_id}) returning *
+    """))
   Created(revise(operator, edit tx, window, plan))
 }
 
