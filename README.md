@@ -1,40 +1,60 @@
 # Outage attribution
 
-An HTTP service on Postgres that says how much downtime each customer of a network had in a month,
-which devices caused each stretch of it, and how much was exempt as maintenance. A month can be
-closed, and then only changes by corrections that are on the record.
+This is an HTTP service that tells a network company which failure caused each stretch of a customer's
+downtime. Administrators record which devices feed which others, probes report devices as up or down,
+and operators declare maintenance windows. From those, the service works out how much downtime each
+customer had in a month, which devices caused it, and how much of it was exempt as maintenance.
 
-## Running it
-Build it with `stet build`, and give it a Postgres database (14 or later), which it sets up itself.
-It listens on `HOST` and `PORT`, or else on 127.0.0.1:8080. Any number of copies can share a database.
+When a month is over, an administrator closes it, which fixes every customer's statement. If reports
+arrive after that, a correction issues a new version, and the earlier ones stay on the record.
 
-    export DATABASE_URL=postgres://user:password@localhost/outages
-    export ADMIN_TOKEN=$(openssl rand -hex 16)
-    tmp/main &
+## An example
+This script starts the server, records a network and an outage, closes the month, and then corrects
+it. Run it from the top of the project. It needs Stet, Postgres, curl and openssl to be installed.
 
-Here two paths lead from the core to a customer's device. That device is down for an hour, and for
-the last 20 minutes of it both paths are down too.
+```sh
+# Start the server on a new, temporary database, and wait until it answers.
+stet build
+export ADMIN_TOKEN=$(openssl rand -hex 16)
+DATABASE_URL= DATA=$(mktemp -d) kit/bin/with-database tmp/main > tmp/server.log 2>&1 &
+SERVER=$!
+curl -s --retry 60 --retry-delay 1 --retry-connrefused -o /dev/null 127.0.0.1:8080/healthz
 
-    call() { curl -s "127.0.0.1:8080$2" -H "Authorization: Bearer $1" ${3:+--json "$3"}; echo; }
-    link() { call $ADMIN_TOKEN /links '{"upstream_id":'$1',"'$2'":'$3',"since":"2026-01-01T00:00:00Z"}'; }
+# `call` takes a token and a path. If it's also given a body, it sends a POST.
+call() { curl -s "127.0.0.1:8080$2" -H "Authorization: Bearer $1" ${3:+--json} ${3:+"$3"}; echo; }
 
-    call $ADMIN_TOKEN /devices '{"name":"core","is_core":true}'
-    for name in north south edge; do call $ADMIN_TOKEN /devices '{"name":"'$name'"}'; done
-    call $ADMIN_TOKEN /customers '{"name":"Acme"}'
-    link 1 device_id 2; link 1 device_id 3; link 2 device_id 4; link 3 device_id 4; link 4 customer_id 1
+# The core (1) feeds north (2) and south (3). They both feed the edge (4), which serves Acme.
+call $ADMIN_TOKEN /devices '{"name":"core","is_core":true}'
+for name in north south edge; do call $ADMIN_TOKEN /devices '{"name":"'$name'"}'; done
+call $ADMIN_TOKEN /customers '{"name":"Acme"}'
+link() { call $ADMIN_TOKEN /links '{"upstream_id":'$1',"'$2'":'$3',"since":"2026-01-01T00:00:00Z"}'; }
+link 1 device_id 2; link 1 device_id 3; link 2 device_id 4; link 3 device_id 4; link 4 customer_id 1
 
-    call $ADMIN_TOKEN /accounts '{"name":"pip","role":"probe"}'
-    PROBE=$(call $ADMIN_TOKEN /accounts/2/token '{}' | cut -d'"' -f4)
-    outage() {
-      call $PROBE /reports '{"reports":[{"device_id":'$1',"status":"down","at":"2026-12-10T'$2':00Z"},
-                                        {"device_id":'$1',"status":"up","at":"2026-12-10T'$3':00Z"}]}'
-    }
-    outage 4 10:00 11:00; outage 2 09:00 11:00; outage 3 10:40 11:00
+# A probe reports that the edge was down for an hour. For the last 20 minutes, so were both paths to it.
+call $ADMIN_TOKEN /accounts '{"name":"pip","role":"probe"}'
+PROBE=$(call $ADMIN_TOKEN /accounts/2/token '{}' | cut -d'"' -f4)
+outage() {
+  call $PROBE /reports '{"reports":[{"device_id":'$1',"status":"down","at":"2026-12-10T'$2':00Z"},
+                                    {"device_id":'$1',"status":"up","at":"2026-12-10T'$3':00Z"}]}'
+}
+outage 4 10:00 11:00; outage 2 09:00 11:00; outage 3 10:40 11:00
 
-    call $ADMIN_TOKEN /customers/1/downtime/2026-12
+# Close the month, and read Acme's statement.
+call $ADMIN_TOKEN /months/2026-12/close '{}'
+call $ADMIN_TOKEN /customers/1/downtime/2026-12
+
+# Another outage is reported late. See what it changes, and issue that as a correction.
+outage 4 14:00 14:30
+call $ADMIN_TOKEN /months/2026-12/changes
+call $ADMIN_TOKEN /months/2026-12/corrections '{"reason":"The probe reported late."}'
+
+kill $SERVER
+```
+
+Acme's statement blames the edge while a path to it survived. North and south share the rest.
 
 ```json
-{"customer_id":1,"name":"Acme","month":"2026-12","version":0,
+{"customer_id":1,"name":"Acme","month":"2026-12","version":1,
  "downtime_minutes":60,"exempt_minutes":0,"unexcused_minutes":60,"cap_minutes":240,
  "devices":[{"device_id":4,"name":"edge","minutes":40,"exempt_minutes":0},
             {"device_id":2,"name":"north","minutes":10,"exempt_minutes":0},
@@ -45,13 +65,34 @@ the last 20 minutes of it both paths are down too.
                "minutes":20,"device_ids":[2,3],"treatment":"unplanned"}]}
 ```
 
+The late report leaves that statement as it is. It shows up as a change of 30 minutes, which the
+correction then issues as version 2.
+
+```json
+{"items":[{"customer_id":1,"name":"Acme","downtime_minutes":30,"exempt_minutes":0,"unexcused_minutes":30,
+           "devices":[{"device_id":4,"name":"edge","minutes":30,"exempt_minutes":0}]}]}
+```
+
+## Running it
+`stet build` writes the server to tmp/main. It reads these settings from its environment:
+- `DATABASE_URL` names a Postgres database (14 or later), as in `postgres://user:password@localhost/outages`.
+  The server sets up its own tables, and any number of copies can share them.
+- `ADMIN_TOKEN` is the first administrator's token, and has to have at least 16 bytes.
+- `HOST` and `PORT` say where it listens, which is otherwise 127.0.0.1:8080.
+
+**When you upgrade, upgrade every copy.** An older build still starts on the database, but can do harm:
+- A build from before renames would put a customer's new name in their old statements. So upgrade
+  before the first rename, and don't go back after it.
+- A build from before servers took turns at closing and correcting goes ahead without waiting for one.
+
 ## Routes
-Send a token as `Authorization: Bearer …`. Times are RFC 3339, and months are like `2026-12`. A list
-has up to 100 `items`, and a `next` to pass as `?after=`. A write that's repeated with the same
-`Idempotency-Key` header within a day is done once. A token is only shown once, so a repeat of that
-request gets 409 `already_done`: if you lost the reply, ask again under a new key. `GET /healthz`
-needs no token. A write gets 400 for a query parameter that isn't listed here, and one that takes no
-body gets 400 for any but `{}` or an empty one.
+Send a token as `Authorization: Bearer …` on every route but `GET /healthz`. Times are RFC 3339, and
+months are like `2026-12`. A list has up to 100 `items`, and a `next` to pass as `?after=`.
+
+A write gets 400 for a query parameter that isn't listed here, and one that takes no body gets 400 for
+any but `{}` or an empty one. A write that's repeated with the same `Idempotency-Key` header within a
+day is done once. A token is only shown once, so a repeat of that request gets 409 `already_done`. If
+you lost the reply, ask again under a new key.
 
 | Who | Route | Input, where `?` marks what's optional |
 |-|-|-|
@@ -77,6 +118,7 @@ body gets 400 for any but `{}` or an empty one.
 | operator, admin | `GET /links`, `/windows`, `/devices/:id/reports` | Filters: `upstream_id`, `device_id` or `customer_id`; `device_id`; `since` |
 
 ## How downtime is worked out
+These are the main rules. [NOTES.md](NOTES.md) has those that must always hold, and some smaller ones.
 - **Minutes.** Time is counted in whole minutes of UTC, up to the last that's over. Each minute is as
   things stood at its first instant, with the links that were in use then.
 - **Probes.** A report begins to count in the first minute that starts at or after its time. A
@@ -104,11 +146,6 @@ body gets 400 for any but `{}` or an empty one.
   exempt, unless another cap is set, and the rest are `over_cap`. Other downtime is `unplanned`.
 
 ## Closing and correcting a month
-    call $ADMIN_TOKEN /months/2026-12/close '{}'
-    outage 4 14:00 14:30
-    call $ADMIN_TOKEN /months/2026-12/changes
-    call $ADMIN_TOKEN /months/2026-12/corrections '{"reason":"The probe reported late."}'
-
 - **Closing** issues version 1, which has every customer's statement as of one instant. It gets 409
   `month_not_over` or `already_closed` if it can't. A month never reopens.
 - **Reading.** Version 0 is the live figures, in which late reports and backdated links still count.
@@ -127,21 +164,17 @@ body gets 400 for any but `{}` or an empty one.
   `changed_customers` and, for a correction, `reason`. The list of versions has those, oldest first.
 
 ## Renaming
-    curl -X PATCH 127.0.0.1:8080/customers/1 -H "Authorization: Bearer $ADMIN_TOKEN" --json '{"name":"Acme Ltd"}'
-
-A rename answers 200 with the device or customer, or 409 `name_taken` if another has that name. It
-moves no minute. The lists and the live figures have the new name at once.
+To rename a device or a customer, `PATCH` it with a body like `{"name":"Acme Ltd"}`. That answers 200
+with the device or customer, or 409 `name_taken` if another has that name. It moves no minute. The
+lists and the live figures have the new name at once.
 
 **An issued version keeps its names,** so a closed month shows the old ones unless you ask for
 `?version=0`. A customer's statement gets the new ones with the next correction that covers them. A
 rename alone isn't a change, so it can't be issued by itself.
 
-A build from before renames would put a customer's new name in their old statements. So upgrade every
-copy before the first rename, and don't go back after it.
-
-[NOTES.md](NOTES.md) has the rules that must always hold, and some smaller ones.
-
 ## What's proved, and what's tested
+`stet prove --thorough` checks the proofs, and `stet test --thorough --scripts` runs the tests.
+
 These rules are proved of the code that works out the figures, for every input. Reading the database
 and saving to it are only tested, and so is reading back a closed month. No proof says that an
 answer comes within a request's time and memory.
@@ -187,28 +220,39 @@ These are checked as the program runs:
 - It refuses a name that another device has, or for a customer one that another customer has.
 
 The rest is only tested:
-- **Reading the database,** and handing its rows to the proved parts: that no report, link, window or
-  customer is missed, the month's bounds, which cap applies, and that counting stops at the present.
-  The whole server is compared with a minute-by-minute model, on random histories of three customers
-  and two core devices across the end of a month. Other tests walk 103 customers through pages, end
-  a read among the reports of one instant, and scatter blips around the start of a month.
-- **Versions:** which customers a correction covers, saving their figures, and reading back each
-  customer's in each version. Random late reports, links and corrections are compared with the model.
+- **Reading the database.** Tests check that no report, link, window or customer is missed, that the
+  month has the right bounds and cap, and that counting stops at the present. The whole server is
+  compared with a minute-by-minute model, on random histories of three customers and two core devices
+  across the end of a month. Other tests walk 103 customers through pages, end a read among the reports
+  of one instant, and scatter blips around the start of a month.
+- **Versions.** Tests check which customers a correction covers, and that each one's figures are saved
+  and read back in each version. Random late reports, links and corrections are compared with the model.
   Other tests race corrections on one server and on two, repeat keys, and crash one partway.
-- **Closing beside other requests:** that servers take turns, even if one is killed or frozen, and that
-  no other request waits while a version is saved, or makes that start again.
-- **Changing the core:** that the live figures follow it, and issued versions don't. Random changes are
-  part of both comparisons with the model.
-- **Renames:** that renaming moves no minute, and each version and its changes keep their names.
-  Random renames are part of that comparison with the model. Other tests race for a name on one server
-  and on two, rename while a version is saved, and rename in a database from before there were renames.
-- **How a reply looks:** its JSON, its month and version, and the order of a statement's devices.
-- **Who may do what,** on every route, and that a probe can't tell what another has reported.
-- **Writing:** refusals, stray queries and bodies, retries, simultaneous writes, and that a slow request can't backdate a window.
-- **Speed:** that failures and maintenance off a customer's path don't slow the search for causes,
-  and that customers who are cut off together share one search.
+- **Closing beside other requests.** Tests check that servers take turns, even if one is killed or
+  frozen, and that no other request waits while a version is saved, or makes that start again.
+- **Changing the core.** Tests check that the live figures follow it, and that issued versions don't.
+  Random changes are part of both comparisons with the model.
+- **Renames.** Tests check that renaming moves no minute, and that each version and its changes keep
+  their names. Random renames are compared with the model. Other tests race for a name on one server and
+  on two, rename while a version is saved, and rename in a database from before there were renames.
+- **Replies.** Tests check their JSON, their month and version, and the order of a statement's devices.
+- **Access.** Tests check who may use each route, and that a probe can't tell what another has reported.
+- **Writing.** Tests cover refusals, stray queries and bodies, retries and simultaneous writes, and check
+  that a slow request can't backdate a window.
+- **Speed.** Tests check that failures and maintenance off a customer's path don't slow the search for
+  causes, and that customers who are cut off together share one search.
 
-## How long it takes
+The scripts in test/ run the built server on large inputs:
+- most_stretches.py reads, closes and corrects statements that have a stretch in every minute.
+- large_network.py reads a month of 10,000 devices in two-way rings.
+- racing_closes.py has two servers race to close, correct and rename, while a probe reports.
+- closing_under_stress.py closes and corrects beside other requests, on hard networks, and while a
+  server is killed or frozen.
+
+The last two normally run on a day or two of reports, and the last leaves out six of its nine cases,
+including the frozen server. The scripts of the same names in slow/ run them in full.
+
+## Limits, and how long it takes
 Each live answer is worked out afresh, from the month's reports of every device that's upstream of its
 customers. Where links run both ways, that's the whole network. A request gets 504 after two minutes.
 These times are from four cores, with the database on the same machine.
@@ -239,7 +283,6 @@ A server works on one close or correction at a time, so probes don't wait for th
 month also take turns across servers, and one that dies holds up the others for ten seconds. Time in
 those queues counts toward the ten minutes. Have your client wait that long, or repeat its
 `Idempotency-Key`. Other writes can't make one fail, and a rename waits only for the moment of its commit.
-A build from before there were turns goes ahead without one, so upgrade every copy.
 
 | 3,000 customers on 1,000 devices | Closing, or correcting everyone |
 |-|-|
@@ -250,5 +293,3 @@ A build from before there were turns goes ahead without one, so upgrade every co
 | The core fails every ten minutes: 13 million stretches | 22 s |
 | The same, with links that run both ways | 50 s |
 | Two-way links or rings, and each device down in 2% of polls, even with the core down for two days | 150 s |
-
-slow/racing_closes.sh and slow/closing_under_stress.sh run such months through two copies of the server.
