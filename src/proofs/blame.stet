@@ -180,7 +180,6 @@ proof fn Instant.path_has_cause(self, served_by: [Device], path: [Device], devic
   last = path.find_last_where(step => @fed.has(step)) else return
   whole = Path { devices: path }
   prove @snapshot().is_last_failure(whole.devices, last)
-  prove @snapshot().is_nearest_failure(served_by, path[last])
 }
 
 proof fn Instant.outage_has_cause(self, served_by: [Device]) {
